@@ -10,6 +10,7 @@ import server/http
 import server/members
 import server/saved_state
 import ./accounts
+import ./roles
 import ./state { database }
 import ./versions
 
@@ -24,15 +25,21 @@ fn sign_in(request: http.SignInRequest) -> auth.SignIn<Text> {
 }
 
 // HOSTS lists the names that the server answers to, and DATA is the folder for its data.
+// ADMIN_NAME and ADMIN_PASSWORD make the first account.
 fn main() {
   system.private_file_modes()  // so that this machine's other users can't read what it saves
   host = settings.host("HOST") else "127.0.0.1"
   port = settings.port("PORT") else 8080
-  http_config = http.Config { max_body: 65_536, logged_params: ["id", "version"] }
+  http_config = http.Config {
+    max_body: 65_536,
+    staff_role: roles.admin_level,
+    logged_params: ["id", "version"],
+  }
 
   // Check the settings first, since opening the data may upgrade it, and that can't be undone.
   http_config.validate(host)
   with saved_state.Store = database.open() {
+    members.add_admin_from_env("ADMIN_NAME", "ADMIN_PASSWORD", database, role: roles.admin_level)
     cores.each(config.core_count(port), _ => {
       http.serve(
         host,

@@ -1,9 +1,10 @@
-// These tests run the real server on a simulated network, disk and clock.
+// Tests of the server as a whole.
 import server/scenarios { anonymous }
+import ./scenes { with_server }
 
-fn with_server(scene: fn()) { scenarios.run(main, scene) }
+with scenarios
 
-test "a new manual has no versions" with scenarios {
+test "a new manual has no versions" {
   with_server(() => {
     expect anonymous().get("/versions").int_at("versions.size") == 0
   })

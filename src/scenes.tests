@@ -1,0 +1,28 @@
+// Steps that the scenes share. A scene runs the real server on a simulated network, disk and clock.
+import json
+import server/scenarios { Reply, TestClient, anonymous, as_user }
+import ./main
+
+pub fn with_server(scene: fn()) {
+  scenarios.run(main.main, settings: ["ADMIN_NAME=ada", "ADMIN_PASSWORD=ada password"], scene)
+}
+
+fn login(name: Str) -> Text {
+  json.object().put("name", name).put("password", "{name} password").finish()
+}
+
+pub fn signed_in(name: Str) -> TestClient {
+  as_user(name).with_login(anonymous().post("/login", login(name)))
+}
+
+pub fn admin() -> TestClient { signed_in("ada") }
+
+pub fn sign_up(name: Str) -> Reply { anonymous().post("/join", login(name)) }
+
+// Returns a new member, who is signed in and has this role.
+pub fn member(name: Str, role: Str) -> TestClient {
+  joined = sign_up(name)
+  body = json.object().put("role", role).finish()
+  expect admin().put("/members/{joined.text_at("id")}/role", body).status() == 200
+  as_user(name).with_login(joined)
+}
