@@ -26,3 +26,11 @@ pub fn member(name: Str, role: Str) -> TestClient {
   expect admin().put("/members/{joined.text_at("id")}/role", body).status() == 200
   as_user(name).with_login(joined)
 }
+
+pub fn add_version(editor: TestClient, name: Str) -> Reply {
+  editor.post("/versions", json.object().put("name", name).finish())
+}
+
+pub fn retire(editor: TestClient, version: Str) -> Reply {
+  editor.post("/versions/{version}/retire", "")
+}

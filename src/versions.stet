@@ -1,10 +1,21 @@
 // The routes for the manual's versions.
+import error
 import json { Json }
-import server/http { Anyone, Request }
+import server/http { Anyone, Created, Reply, Request, Response }
 import server/verbs { Verbs }
-import ./state { database, Version }
+import ./access { Editor }
+import ./state { database, Version, VersionName }
 
-pub fn add_routes(edit router: http.Router<Text>) { router.read("GET /versions", list) }
+const max_versions = 1_000
+
+// Each fix is carried to all of these within one request.
+const max_supported = 20
+
+pub fn add_routes(edit router: http.Router<Text>) {
+  router.read("GET /versions", list)
+  router.write("POST /versions", add)
+  router.write("POST /versions/:version/retire", retire)
+}
 
 type Support = supported | retired
 data VersionView is Json { name: Text, status: Support, created_at: Moment, retired_at: Moment? }
@@ -22,5 +33,33 @@ fn view(name: Str, version: Version) -> VersionView {
 fn list(_: Anyone, request: Request) -> VersionList {
   database.read(request, state => {
     VersionList { versions: state.versions.all().to_list().map(((name, row)) => view(name, row)) }
+  })
+}
+
+data NewVersion is Json { name: VersionName }
+
+fn add(editor: Editor, request: Request, new: NewVersion) -> Response {
+  database.write(request, editor.caller, (state, tx) => {
+    if state.versions.has(new.name) { fail error.conflict("that version exists", code: "taken") }
+    supported = state.versions.all().values().count(version => version.is_supported())
+    if supported >= max_supported or state.versions.size() >= max_versions {
+      fail error.conflict("there are too many versions", code: "over_quota")
+    }
+
+    version = Version { created_at: tx.now }
+    state.versions.insert(new.name, version)
+    Created(view(new.name, version)).respond()
+  })
+}
+
+fn retire(editor: Editor, request: Request, version: Str) -> Response {
+  database.write(request, editor.caller, (state, tx) => {
+    var row = error.found(state.versions.get(version))
+    if row.is_supported() {
+      row.retired_at = tx.now
+      state.versions.put(version, row)
+    }
+
+    http.json_of(200, view(version, row))
   })
 }

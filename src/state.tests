@@ -1,0 +1,34 @@
+// These tests break each rule in `State.rules` on purpose. The routes never do, so nothing else
+// would notice if a rule were weakened or removed.
+import ./roles { Role }
+
+const supported = Version { created_at: Moment.epoch() }
+const retired = Version { created_at: Moment.epoch(), retired_at: Moment.epoch() }
+
+fn sample() -> State {
+  var state = State {}
+  state.versions.put("old", retired)
+  state.versions.put("new", supported)
+  state
+}
+
+// Returns the name of the rule that this edit of the sample breaks, or "" if it breaks none.
+fn broken_rule(role: Role, make_edit: fn(edit State)) -> Text {
+  before = sample()
+  var after = copy before, tx = saved_state.fake_tx("ann", Moment.epoch(), role.level)
+  make_edit(edit after)
+  saved_state.run_rules(before, after, edit tx)
+  if tx.broken_rule is some(broken) { "{broken.text()}" } else { "" }
+}
+
+test "a retired version stays retired" {
+  rule = "a retired version stays retired"
+  expect broken_rule(:admin, state => state.versions.put("old", supported)) == rule
+  expect broken_rule(:admin, state => state.versions.remove("old")) == rule
+}
+
+test "only an editor changes what readers see" {
+  rule = "only an editor changes what readers see"
+  expect broken_rule(:editor, state => state.versions.put("new", retired)) == ""
+  expect broken_rule(:writer, state => state.versions.put("new", retired)) == rule
+}
