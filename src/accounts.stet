@@ -6,6 +6,7 @@ import server/account
 import server/http { Anyone, NoLimit, Reply, Request, Response, SignedIn, Staff }
 import server/members
 import server/verbs { Verbs }
+import ./paging { Paging }
 import ./roles { Role }
 import ./state { database }
 
@@ -50,14 +51,13 @@ fn change_password(caller: SignedIn<Text>, request: Request, given: NewPassword)
 
 data MemberView is Json { id: Text, name: Text, role: Role }
 data MemberList is Json { members: List<MemberView>, next: Text? }
-data Cursor is http.Query { from: Text = "" }
 
 fn view(member: members.Member) -> MemberView {
   MemberView { id: member.id, name: member.name, role: roles.of_level(member.role) }
 }
 
-fn list_members(_: Staff<Text>, cursor: Cursor) -> MemberList {
-  page = database.members().list(cursor.from, 200)
+fn list_members(_: Staff<Text>, paging: Paging) -> MemberList {
+  page = database.members().list(paging.from, paging.limit)
   MemberList { members: page.items.map(view), next: page.next }
 }
 

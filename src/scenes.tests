@@ -34,3 +34,19 @@ pub fn add_version(editor: TestClient, name: Str) -> Reply {
 pub fn retire(editor: TestClient, version: Str) -> Reply {
   editor.post("/versions/{version}/retire", "")
 }
+
+pub fn add_page(editor: TestClient, version: Str, path: Str, text: Str) -> Reply {
+  page = json.object().put("path", path).put("text", text)
+  editor.post("/versions/{version}/pages", page.finish())
+}
+
+pub fn read_page(version: Str, path: Str) -> Reply {
+  anonymous().get("/versions/{version}/pages/{path}")
+}
+
+pub fn page_text(version: Str, path: Str) -> Text { read_page(version, path).text_at("text") }
+
+pub fn revise_page(editor: TestClient, version: Str, path: Str, text: Str) -> Reply {
+  revised = json.object().put("revision", read_page(version, path).text_at("revision"))
+  editor.put("/versions/{version}/pages/{path}", revised.put("text", text).finish())
+}

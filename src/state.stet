@@ -3,7 +3,12 @@
 import error
 import server/saved_state { Tx }
 import server/store
+import ./body { Body }
 import ./roles
+
+// A version is copied in one change, so these keep that quick.
+const max_version_pages = 5_000
+const max_version_bytes = 32 * 1024 * 1024
 
 const name_bytes = ascii_set_where(c => c is 'a'..='z' | 'A'..='Z' | '0'..='9' | '.' | '-' | '_')
 
@@ -16,24 +21,63 @@ pub type VersionName = Text
   where it.size <= 64 and is_plain_name(it),
     "must be 1 to 64 letters, digits, dots, dashes or underscores"
 
+pub type PagePath = Text
+  where it.size <= 512 and it.split('/').all(is_plain_name),
+    "must be up to 512 letters, digits, dots, dashes or underscores, with slashes between parts"
+
 pub data Version { created_at: Moment, retired_at: Moment? = none }
 
 pub fn Version.is_supported(self) -> Bool { @retired_at is none }
 
+pub data Page { path: PagePath, body: Body }
+
+pub data PageIndexes { path: store.Index<(Text, Text)>, bytes: store.Index<Text> }
+
+PageIndexes is store.Indexes<(Text, Text), Page> {
+  fn add_keys(edit self, key: (Text, Text), page: Page) {
+    (version, _) = key
+    @path.add_unique((version, page.path))
+    @bytes.add_amount(version, page.body.text.size)
+  }
+}
+
 pub type State {
   pub versions: store.Table<Text, Version> = store.Table(),  // by name
+
+  // By version and page id.
+  pub pages: store.Table<(Text, Text), Page, store.InMemory, PageIndexes> = store.Table(),
 }
 
 pub State is store.Tables
 
-pub fn State.is_supported(self, version: Str) -> Bool {
-  @versions.get(version) is some(found) and found.is_supported()
+pub fn State.is_retired(self, version: Str) -> Bool {
+  @versions.get(version) is some(found) and not found.is_supported()
 }
 
 // Fails unless there is such a version and it may be edited.
 pub fn State.check_supported(self, version: Str) {
   if not error.found(@versions.get(version)).is_supported() {
     fail error.conflict("a retired version is never edited", code: "retired")
+  }
+}
+
+// Returns the page's id too.
+pub fn State.page_at(self, version: Str, path: Str) -> (Text, Page)? {
+  ((_, id), page) = try @pages.find(it => it.path, (version, path))
+  (id, page)
+}
+
+// Adds or replaces a page.
+pub fn State.save_page(edit self, version: Str, id: Str, page: Page) {
+  @check_supported(version)
+  if @pages.has_conflict((version, id), page) {
+    fail error.conflict("this version has a page at that path", code: "taken")
+  }
+
+  @pages.put((version, id), page)
+  if @pages.count_under(version) > max_version_pages
+      or @pages.sum_by(it => it.bytes, version) > max_version_bytes {
+    fail error.conflict("a version has at most 5,000 pages and 32 MiB", code: "over_quota")
   }
 }
 
@@ -45,12 +89,17 @@ pub State is saved_state.Stored {
   // This runs after every change, whichever route made it. If a rule is broken, nothing is saved.
   fn rules(before: State, after: State, edit tx: Tx) {
     // A new table won't compile until it's listed here.
-    State { versions } = after
+    State { versions, pages } = after
 
     stays_retired = versions.all_old_rows(before.versions, version => version.is_supported())
     tx.guard_rule("a retired version stays retired", stays_retired)
 
+    only_supported_edited =
+      pages.all_changes(before.pages, ((version, _), _, _) => not before.is_retired(version))
+    tx.guard_rule("a retired version is never edited", only_supported_edited)
+
     is_manual_unchanged = versions.all_changes(before.versions, (_, _, _) => false)
+      and pages.all_changes(before.pages, (_, _, _) => false)
     tx.guard_rule(
       "only an editor changes what readers see",
       tx.role >= roles.editor_level or is_manual_unchanged,

@@ -1,0 +1,42 @@
+// A page's text. It's always whole lines that each end with LF, so that a writer whose editor uses
+// CR LF, or drops the last line break, doesn't seem to have changed anything.
+import codec
+import error
+import sha256
+import server/store
+
+const max_bytes = 256 * 1024
+const max_lines = 10_000
+
+// The revision is a hash of the text. A caller sends it back to say which text they worked from.
+pub type Body { pub readonly text: Text, pub readonly revision: Text }
+pub Body is store.Row, Equal
+
+pub fn lines_of(text: Str) -> List<Text> { text.lines().map(line => copy without_returns(line)) }
+
+fn without_returns(line: Str) -> Str {
+  var end = line.size
+  while end > 0 and line[end - 1] == '\r' { end -= 1 }
+  line[..end]
+}
+
+// Fails if the page would be too large. No line may have a line break in it.
+pub fn of_lines(lines: [Text]) -> Body {
+  if lines.size > max_lines or lines.sum(line => line.size + 1) > max_bytes {
+    fail error.new(413, "a page has at most 256 KiB and 10,000 lines", code: "page_too_large")
+  }
+
+  var text = ""
+  for line in lines { text.add("{line}\n") }
+  Body { revision: codec.hex(sha256.sha256(text)[..16]), text }
+}
+
+pub fn parse(text: Str) -> Body { of_lines(lines_of(text)) }
+
+pub fn Body.lines(self) -> List<Text> { lines_of(@text) }
+
+pub fn Body.check_revision(self, revision: Str) {
+  if revision != @revision {
+    fail error.conflict("the page has changed since that revision", code: "page_changed")
+  }
+}

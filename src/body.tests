@@ -1,0 +1,23 @@
+expect parse("").text == "" and parse("\n").text == "\n"
+expect parse("a\r\n\r\r\nb").text == "a\n\nb\n"
+expect parse("a\r\nb").revision == parse("a\nb\n").revision
+expect parse("a").revision != parse("b").revision
+expect parse("\n".repeat(10_000)).lines().size == 10_000
+expect parse("\n".repeat(10_001)) fails error.Error { status: 413, .. }
+expect parse("a".repeat(256 * 1024 - 1)).text.size == 256 * 1024
+expect parse("a".repeat(256 * 1024)) fails error.Error { status: 413, .. }
+
+type Piece = letter | space | line_feed | carriage_return
+
+test "lines are the same after they're saved" (pieces: List<Piece>) {
+  text = pieces
+    .map(piece => match piece {
+      :letter => "é"
+      :space => " "
+      :line_feed => "\n"
+      :carriage_return => "\r"
+    })
+    .join("")
+
+  expect parse(text).lines() == lines_of(text)
+}

@@ -1,0 +1,87 @@
+// The routes for a version's pages. An editor loads and revises them here, which is how versions
+// drift apart. None of this is listed as a correction.
+import error
+import json { Json }
+import server/http { Anyone, Created, Reply, Request, Response, Rest }
+import server/verbs { Verbs }
+import ./access { Editor }
+import ./body
+import ./paging { Paging }
+import ./state { database, Page, PagePath }
+
+// JSON can take six bytes to write one, so this fits the largest page however it's escaped.
+pub const with_text = http.Options { max_body: 2_000_000 }
+
+pub fn add_routes(edit router: http.Router<Text>) {
+  router.read("GET /versions/:version/pages", list)
+  router.read("GET /versions/:version/pages/*", show)
+  router.write("DELETE /versions/:version/pages/*", delete)
+  router.with(with_text, group => {
+    group.write("POST /versions/:version/pages", add)
+    group.write("PUT /versions/:version/pages/*", revise)
+  })
+}
+
+data PageHeading is Json { path: Text, revision: Text }
+data PageList is Json { pages: List<PageHeading>, next: Text? }
+data PageView is Json { path: Text, revision: Text, text: Text }
+
+fn heading(page: Page) -> PageHeading {
+  PageHeading { path: page.path, revision: page.body.revision }
+}
+
+fn list(_: Anyone, request: Request, version: Str, paging: Paging) -> PageList {
+  database.read(request, state => {
+    _ = error.found(state.versions.get(version))
+    rows = state.pages.all_by(it => it.path).under(version)
+    found = rows.page(paging.from, paging.limit, (_, page) => heading(page))
+    PageList { pages: found.items, next: found.next }
+  })
+}
+
+fn show(_: Anyone, request: Request, version: Str, path: Rest) -> PageView {
+  database.read(request, state => {
+    (_, page) = error.found(state.page_at(version, path.text))
+    PageView { path: page.path, revision: page.body.revision, text: page.body.text }
+  })
+}
+
+data NewPage is Json { path: PagePath, text: Text }
+
+fn add(editor: Editor, request: Request, version: Str, new: NewPage) -> Response {
+  page = Page { path: new.path, body: body.parse(new.text) }
+  database.write(request, editor.caller, (state, tx) => {
+    state.save_page(version, tx.new_id(), page)
+    Created(heading(page)).respond()
+  })
+}
+
+// The revision is required, so that an editor can't undo a correction that they haven't seen.
+data Revised is Json { revision: Text, text: Text }
+
+fn revise(
+  editor: Editor,
+  request: Request,
+  version: Str,
+  path: Rest,
+  revised: Revised,
+) -> Response {
+  new_body = body.parse(revised.text)
+  database.write(request, editor.caller, (state, _) => {
+    state.check_supported(version)
+    (id, current) = error.found(state.page_at(version, path.text))
+    current.body.check_revision(revised.revision)
+    page = Page { ..current, body: new_body }
+    state.save_page(version, id, page)
+    http.json_of(200, heading(page))
+  })
+}
+
+fn delete(editor: Editor, request: Request, version: Str, path: Rest) -> Response {
+  database.write(request, editor.caller, (state, _) => {
+    state.check_supported(version)
+    (id, _) = error.found(state.page_at(version, path.text))
+    state.pages.remove((version, id))
+    http.empty(204)
+  })
+}
