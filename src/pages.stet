@@ -7,7 +7,7 @@ import server/verbs { Verbs }
 import ./access { Editor }
 import ./body
 import ./paging { Paging }
-import ./state { database, Page, PagePath }
+import ./state { database, Page, PagePath, State }
 
 // JSON can take six bytes to write one, so this fits the largest page however it's escaped.
 pub const with_text = http.Options { max_body: 2_000_000 }
@@ -16,6 +16,7 @@ pub fn add_routes(edit router: http.Router<Text>) {
   router.read("GET /versions/:version/pages", list)
   router.read("GET /versions/:version/pages/*", show)
   router.write("DELETE /versions/:version/pages/*", delete)
+  router.write("POST /versions/:version/renames", rename)
   router.with(with_text, group => {
     group.write("POST /versions/:version/pages", add)
     group.write("PUT /versions/:version/pages/*", revise)
@@ -46,12 +47,32 @@ fn show(_: Anyone, request: Request, version: Str, path: Rest) -> PageView {
   })
 }
 
-data NewPage is Json { path: PagePath, text: Text }
+data PageName { version: Text, path: Text }
+
+// `same_as` says that another version has this page under a different path.
+data NewPage is Json { path: PagePath, text: Text, same_as: PageName? = none }
+
+// Returns the id that a new page shares with other versions, or none if it's new to the manual.
+fn shared_id(state: State, version: Str, new: NewPage) -> Text? {
+  other = new.same_as else {
+    known = try state.page_ids.get(new.path)
+    return if state.pages.has((version, known)) { none } else { known }
+  }
+
+  (id, _) = error.check_field("same_as", state.page_at(other.version, other.path), "isn't a page")
+  if state.pages.has((version, id)) {
+    fail error.conflict("this version has that page already", code: "taken")
+  }
+
+  id
+}
 
 fn add(editor: Editor, request: Request, version: Str, new: NewPage) -> Response {
   page = Page { path: new.path, body: body.parse(new.text) }
   database.write(request, editor.caller, (state, tx) => {
-    state.save_page(version, tx.new_id(), page)
+    id = shared_id(state, version, new) else tx.new_id()
+    state.save_page(version, id, page)
+    state.page_ids.put(page.path, id)
     Created(heading(page)).respond()
   })
 }
@@ -73,6 +94,18 @@ fn revise(
     current.body.check_revision(revised.revision)
     page = Page { ..current, body: new_body }
     state.save_page(version, id, page)
+    http.json_of(200, heading(page))
+  })
+}
+
+data Rename is Json { from: Text, to: PagePath }
+
+fn rename(editor: Editor, request: Request, version: Str, paths: Rename) -> Response {
+  database.write(request, editor.caller, (state, _) => {
+    (id, current) = error.found(state.page_at(version, paths.from))
+    page = Page { ..current, path: paths.to }
+    state.save_page(version, id, page)
+    state.page_ids.put(page.path, id)
     http.json_of(200, heading(page))
   })
 }

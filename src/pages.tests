@@ -1,5 +1,7 @@
 import server/scenarios { anonymous }
-import ./scenes { add_page, add_version, admin, member, page_text, read_page, revise_page }
+import ./scenes {
+  add_page, add_version, admin, member, page_text, read_page, rename_page, revise_page,
+}
 
 with scenarios
 
@@ -62,6 +64,39 @@ test "a retired version can be read but not edited" {
     expect add_page(ada, "1", "a.md", "").text_at("error") == "retired"
     expect revise_page(ada, "1", "guide/install.md", "Hi").text_at("error") == "retired"
     expect ada.delete("/versions/1/pages/guide/install.md").text_at("error") == "retired"
+    expect rename_page(ada, "1", "guide/install.md", "a.md").text_at("error") == "retired"
     expect page_text("1", "guide/install.md") == "Hello\n"
+  })
+}
+
+test "a copy of a version has its pages, and changes apart from it" {
+  with_one_page(() => {
+    ada = admin()
+    expect scenes.copy_version(ada, "1", "2").status() == 201
+    expect scenes.copy_version(ada, "3", "3").status() == 400
+    expect rename_page(ada, "2", "guide/install.md", "setup.md").status() == 200
+    expect page_text("2", "setup.md") == "Hello\n"
+    expect read_page("2", "guide/install.md").status() == 404
+    expect page_text("1", "guide/install.md") == "Hello\n"
+  })
+}
+
+test "a rename never replaces another page" {
+  with_one_page(() => {
+    _ = add_page(admin(), "1", "about.md", "About")
+    expect rename_page(admin(), "1", "guide/install.md", "about.md").text_at("error") == "taken"
+  })
+}
+
+test "a version can't have one page twice" {
+  with_one_page(() => {
+    twin = `{"path":"b.md","text":"","same_as":{"version":"1","path":"guide/install.md"}}`
+    expect admin().post("/versions/1/pages", twin).text_at("error") == "taken"
+    expect admin().post("/versions/1/pages", twin.replace("guide", "none")).status() == 400
+
+    // A new page at a renamed page's old path is a different page.
+    _ = rename_page(admin(), "1", "guide/install.md", "setup.md")
+    expect add_page(admin(), "1", "guide/install.md", "New").status() == 201
+    expect page_text("1", "setup.md") == "Hello\n"
   })
 }

@@ -50,3 +50,12 @@ pub fn revise_page(editor: TestClient, version: Str, path: Str, text: Str) -> Re
   revised = json.object().put("revision", read_page(version, path).text_at("revision"))
   editor.put("/versions/{version}/pages/{path}", revised.put("text", text).finish())
 }
+
+pub fn copy_version(editor: TestClient, original: Str, name: Str) -> Reply {
+  editor.post("/versions", json.object().put("name", name).put("copy_of", original).finish())
+}
+
+pub fn rename_page(editor: TestClient, version: Str, from: Str, to: Str) -> Reply {
+  paths = json.object().put("from", from).put("to", to)
+  editor.post("/versions/{version}/renames", paths.finish())
+}

@@ -44,8 +44,11 @@ PageIndexes is store.Indexes<(Text, Text), Page> {
 pub type State {
   pub versions: store.Table<Text, Version> = store.Table(),  // by name
 
-  // By version and page id.
+  // By version and page id. A page has the same id in every version, whatever its path is there.
   pub pages: store.Table<(Text, Text), Page, store.InMemory, PageIndexes> = store.Table(),
+
+  // The id of the page that was last given each path, in any version.
+  pub page_ids: store.Table<Text, Text> = store.Table(),
 }
 
 pub State is store.Tables
@@ -65,6 +68,14 @@ pub fn State.check_supported(self, version: Str) {
 pub fn State.page_at(self, version: Str, path: Str) -> (Text, Page)? {
   ((_, id), page) = try @pages.find(it => it.path, (version, path))
   (id, page)
+}
+
+// Returns the page of `version` that stands for this page of `source`. That's the one with its id,
+// or else the one at its path, unless `source` has that as a different page.
+pub fn State.counterpart(self, version: Str, source: Str, id: Str, path: Str) -> (Text, Page)? {
+  if @pages.get((version, id)) is some(page) { return (id, page) }
+  (other_id, other) = try @page_at(version, path)
+  if @pages.has((source, other_id)) { none } else { (other_id, other) }
 }
 
 // Adds or replaces a page.
@@ -89,7 +100,7 @@ pub State is saved_state.Stored {
   // This runs after every change, whichever route made it. If a rule is broken, nothing is saved.
   fn rules(before: State, after: State, edit tx: Tx) {
     // A new table won't compile until it's listed here.
-    State { versions, pages } = after
+    State { versions, pages, page_ids: _ } = after
 
     stays_retired = versions.all_old_rows(before.versions, version => version.is_supported())
     tx.guard_rule("a retired version stays retired", stays_retired)

@@ -56,3 +56,22 @@ test "a version has a quota of pages and of bytes" {
 
   expect state.save_page("new", "p", page("a")) fails error.Error { status: 409, .. }
 }
+
+test "a page is found by its id, and then by its path" {
+  var state = State {}
+  for (version, id, path) in [
+    ("source", "a", "setup"),
+    ("source", "b", "history"),
+    ("renamed", "a", "install"),
+    ("renamed", "c", "setup"),
+    ("unlinked", "d", "setup"),
+    ("reused", "b", "setup"),
+  ] {
+    state.pages.put((version, id), Page { path, body: body.parse("") })
+  }
+
+  expect state.counterpart("renamed", "source", "a", "setup") is some(("a", _))
+  expect state.counterpart("unlinked", "source", "a", "setup") is some(("d", _))
+  expect state.counterpart("reused", "source", "a", "setup") is none
+  expect state.counterpart("empty", "source", "a", "setup") is none
+}

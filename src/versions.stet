@@ -36,7 +36,8 @@ fn list(_: Anyone, request: Request) -> VersionList {
   })
 }
 
-data NewVersion is Json { name: VersionName }
+// A copy starts with the other version's pages, and with no corrections.
+data NewVersion is Json { name: VersionName, copy_of: Text? = none }
 
 fn add(editor: Editor, request: Request, new: NewVersion) -> Response {
   database.write(request, editor.caller, (state, tx) => {
@@ -44,6 +45,13 @@ fn add(editor: Editor, request: Request, new: NewVersion) -> Response {
     supported = state.versions.all().values().count(version => version.is_supported())
     if supported >= max_supported or state.versions.size() >= max_versions {
       fail error.conflict("there are too many versions", code: "over_quota")
+    }
+
+    if new.copy_of is some(original) {
+      _ = error.check_field("copy_of", state.versions.get(original), "isn't a version")
+      for ((_, id), page) in state.pages.all().under(original).to_list() {
+        state.pages.insert((new.name, id), page)
+      }
     }
 
     version = Version { created_at: tx.now }
