@@ -1,0 +1,66 @@
+// Replacing runs of items in a list. The items are a page's lines, or a passage's words.
+import diff
+
+// Replaces `removed`, which begins at index `start`, with `added`.
+pub data Edit { start: Size, removed: List<Text>, added: List<Text> }
+
+pub fn Edit.end(self) -> Int { @start + @removed.size }
+
+// Whether the edits are in order, don't overlap, and each removes just what's there.
+pub fn fit(edits: [Edit], items: [Text]) -> Bool {
+  edits.all(one => one.end() <= items.size and items[one.start..one.end()] == one.removed)
+    and (every i in 1..edits.size { edits[i - 1].end() <= edits[i].start })
+}
+
+// Where the text that follows these edits begins.
+spec fn resume_at(edits: [Edit]) -> Int {
+  if edits.last() is some(one) { one.start + one.removed.size } else { 0 }
+}
+
+// The items up to the end of the last edit: the original's between the edits, and each edit's own.
+spec fn edited_part(items: [Text], edits: [Edit]) -> [Text] {
+  one = edits.last() else return []
+  earlier = edits[..edits.size - 1]
+  if not (resume_at(earlier) <= one.start <= items.size) { return [] }
+  edited_part(items, earlier) + items[resume_at(earlier)..one.start] + one.added
+}
+
+pub fn apply(items: [Text], edits: [Edit]) -> List<Text> {
+  require fit(edits, items)
+
+  // Everything outside the edits is kept as it was, in order, and nothing else is added.
+  claim result == edited_part(items, edits) + items[resume_at(edits)..]
+
+  var edited = List<Text>(), done = 0
+  for at, one in edits {
+    invariant done == resume_at(edits[..at]) and edited == edited_part(items, edits[..at])
+
+    edited.extend(items[done..one.start])
+    edited.extend(one.added)
+    done = one.end()
+  }
+
+  edited.extend(items[done..])
+  edited
+}
+
+// Returns the edits that turn `before` into `after`. No two of them touch.
+pub fn between(before: [Text], after: [Text]) -> List<Edit> {
+  var found = List<Edit>(), passed = 0
+  for run in diff.items(before, after).chunks_by(change => change is :same(_, _)) {
+    var one = Edit { start: passed, removed: [], added: [] }
+    for change in run {
+      match change {
+        :same(_, _) => {}
+        :removed(at) => one.removed.push(before[at])
+        :added(at) => one.added.push(after[at])
+      }
+
+      if change is not :added(_) { passed += 1 }
+    }
+
+    if run[0] is not :same(_, _) { found.push(one) }
+  }
+
+  found
+}
