@@ -1,0 +1,50 @@
+fn lines(text: Str) -> List<Text> { text.lines().map(line => copy line) }
+
+fn merged(before: Str, after: Str, target: Str) -> Text? {
+  merge(lines(before), lines(after), lines(target)).map(found => found.join("\n"))
+}
+
+test "the target keeps its own wording, indentation and line breaks" {
+  (before, after) = ("In 3.0 the defualt port is 80.", "In 3.0 the default port is 80.")
+  expect merged(before, after, before) == after
+  expect merged(before, after, "In 2.1 the defualt port is 81.") == "In 2.1 the default port is 81."
+  expect merged(before, after, "  In 3.0 the\n  defualt port") == "  In 3.0 the\n  default port"
+  expect merged("Teh end", "The end", "    Teh end is near") == "    The end is near"
+}
+
+test "words are added and removed" {
+  expect merged("It is safe here", "It is not safe here", "It is safe now") == "It is not safe now"
+  expect merged("Run the the tool now", "Run the tool now", "Run the the tool") == "Run the tool"
+  expect merged("Stop it", "Stop it.\nThen wait.", "Now stop it") == "Now stop it.\nThen wait."
+  expect merged("Remove this", "", "Remove  this") is none
+}
+
+test "a change isn't made if its words or their neighbors differ" {
+  (before, after) = ("Wait 30 seconds", "Wait 60 seconds")
+  for target in [
+    "Wait 45 seconds",
+    "Wait 30 minutes",
+    "Wait 300 seconds",
+    "Sleep 30 seconds",
+    after,
+  ] {
+    expect merged(before, after, target) is none
+  }
+
+  expect merged("Use version 2", "Use version 3", "Use version 2.5") is none
+  expect merged("Stop it", "Stop it.", "Stop it.") is none
+}
+
+test "a change that could be in two places in the passage isn't made" {
+  expect merged("Use teh tool", "Use the tool", "Use teh tool, or Use teh tool") is none
+  expect merged("a teh b, a teh b", "a teh b, a the b", "a teh b") is none
+}
+
+test "a change of white space alone is made only where that space is the same" {
+  expect merged("key:  one two", "key: one two", "key:  one three") == "key: one three"
+  expect merged("key:  one two", "key: one two", "key: one three") is none
+}
+
+test "changes aren't made if the target has them in another order" {
+  expect merged("a x b, c y d", "a X b, c Y d", "c y d, a x b") is none
+}
