@@ -1,0 +1,152 @@
+// Looking for a passage of one page in another. This only measures the places where it could be,
+// and carry.stet decides among them.
+import ./words { Bag }
+
+// How many lines on each side of a passage are compared, not counting blank ones.
+const context_size = 3
+
+// How far from a match those lines are looked for, since others may have come between.
+const context_reach = 5
+
+// This many words in common are unlikely to be chance. So are half as many in the lines around.
+const distinctive = 6
+
+// Some lines, with those around them. `above` and `below` both begin with the nearest. If `lines`
+// has no words, the passage is a gap: the place where lines were added or removed.
+pub data Passage { lines: List<Text>, above: List<Text>, below: List<Text> }
+
+fn nearest(lines: [Text]) -> List<Text> {
+  var kept = List<Text>(), filled = 0
+  for line in lines {
+    if filled == context_size { break }
+    kept.push(line)
+    if not line.is_blank() { filled += 1 }
+  }
+
+  kept
+}
+
+pub fn cut(page: [Text], start: Int, end: Int) -> Passage {
+  Passage {
+    lines: copy page[start..end],
+    above: nearest(page[..start].reversed()),
+    below: nearest(page[end..]),
+  }
+}
+
+// Lines `start..end` of a page could be the passage. Of the words in the passage and around it,
+// `agreed` are found there and `misses` aren't, so a perfect match has no misses. It's solid if
+// enough agrees that it's unlikely to be some other passage.
+pub data Match { start: Size, end: Size, agreed: Int, misses: Int, is_solid: Bool }
+
+// A page, ready to be searched. `filled` has the lines that aren't blank, and `filled_before[i]`
+// says how many of those come before line i.
+pub type Haystack { bags: List<Bag>, filled: List<Bag>, filled_before: List<Int> }
+
+pub fn Haystack.new(page: [Text]) -> Haystack {
+  bags = page.map(line => Bag(line))
+  var filled_before: List<Int> = [0]
+  for at, bag in bags {
+    filled_before.push(filled_before[at] + if bag.is_blank() { 0 } else { 1 })
+  }
+
+  Haystack { filled: bags.filter(bag => not bag.is_blank()), bags, filled_before }
+}
+
+// One side of a passage, compared with a page. `step` is -1 above the passage and 1 below it.
+// `scores[n][k]` is how well the side's nth filled line agrees with the page's kth.
+type Side { step: Int, blanks: Int, size: Int, scores: List<List<Int>> }
+
+fn Side.new(context: [Text], step: Int, page: Haystack) -> Side {
+  filled = context.map(line => Bag(line)).filter(bag => not bag.is_blank())
+  Side {
+    step,
+    blanks: context.find_where(line => not line.is_blank()) else context.size,
+    size: filled.sum(bag => bag.size()),
+    scores: filled.map(bag => page.filled.map(other => words.agreement(bag, other))),
+  }
+}
+
+// Returns the index in `page.filled` of the nearest line on this side of `edge`.
+fn Side.neighbor(self, page: Haystack, edge: Int) -> Int {
+  page.filled_before[edge] + min(@step, 0)
+}
+
+// A line that's nearer or further than it was counts for half.
+fn Side.agreed(self, page: Haystack, edge: Int) -> Int {
+  var total = 0
+  for place, scores in @scores {
+    var best = 0
+    for distance in 0..context_reach {
+      score = scores.get(@neighbor(page, edge) + @step * distance) else break
+      best = max(best, if distance == place { score } else { score / 2 })
+    }
+
+    total += best
+  }
+
+  total
+}
+
+// Whether what's right beside `edge` is what was beside the passage: a similar line after as many
+// blank ones, or the end of the page.
+fn Side.touches(self, page: Haystack, edge: Int) -> Bool {
+  neighbor = @neighbor(page, edge)
+  scores = @scores.first() else return page.filled.get(neighbor) is none
+  past_blanks = edge + @step * @blanks
+  scores.get(neighbor) is some(score)
+    and score > 0
+    and page.filled_before.get(past_blanks) == some(page.filled_before[edge])
+    and page.bags.get(past_blanks + min(@step, 0)) is some(bag)
+    and not bag.is_blank()
+}
+
+type Surroundings { above: Side, below: Side }
+
+fn Surroundings.agreed(self, page: Haystack, start: Int, end: Int) -> Int {
+  @above.agreed(page, start) + @below.agreed(page, end)
+}
+
+// Measures lines `start..end`, which agree by `own` with a passage that has `size` words.
+fn Surroundings.measure(self, page: Haystack, start: Int, end: Int, own: Int, size: Int) -> Match {
+  around = @agreed(page, start, end)
+  agreed = own + around
+  misses = size + @above.size + @below.size - agreed
+  is_distinctive = agreed >= distinctive and (own == size or 2 * around >= distinctive)
+  Match { start, end, agreed, misses, is_solid: agreed >= misses or is_distinctive }
+}
+
+// A gap has no words of its own, so it's solid only if both of its neighbors are there.
+fn Surroundings.measure_gap(self, page: Haystack, start: Int, end: Int) -> Match? {
+  if page.filled_before[start] != page.filled_before[end] { return none }
+  (has_above, has_below) = (@above.touches(page, start), @below.touches(page, end))
+  if not has_above and not has_below { return none }
+  found = @measure(page, start, end, 0, 0)
+  if has_above and has_below { return found }
+  if found.agreed > 0 { Match { ..found, is_solid: false } } else { none }
+}
+
+// Returns each place where most of the passage's words are, line for line.
+pub fn search(passage: Passage, page: Haystack) -> List<Match> {
+  bags = passage.lines.map(line => Bag(line))
+  size = bags.sum(bag => bag.size())
+  around = Surroundings {
+    above: Side(passage.above, -1, page),
+    below: Side(passage.below, 1, page),
+  }
+
+  var found = List<Match>()
+  for start in 0..=page.bags.size - bags.size {
+    end = start + bags.size
+    if size == 0 {
+      if around.measure_gap(page, start, end) is some(gap) { found.push(gap) }
+      continue
+    }
+
+    var own = 0
+    for at, bag in bags { own += words.agreement(bag, page.bags[start + at]) }
+    if own > 0 { found.push(around.measure(page, start, end, own, size)) }
+  }
+
+  found
+}
