@@ -1,5 +1,4 @@
-// Each "|" ends a line.
-fn lines(text: Str) -> List<Text> { text.split('|').map(line => copy line) }
+import ./samples { lines }
 
 const source = "Install|Fetch the archive||Run teh installer now||Then reboot"
 
