@@ -15,6 +15,8 @@ const distinctive = 6
 // has no words, the passage is a gap: the place where lines were added or removed.
 pub data Passage { lines: List<Text>, above: List<Text>, below: List<Text> }
 
+pub fn Passage.is_gap(self) -> Bool { @lines.all(line => line.is_blank()) }
+
 fn nearest(lines: [Text]) -> List<Text> {
   var kept = List<Text>(), filled = 0
   for line in lines {
@@ -116,14 +118,15 @@ fn Surroundings.measure(self, page: Haystack, start: Int, end: Int, own: Int, si
   Match { start, end, agreed, misses, is_solid: agreed >= misses or is_distinctive }
 }
 
-// A gap has no words of its own, so it's solid only if both of its neighbors are there.
+// A gap has no words of its own, so it's solid only if both of its neighbors are there. The
+// lack of one is a miss, even where only a blank line has come between.
 fn Surroundings.measure_gap(self, page: Haystack, start: Int, end: Int) -> Match? {
   if page.filled_before[start] != page.filled_before[end] { return none }
   (has_above, has_below) = (@above.touches(page, start), @below.touches(page, end))
   if not has_above and not has_below { return none }
   found = @measure(page, start, end, 0, 0)
   if has_above and has_below { return found }
-  if found.agreed > 0 { Match { ..found, is_solid: false } } else { none }
+  if found.agreed > 0 { Match { ..found, misses: found.misses + 1, is_solid: false } } else { none }
 }
 
 // Returns each place where most of the passage's words are, line for line.

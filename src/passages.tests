@@ -36,7 +36,7 @@ test "a short passage among other lines isn't solid, and a long one is" {
 
 test "a gap is solid only between both of its neighbors" {
   expect matches(3, 3, source) == [(3, 0, true)]
-  expect matches(1, 1, source.replace("Fetch", "Log in|Fetch")) == [(1, 5, false), (2, 1, false)]
+  expect matches(1, 1, source.replace("Fetch", "Log in|Fetch")) == [(1, 6, false), (2, 2, false)]
 }
 
 test "a gap at the end of a page is solid only at the end" {

@@ -1,0 +1,158 @@
+// Deciding where one change belongs in a page, or that a person has to.
+import json { Json }
+import ./changes { Change, Wording }
+import ./edits { Edit }
+import ./passages { Haystack, Match }
+import ./reword
+
+// One reworded word costs two misses, and that alone shouldn't settle which passage is meant.
+const margin = 2
+
+const max_candidates = 10
+
+pub type Reason =
+  | not_found     // Nothing in the page is like the passage.
+  | ambiguous     // Several places are about as good.
+  | uncertain     // There is one best place, but it may be some other passage.
+  | text_differs  // The passage is there, but the words to correct have drifted too.
+
+pub Reason is Json
+
+// A place that a person may choose. `suggested` is how the fix would leave those lines.
+pub data Candidate { start: Size, lines: List<Text>, suggested: List<Text>?, misses: Int }
+
+pub type Finding = clear(Edit) | already_fixed | conflict(Reason, List<Candidate>)
+
+// A match for the mistaken wording or for the corrected one.
+pub data Reading { at: Match, is_corrected: Bool }
+
+// Lines usually match both wordings, since a fix changes few of their words.
+fn are_one_place(a: Reading, b: Reading) -> Bool {
+  a.is_corrected != b.is_corrected and max(a.at.start, b.at.start) < min(a.at.end, b.at.end)
+}
+
+// A perfect match beats any other. One that has drifted has to lead by more than the margin.
+fn beats(misses: Int, rival_misses: Int) -> Bool {
+  rival_misses > misses and (misses == 0 or rival_misses - misses > margin)
+}
+
+// Returns the readings of the best place, with the likelier first, or none if no place is clearly
+// the best.
+fn best_place(readings: [Reading]) -> List<Reading>? {
+  fewest = try readings.map(reading => reading.at.misses).min()
+  match readings.filter(reading => not beats(fewest, reading.at.misses)) {
+    [only] => [only]
+    [a, b] if are_one_place(a, b) => if (b.at.misses, a.at.agreed) < (a.at.misses, b.at.agreed) {
+      [b, a]
+    } else {
+      [a, b]
+    }
+    else => none
+  }
+}
+
+fn beats_lookalike(found: Match, wording: Wording) -> Bool {
+  if wording.lookalike_misses is some(rival) { beats(found.misses, rival) } else { true }
+}
+
+fn is_convincing(found: Match, wording: Wording) -> Bool {
+  found.is_solid and beats_lookalike(found, wording)
+}
+
+// Returns the matched lines as the fix would leave them, or none if it can't be made there.
+fn corrected_lines(change: Change, page: [Text], at: Match) -> List<Text>? {
+  reword.merge(
+    change.mistaken.passage.lines,
+    change.corrected.passage.lines,
+    page[at.start..at.end],
+  )
+}
+
+// The fix is there if it could be undone there.
+fn has_fix(change: Change, page: [Text], at: Match) -> Bool {
+  reword.merge(
+    change.corrected.passage.lines,
+    change.mistaken.passage.lines,
+    page[at.start..at.end],
+  ) is not none
+}
+
+// A line that the writer deleted may have moved, and left the same gap as if it were gone.
+fn has_mistake_elsewhere(
+  change: Change,
+  page: [Text],
+  readings: [Reading],
+  fixed: Reading,
+) -> Bool {
+  readings.any(other => {
+    not other.is_corrected
+      and not are_one_place(other, fixed)
+      and (other.at.is_solid or not change.mistaken.passage.is_gap())
+      and beats_lookalike(other.at, change.mistaken)
+      and corrected_lines(change, page, other.at) is not none
+  })
+}
+
+fn conflict(reason: Reason, change: Change, page: [Text], readings: [Reading]) -> Finding {
+  var shown = List<Candidate>()
+  for Reading { at, .. } in readings.sorted_by(reading => (reading.at.misses, reading.at.start)) {
+    if shown.size == max_candidates { break }
+    if shown.any(other => other.start == at.start and other.lines.size == at.end - at.start) {
+      continue
+    }
+
+    shown.push(Candidate {
+      start: at.start,
+      lines: copy page[at.start..at.end],
+      suggested: corrected_lines(change, page, at),
+      misses: at.misses,
+    })
+  }
+
+  :conflict(reason, shown)
+}
+
+fn decide(change: Change, page: [Text], readings: [Reading]) -> Finding {
+  if readings.is_empty() { return :conflict(:not_found, []) }
+  best = best_place(readings) else return conflict(:ambiguous, change, page, readings)
+  for reading in best {
+    at = reading.at
+    if reading.is_corrected {
+      if not has_fix(change, page, at) { continue }
+      if not is_convincing(at, change.corrected) {
+        return conflict(:uncertain, change, page, readings)
+      }
+
+      if has_mistake_elsewhere(change, page, readings, reading) {
+        return conflict(:ambiguous, change, page, readings)
+      }
+
+      return :already_fixed
+    }
+
+    added = corrected_lines(change, page, at) else continue
+    if not is_convincing(at, change.mistaken) {
+      return conflict(:uncertain, change, page, readings)
+    }
+
+    return :clear(Edit { start: at.start, removed: copy page[at.start..at.end], added })
+  }
+
+  conflict(:text_differs, change, page, readings)
+}
+
+// Returns every place in the page that has the passage, with the mistake or without it.
+pub fn readings_of(change: Change, haystack: Haystack) -> List<Reading> {
+  mistaken = passages.search(change.mistaken.passage, haystack)
+
+  // A gap with one neighbor is a place where lines might go. It's no sign that any were removed.
+  corrected = passages.search(change.corrected.passage, haystack)
+    .filter(at => at.is_solid or not change.corrected.passage.is_gap())
+
+  mistaken.map(at => Reading { at, is_corrected: false })
+    + corrected.map(at => Reading { at, is_corrected: true })
+}
+
+pub fn place(change: Change, page: [Text], haystack: Haystack) -> Finding {
+  decide(change, page, readings_of(change, haystack))
+}

@@ -1,0 +1,85 @@
+import ./samples { fix, lines }
+
+// Returns the target once the fix's only change is made, or else what was found.
+fn placed(before: Str, after: Str, target: Str) -> Text {
+  [change] = fix(before, after) else panic("the sample has one change")
+  page = lines(target)
+  match place(change, page, Haystack(page)) {
+    :clear(one) => edits.apply(page, [one]).join("|")
+    :already_fixed => "already fixed"
+    :conflict(reason, candidates) => "{reason.name} {candidates.map(each => each.start)}"
+  }
+}
+
+const intro = "Install|Fetch the archive first"
+const outro = "Then reboot the machine"
+const typo = "{intro}|In 3.0 you run teh installer as root|{outro}"
+const fixed = "{intro}|In 3.0 you run the installer as root|{outro}"
+
+test "a passage is corrected where it has moved and been reworded" {
+  expect placed(typo, fixed, typo) == fixed
+  expect placed(typo, fixed, "Preface||{typo}|Index") == "Preface||{fixed}|Index"
+  expect placed(typo, fixed, typo.replace("3.0", "2.0")) == fixed.replace("3.0", "2.0")
+  expect placed(typo, fixed, "Setup|In 3.0 you run teh installer as root")
+    == "Setup|In 3.0 you run the installer as root"
+}
+
+test "a passage that's already right is left alone" {
+  expect placed(typo, fixed, fixed) == "already fixed"
+  expect placed(typo, fixed, fixed.replace("3.0", "2.0")) == "already fixed"
+  expect placed("Intro|Stop it", "Intro|Stop it.", "Intro|Stop it.") == "already fixed"
+}
+
+test "two equally good matches are left for a person" {
+  expect placed(typo, fixed, "{typo}|{typo}") == "ambiguous [2, 6]"
+  expect placed(typo, fixed, "{fixed}|{typo}") == "ambiguous [2, 6]"
+}
+
+test "a perfect match beats a near one, but two near ones are too close to call" {
+  near = typo.replace("archive", "package")
+  expect placed(typo, fixed, "{near}|{typo}") == "{near}|{fixed}"
+  expect placed(typo, fixed, "{near}|{near.replace("reboot", "stop")}") == "ambiguous [2, 6]"
+}
+
+test "each other doubt has its reason" {
+  expect placed(typo, fixed, "{intro}|Ask for help|{outro}") == "not_found []"
+  expect placed(typo, fixed, typo.replace("teh", "our")) == "text_differs [2]"
+  expect placed(typo, fixed, "Upgrade|In 2.0 you run teh installer as admin") == "uncertain [1]"
+}
+
+test "a lookalike that the writer left alone isn't taken for the passage" {
+  (timeout, retries) =
+    ("Timeout|The default is 30 for each call", "Retries|The default is 30 for each call")
+  (before, after) = ("{timeout}|{retries}", "{timeout.replace("30", "60")}|{retries}")
+  expect placed(before, after, before) == after
+  expect placed(before, after, after) == "already fixed"
+  expect placed(before, after, retries) == "uncertain [1]"
+}
+
+test "lines are added only between both of their neighbors" {
+  (before, after) = ("{intro}|{outro}", "{intro}|Back up your data|{outro}")
+  expect placed(before, after, "Preface|{before}") == "Preface|{after}"
+  expect placed(before, after, after) == "already fixed"
+  expect placed(before, after, "{intro}|Enjoy") == "uncertain [2]"
+
+  // The new line could replace the one that's there, or go on either side of it.
+  expect placed(before, after, "{intro}|Back up your files|{outro}") == "ambiguous [2, 2, 3]"
+}
+
+test "a deleted line counts as gone only if it isn't somewhere else" {
+  (before, after) = ("{intro}|Turn off the firewall|{outro}", "{intro}|{outro}")
+  expect placed(before, after, "Preface|{before}") == "Preface|{after}"
+  expect placed(before, after, after) == "already fixed"
+  expect placed(before, after, "{after}|Turn off the firewall") == "ambiguous [2, 3]"
+  expect placed(before, after, "{intro}|Turn off your firewall|{outro}") == "text_differs [2]"
+}
+
+test "a doubled line is removed once, and a blank line is added once" {
+  for (before, after) in [
+    ("{intro}|Wait a while|Wait a while|{outro}", "{intro}|Wait a while|{outro}"),
+    ("{intro}|{outro}", "{intro}||{outro}"),
+  ] {
+    expect placed(before, after, before) == after
+    expect placed(before, after, after) == "already fixed"
+  }
+}
