@@ -15,11 +15,14 @@ pub type Reason =
   | ambiguous     // Several places are about as good.
   | uncertain     // There is one best place, but it may be some other passage.
   | text_differs  // The passage is there, but the words to correct have drifted too.
+  | overlaps      // Two of the fix's changes claim the same lines.
+  | repeats       // The fix would apply again after it was made.
 
 pub Reason is Json
 
-// A place that a person may choose. `suggested` is how the fix would leave those lines.
-pub data Candidate { start: Size, lines: List<Text>, suggested: List<Text>?, misses: Int }
+// A place that a person may choose, of which the best are listed first.
+// `suggested` is how the fix would leave those lines.
+pub data Candidate { start: Size, lines: List<Text>, suggested: List<Text>? }
 
 pub type Finding = clear(Edit) | already_fixed | conflict(Reason, List<Candidate>)
 
@@ -105,7 +108,6 @@ fn conflict(reason: Reason, change: Change, page: [Text], readings: [Reading]) -
       start: at.start,
       lines: copy page[at.start..at.end],
       suggested: corrected_lines(change, page, at),
-      misses: at.misses,
     })
   }
 

@@ -1,0 +1,51 @@
+// Carrying a whole fix into one page. Either every change is placed, or none is.
+import ./changes { Change }
+import ./edits { Edit }
+import ./passages { Haystack }
+import ./placing { Candidate, Finding, Reason }
+
+// A conflict has a finding for each of the fix's changes, in order.
+pub type Outcome = draft(List<Edit>) | already_fixed | conflict(List<Finding>)
+
+fn findings_in(fix: [Change], page: [Text]) -> List<Finding> {
+  haystack = Haystack(page)
+  fix.map(change => placing.place(change, page, haystack))
+}
+
+// The passages may be in another order than in the writer's page.
+fn clear_edits(findings: [Finding]) -> List<Edit> {
+  findings
+    .filter_map(finding => if finding is :clear(one) { some(one) } else { none })
+    .sorted_by(one => (one.start, one.removed.size))
+}
+
+// Leaves the clear findings for a person too.
+fn doubted(findings: [Finding], reason: Reason) -> List<Finding> {
+  findings.map(finding => match finding {
+    :clear(one) => Finding.conflict(reason, [
+      Candidate { start: one.start, lines: one.removed, suggested: one.added },
+    ])
+    :already_fixed | :conflict(_, _) => finding
+  })
+}
+
+fn outcome_of(findings: [Finding], page: [Text]) -> Outcome {
+  if findings.any(finding => finding is :conflict(_, _)) { return :conflict(findings) }
+  needed = clear_edits(findings)
+  if needed.is_empty() { return :already_fixed }
+  if edits.fit(needed, page) { :draft(needed) } else { :conflict(doubted(findings, :overlaps)) }
+}
+
+pub fn carry(fix: [Change], page: [Text]) -> Outcome {
+  findings = findings_in(fix, page)
+  outcome = outcome_of(findings, page)
+  :draft(needed) = outcome else return outcome
+
+  // If the fix would apply again to its own result, there's no telling that it isn't there already.
+  edited = edits.apply(page, needed)
+  if outcome_of(findings_in(fix, edited), edited) is :draft(_) {
+    return :conflict(doubted(findings, :repeats))
+  }
+
+  outcome
+}
