@@ -42,8 +42,15 @@ pub fn cut(page: [Text], start: Int, end: Int) -> Passage {
 pub data Match { start: Size, end: Size, agreed: Int, misses: Int, is_solid: Bool }
 
 // A page, ready to be searched. `filled` has the lines that aren't blank, and `filled_before[i]`
-// says how many of those come before line i.
-pub type Haystack { bags: List<Bag>, filled: List<Bag>, filled_before: List<Int> }
+// says how many of those come before line i. `stream` has all of the words in order, and `line_of`
+// has the line that each is on.
+pub type Haystack {
+  bags: List<Bag>,
+  filled: List<Bag>,
+  filled_before: List<Int>,
+  stream: List<u64>,
+  line_of: List<Size>,
+}
 
 pub fn Haystack.new(page: [Text]) -> Haystack {
   bags = page.map(line => Bag(line))
@@ -52,7 +59,13 @@ pub fn Haystack.new(page: [Text]) -> Haystack {
     filled_before.push(filled_before[at] + if bag.is_blank() { 0 } else { 1 })
   }
 
-  Haystack { filled: bags.filter(bag => not bag.is_blank()), bags, filled_before }
+  var stream = List<u64>(), line_of = List<Size>()
+  for at, line in page {
+    stream.append(words.of_line(line))
+    line_of.grow_to(stream.size, at)
+  }
+
+  Haystack { filled: bags.filter(bag => not bag.is_blank()), bags, filled_before, stream, line_of }
 }
 
 // One side of a passage, compared with a page. `step` is -1 above the passage and 1 below it.
@@ -130,7 +143,7 @@ fn Surroundings.measure_gap(self, page: Haystack, start: Int, end: Int) -> Match
 }
 
 // Returns each place where most of the passage's words are, line for line.
-pub fn search(passage: Passage, page: Haystack) -> List<Match> {
+fn search_by_line(passage: Passage, page: Haystack) -> List<Match> {
   bags = passage.lines.map(line => Bag(line))
   size = bags.sum(bag => bag.size())
   around = Surroundings {
@@ -152,4 +165,56 @@ pub fn search(passage: Passage, page: Haystack) -> List<Match> {
   }
 
   found
+}
+
+// Returns each place that has the passage word for word, wherever its lines break. The lines around
+// such a place will have been wrapped anew too, so they're compared as one run of words.
+fn search_by_word(passage: Passage, page: Haystack) -> List<Match> {
+  wanted = passage.lines.flat_map(line => words.of_line(line))
+  if wanted.size < distinctive { return [] }
+  above = passage.above.flat_map(line => words.of_line(line).reversed())
+  below = passage.below.flat_map(line => words.of_line(line))
+  var found = List<Match>()
+  for first in 0..=page.stream.size - wanted.size {
+    last = first + wanted.size - 1
+    if page.stream[first] != wanted[0] or page.stream[first..=last] != wanted { continue }
+    around = page.run_of(above, first - 1, -1) + page.run_of(below, last + 1, 1)
+    found.push(Match {
+      start: page.line_of[first],
+      end: page.line_of[last] + 1,
+      agreed: wanted.size + around,
+      misses: above.size + below.size - around + 1,  // The other line breaks count as one.
+      is_solid: true,
+    })
+  }
+
+  found
+}
+
+// Returns how many of the first of `wanted` the page has, going by `step` from its word `from`.
+fn Haystack.run_of(self, wanted: [u64], from: Int, step: Int) -> Int {
+  for count, word in wanted {
+    if @stream.get(from + step * count) != some(word) { return count }
+  }
+
+  wanted.size
+}
+
+// Returns each place where the passage could be.
+pub fn search(passage: Passage, page: Haystack) -> List<Match> {
+  by_line = search_by_line(passage, page)
+  spans = Set.of(by_line.map(found => (found.start, found.end)))
+  rewrapped = search_by_word(passage, page).filter(found => not spans.has((found.start, found.end)))
+
+  // Part of a rewrapped passage is often like the whole, and mustn't be taken for a second place.
+  var misses_at: List<Int?> = List.filled(page.bags.size, none)
+  for found in rewrapped {
+    for line in found.start..found.end { misses_at[line] = found.misses }
+  }
+
+  rewrapped + by_line.filter(found => {
+    not misses_at[found.start..found.end].any(
+      misses => misses is some(fewer) and fewer <= found.misses
+    )
+  })
 }

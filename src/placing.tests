@@ -83,3 +83,25 @@ test "a doubled line is removed once, and a blank line is added once" {
     expect placed(before, after, after) == "already fixed"
   }
 }
+
+test "a paragraph that's wrapped differently is corrected, and keeps its line breaks" {
+  before = "When the download is done, you|run teh installer as root on each|host that you own."
+  for target in [
+    "When the download is|done, you run teh installer|as root on each host that|you own.",
+    "When the download is done, you run teh|installer as root on each host that you own.",
+    "When the download is done, you run teh installer as root on each host that you own.",
+  ] {
+    (after, wanted) = (before.replace("teh", "the"), target.replace("teh", "the"))
+    expect placed(before, after, target) == wanted
+    expect placed(before, after, wanted) == "already fixed"
+  }
+}
+
+test "two copies of a paragraph are equally good however each is wrapped" {
+  before = "When the download is done, you|run teh installer as root on each|host that you own."
+  narrow = "When the download is|done, you run teh installer|as root on each host that|you own."
+
+  // The last candidate is the end of the second copy, which is a little like the corrected line.
+  expect placed(before, before.replace("teh", "the"), "{before.replace("|", " ")}||{narrow}")
+    == "ambiguous [0, 3, 4]"
+}

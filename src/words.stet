@@ -39,16 +39,17 @@ fn hash(word: Str) -> u64 {
   sum
 }
 
-// A line's words, as sorted hashes. Marks are left out, or all the rows of a table would be alike.
-// But a line of nothing else, such as a code fence, counts as one word.
+// Returns the hashes of a line's words. Marks are left out, or all the rows of a table would be
+// alike. But a line of nothing else, such as a code fence, counts as one word.
+pub fn of_line(line: Str) -> List<u64> {
+  hashes = tokens(line).filter(token => kind(token) is :word).map(hash)
+  if hashes.is_empty() and not line.is_blank() { [hash(line.trim())] } else { hashes }
+}
+
+// A line's words, whatever their order.
 pub type Bag { hashes: List<u64> }
 
-pub fn Bag.new(line: Str) -> Bag {
-  var hashes = tokens(line).filter(token => kind(token) is :word).map(hash)
-  if hashes.is_empty() and not line.is_blank() { hashes.push(hash(line.trim())) }
-  hashes.sort()
-  Bag { hashes }
-}
+pub fn Bag.new(line: Str) -> Bag { Bag { hashes: of_line(line).sorted() } }
 
 pub fn Bag.size(self) -> Size { @hashes.size }
 
