@@ -36,7 +36,23 @@ fn outcome_of(findings: [Finding], page: [Text]) -> Outcome {
   if edits.fit(needed, page) { :draft(needed) } else { :conflict(doubted(findings, :overlaps)) }
 }
 
+fn readings_in(change: Change, page: [Text]) -> List<placing.Reading> {
+  placing.readings_of(change, Haystack(page))
+}
+
 pub fn carry(fix: [Change], page: [Text]) -> Outcome {
+  // If any of the fix's passages has two equally good matches, a person decides.
+  claim every change in fix {
+    if placing.has_tie(readings_in(change, page)) { result is :conflict(_) }
+  }
+
+  // A draft replaces only lines that are the best match for one of the fix's passages.
+  claim if result is :draft(made) {
+    edits.fit(made, page) and every one in made {
+      any change in fix { placing.is_at_best_match(one, readings_in(change, page)) }
+    }
+  }
+
   findings = findings_in(fix, page)
   outcome = outcome_of(findings, page)
   :draft(needed) = outcome else return outcome
@@ -48,4 +64,15 @@ pub fn carry(fix: [Change], page: [Text]) -> Outcome {
   }
 
   outcome
+}
+
+// Carrying a fix into the text that it has produced makes no draft.
+pub proof fn second_carry_changes_nothing(fix: [Change], page: [Text]) {
+  claim if carry(fix, page) returns first {
+    if first is :draft(made) {
+      if edits.apply(page, made) returns edited {
+        if carry(fix, edited) returns second { second is not :draft(_) }
+      }
+    }
+  }
 }

@@ -25,15 +25,40 @@ spec fn edited_part(items: [Text], edits: [Edit]) -> [Text] {
   edited_part(items, earlier) + items[resume_at(earlier)..one.start] + one.added
 }
 
+spec fn is_untouched(at: Int, edits: [Edit]) -> Bool {
+  every one in edits { at < one.start or at >= one.start + one.removed.size }
+}
+
+// Where the item at this index ends up, once the edits before it have been made.
+spec fn moved_to(at: Int, edits: [Edit]) -> Int {
+  one = edits.last() else return at
+  growth = if one.start + one.removed.size <= at { one.added.size - one.removed.size } else { 0 }
+  moved_to(at, edits[..edits.size - 1]) + growth
+}
+
 pub fn apply(items: [Text], edits: [Edit]) -> List<Text> {
   require fit(edits, items)
 
   // Everything outside the edits is kept as it was, in order, and nothing else is added.
   claim result == edited_part(items, edits) + items[resume_at(edits)..]
 
+  // No item is lost or altered unless an edit names it.
+  claim every index in 0..items.size {
+    if is_untouched(index, edits) { result.get(moved_to(index, edits)) == some(items[index]) }
+  }
+
   var edited = List<Text>(), done = 0
   for at, one in edits {
     invariant done == resume_at(edits[..at]) and edited == edited_part(items, edits[..at])
+    invariant every index in done..items.size {
+      moved_to(index, edits[..at]) == index - done + edited.size
+    }
+
+    invariant every index in 0..done {
+      if is_untouched(index, edits[..at]) {
+        edited.get(moved_to(index, edits[..at])) == some(items[index])
+      }
+    }
 
     edited.extend(items[done..one.start])
     edited.extend(one.added)

@@ -39,9 +39,48 @@ fn beats(misses: Int, rival_misses: Int) -> Bool {
   rival_misses > misses and (misses == 0 or rival_misses - misses > margin)
 }
 
+// Whether two readings are about different passages: they're matches for the same wording, or they
+// have no line in common.
+spec fn are_apart(a: Reading, b: Reading) -> Bool {
+  a.is_corrected == b.is_corrected or a.at.end <= b.at.start or b.at.end <= a.at.start
+}
+
+// Whether two different passages match equally well, and nothing matches better.
+pub spec fn has_tie(readings: [Reading]) -> Bool {
+  any i in 0..readings.size {
+    any j in 0..i {
+      are_apart(readings[i], readings[j])
+        and readings[i].at.misses == readings[j].at.misses
+        and every other in readings { readings[i].at.misses <= other.at.misses }
+    }
+  }
+}
+
+// Whether this reading is better than that of every other passage.
+spec fn stands_out(reading: Reading, readings: [Reading]) -> Bool {
+  readings.has(reading) and every other in readings {
+    if other != reading and are_apart(other, reading) { reading.at.misses < other.at.misses }
+  }
+}
+
+// Whether the edit replaces just the lines of the best match for the mistaken wording.
+pub spec fn is_at_best_match(one: Edit, readings: [Reading]) -> Bool {
+  any reading in readings {
+    not reading.is_corrected
+      and one.start == reading.at.start
+      and one.start + one.removed.size == reading.at.end
+      and stands_out(reading, readings)
+  }
+}
+
 // Returns the readings of the best place, with the likelier first, or none if no place is clearly
 // the best.
 fn best_place(readings: [Reading]) -> List<Reading>? {
+  claim if has_tie(readings) { result is none }
+  claim if result is some(best) {
+    every reading in best { stands_out(reading, readings) }
+  }
+
   fewest = try readings.map(reading => reading.at.misses).min()
   match readings.filter(reading => not beats(fewest, reading.at.misses)) {
     [only] => [only]
@@ -115,6 +154,9 @@ fn conflict(reason: Reason, change: Change, page: [Text], readings: [Reading]) -
 }
 
 fn decide(change: Change, page: [Text], readings: [Reading]) -> Finding {
+  claim if has_tie(readings) { result is :conflict(:ambiguous, _) }
+  claim if result is :clear(one) { is_at_best_match(one, readings) }
+
   if readings.is_empty() { return :conflict(:not_found, []) }
   best = best_place(readings) else return conflict(:ambiguous, change, page, readings)
   for reading in best {
