@@ -10,6 +10,7 @@ import server/http
 import server/members
 import server/saved_state
 import ./accounts
+import ./fixes
 import ./pages
 import ./roles
 import ./state { database }
@@ -19,6 +20,7 @@ fn add_routes(edit router: http.Router<Text>) {
   accounts.add_routes(edit router)
   versions.add_routes(edit router)
   pages.add_routes(edit router)
+  fixes.add_routes(edit router)
   router.health("/healthz", () => true)
 }
 

@@ -59,3 +59,53 @@ pub fn rename_page(editor: TestClient, version: Str, from: Str, to: Str) -> Repl
   paths = json.object().put("from", from).put("to", to)
   editor.post("/versions/{version}/renames", paths.finish())
 }
+
+pub const mistaken =
+  "# Install\n\nFetch the archive first.\nThen run teh installer as root.\nReboot when it ends.\n"
+
+pub const corrected = mistaken.replace("teh", "the")
+
+pub const drifted =
+  "# Setup\n\nLog in.\nFetch the archive first.\nThen run teh installer as admin.\n"
+
+// Starts a server that has six versions of one page. Version 1 is retired, 2 has the mistake twice,
+// 3 doesn't have it, 4 has renamed and reworded the page, and 5 and 6 are the same.
+pub fn with_manual(scene: fn()) {
+  with_server(() => {
+    ada = admin()
+    _ = add_version(ada, "1")
+    _ = add_page(ada, "1", "install.md", mistaken)
+    for version in 2..=6 { _ = copy_version(ada, "1", "{version}") }
+    _ = retire(ada, "1")
+    _ = revise_page(ada, "2", "install.md", mistaken.repeat(2))
+    _ = revise_page(ada, "3", "install.md", corrected)
+    _ = revise_page(ada, "4", "install.md", drifted)
+    _ = rename_page(ada, "4", "install.md", "setup.md")
+    scene()
+  })
+}
+
+pub fn fix_body(version: Str, path: Str, text: Str) -> Text {
+  json.object()
+    .put("version", version)
+    .put("path", path)
+    .put("revision", read_page(version, path).text_at("revision"))
+    .put("text", text)
+    .put("summary", "Corrected a typo")
+    .finish()
+}
+
+pub fn submit(writer: TestClient, version: Str, path: Str, text: Str) -> Reply {
+  writer.post("/fixes", fix_body(version, path, text))
+}
+
+pub fn submit_typo_fix(writer: TestClient) -> Reply { submit(writer, "6", "install.md", corrected) }
+
+// Returns each version of a fix with its status, as in "5 draft, 6 published".
+pub fn statuses(fix: Reply) -> Text {
+  List
+    .filled_by(fix.int_at("versions.size"), at => {
+      "{fix.text_at("versions.{at}.version")} {fix.text_at("versions.{at}.status")}"
+    })
+    .join(", ")
+}

@@ -4,6 +4,7 @@ import error
 import server/saved_state { Tx }
 import server/store
 import ./body { Body }
+import ./records { Fix, Target }
 import ./roles
 
 // A version is copied in one change, so these keep that quick.
@@ -41,6 +42,12 @@ PageIndexes is store.Indexes<(Text, Text), Page> {
   }
 }
 
+pub data FixIndexes { author: store.Index<Text> }
+
+FixIndexes is store.Indexes<Text, Fix> {
+  fn add_keys(edit self, _id: Text, fix: Fix) { @author.add(fix.author_id) }
+}
+
 pub type State {
   pub versions: store.Table<Text, Version> = store.Table(),  // by name
 
@@ -49,6 +56,9 @@ pub type State {
 
   // The id of the page that was last given each path, in any version.
   pub page_ids: store.Table<Text, Text> = store.Table(),
+
+  pub fixes: store.Table<Text, Fix, store.InMemory, FixIndexes> = store.Table(),
+  pub targets: store.Table<(Text, Text), Target> = store.Table(),  // by fix and version
 }
 
 pub State is store.Tables
@@ -68,6 +78,10 @@ pub fn State.check_supported(self, version: Str) {
 pub fn State.page_at(self, version: Str, path: Str) -> (Text, Page)? {
   ((_, id), page) = try @pages.find(it => it.path, (version, path))
   (id, page)
+}
+
+pub fn State.current_path(self, version: Str, page_id: Str) -> Text? {
+  @pages.read((version, page_id), page => "{page.path}")
 }
 
 // Returns the page of `version` that stands for this page of `source`. That's the one with its id,
@@ -100,7 +114,7 @@ pub State is saved_state.Stored {
   // This runs after every change, whichever route made it. If a rule is broken, nothing is saved.
   fn rules(before: State, after: State, edit tx: Tx) {
     // A new table won't compile until it's listed here.
-    State { versions, pages, page_ids: _ } = after
+    State { versions, pages, page_ids: _, fixes, targets: _ } = after
 
     stays_retired = versions.all_old_rows(before.versions, version => version.is_supported())
     tx.guard_rule("a retired version stays retired", stays_retired)
@@ -108,6 +122,8 @@ pub State is saved_state.Stored {
     only_supported_edited =
       pages.all_changes(before.pages, ((version, _), _, _) => not before.is_retired(version))
     tx.guard_rule("a retired version is never edited", only_supported_edited)
+
+    tx.guard_rule("a fix never changes", fixes.all_old_rows(before.fixes, _ => false))
 
     is_manual_unchanged = versions.all_changes(before.versions, (_, _, _) => false)
       and pages.all_changes(before.pages, (_, _, _) => false)

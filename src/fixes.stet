@@ -1,0 +1,94 @@
+// The routes for submitting a fix, and seeing how it stands in each version.
+import error
+import json { Json }
+import server/http { Created, Reply, Request, Response }
+import server/verbs { Verbs }
+import ./access { Writer }
+import ./body
+import ./carrying { Attempt }
+import ./pages
+import ./paging { Paging }
+import ./records { Basis, Fix, Summary }
+import ./state { database, State }
+import ./views { FixView }
+
+const max_fixes_per_writer = 100_000
+
+pub fn add_routes(edit router: http.Router<Text>) {
+  router.read("GET /fixes", list)
+  router.read("GET /fixes/:id", show)
+  router.with(pages.with_text, group => group.write("POST /fixes", submit))
+}
+
+data FixList is Json { fixes: List<FixView>, next: Text? }
+
+// The newest come first.
+fn list(writer: Writer, request: Request, paging: Paging) -> FixList {
+  database.read(request, state => {
+    found = if access.sees_all_fixes(writer) {
+      state.fixes.all()
+        .reversed()
+        .page(paging.from, paging.limit, (id, fix) => views.heading(state, id, fix))
+    } else {
+      state.fixes
+        .all_with_key(it => it.author, writer.caller.id)
+        .reversed()
+        .page(paging.from, paging.limit, (id, fix) => views.heading(state, id, fix))
+    }
+
+    FixList { fixes: found.items, next: found.next }
+  })
+}
+
+fn show(writer: Writer, request: Request, id: Str) -> FixView {
+  database.read(request, state => views.in_full(state, id, access.fix(state, writer, id)))
+}
+
+// `text` is the whole page with the correction made, and `revision` is the one that it was made to.
+data NewFix is Json { version: Text, path: Text, revision: Text, text: Text, summary: Summary }
+
+fn prepare(
+  state: State,
+  author_id: Str,
+  author_name: Str,
+  new: NewFix,
+  now: Moment,
+) -> (Fix, List<Attempt>) {
+  state.check_supported(new.version)
+  (page_id, page) = error.found(state.page_at(new.version, new.path))
+  page.body.check_revision(new.revision)
+  fix = Fix {
+    author_id,
+    author_name,
+    summary: new.summary,
+    version: new.version,
+    basis: Basis { page_id, path: page.path, revision: page.body.revision },
+    changes: carrying.compare(page.body, body.parse(new.text)),
+    created_at: now,
+  }
+
+  (fix, carrying.prepare(state, fix))
+}
+
+fn submit(writer: Writer, request: Request, new: NewFix) -> Response {
+  author = database.members().get(writer.caller.id) else panic("members are never removed")
+  now = Clock.now()
+  (fix, attempts) = database.read(
+    request,
+    state => prepare(state, author.id, author.name, new, now),
+  ) catch e {
+    // A repeat of a request gets its first response, even if the page has changed since.
+    return database.write(request, writer.caller, (_, _) => fail e)
+  }
+
+  database.write(request, writer.caller, (state, tx) => {
+    if state.fixes.count_by(it => it.author, author.id) >= max_fixes_per_writer {
+      fail error.conflict("a writer has at most 100,000 fixes", code: "over_quota")
+    }
+
+    id = tx.new_id()
+    state.fixes.insert(id, fix)
+    carrying.save(edit state, id, attempts, () => tx.new_id())
+    Created(views.in_full(state, id, fix)).respond()
+  })
+}

@@ -1,0 +1,27 @@
+// What's stored about a fix, and about each version that it's carried to.
+import ./changes { Change }
+import ./edits { Edit }
+import ./placing { Finding }
+
+pub type Summary = Text
+  where not it.is_blank() and it.size <= 1_000, "must be 1 to 1,000 bytes, and not blank"
+
+// A page as it was when something was worked out from it.
+pub data Basis { page_id: Text, path: Text, revision: Text }
+
+// A writer's correction to one page of one version. It never changes once it's submitted.
+pub data Fix {
+  author_id: Text,
+  author_name: Text,
+  summary: Summary,
+  version: Text,
+  basis: Basis,
+  changes: List<Change>,
+  created_at: Moment,
+}
+
+// A draft that's prepared again gets a new id, so nobody acts on one that they haven't seen.
+pub data Draft { id: Text, basis: Basis, edits: List<Edit> }
+
+// How a fix stands in one version.
+pub type Target = no_page | already_fixed(Basis) | conflict(Basis, List<Finding>) | draft(Draft)

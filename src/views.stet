@@ -1,0 +1,127 @@
+// How fixes are shown. Lines are numbered from 1 here, and from 0 everywhere else.
+import json { Json }
+import ./edits { Edit }
+import ./placing { Candidate, Finding, Reason }
+import ./records { Basis, Fix, Target }
+import ./state { State }
+
+pub type LineNumber = Int where 1 <= it <= 1_000_000
+
+// Replaces the lines `remove`, which begin at `line`, with `insert`.
+pub data EditView { line: LineNumber, remove: List<Text>, insert: List<Text> }
+pub EditView is Json
+
+pub fn of_edit(one: Edit) -> EditView {
+  EditView { line: one.start + 1, remove: one.removed, insert: one.added }
+}
+
+// An EditView whose `insert` is left out if the service has nothing to suggest.
+data CandidateView { line: LineNumber, remove: List<Text>, insert: List<Text>? }
+
+fn of_candidate(candidate: Candidate) -> CandidateView {
+  CandidateView { line: candidate.start + 1, remove: candidate.lines, insert: candidate.suggested }
+}
+
+type Match = clear | already_fixed | conflict
+data FindingView { status: Match, reason: Reason? = none, candidates: List<CandidateView> = [] }
+
+fn of_finding(finding: Finding) -> FindingView {
+  match finding {
+    :clear(one) => FindingView {
+      status: :clear,
+      candidates: [CandidateView { line: one.start + 1, remove: one.removed, insert: one.added }],
+    }
+    :already_fixed => FindingView { status: :already_fixed }
+    :conflict(reason, candidates) => FindingView {
+      status: :conflict,
+      reason,
+      candidates: candidates.map(of_candidate),
+    }
+  }
+}
+
+type Status = no_page | already_fixed | conflict | draft | retired
+
+fn status_of(state: State, version: Str, target: Target) -> Status {
+  if state.is_retired(version) { return :retired }
+  match target {
+    :no_page => :no_page
+    :already_fixed(_) => :already_fixed
+    :conflict(_, _) => :conflict
+    :draft(_) => :draft
+  }
+}
+
+data TargetView {
+  version: Text,
+  status: Status,
+  path: Text? = none,
+  revision: Text? = none,
+  draft: Text? = none,
+  edits: List<EditView>? = none,
+  passages: List<FindingView>? = none,
+}
+
+fn TargetView.at(self, state: State, basis: Basis) -> TargetView {
+  path = state.current_path(@version, basis.page_id) else basis.path
+  TargetView { ..self, path, revision: basis.revision }
+}
+
+fn of_target(state: State, version: Str, target: Target) -> TargetView {
+  view = TargetView { version, status: status_of(state, version, target) }
+  match target {
+    :no_page => view
+    :already_fixed(basis) => view.at(state, basis)
+    :conflict(basis, findings) => TargetView {
+      ..view.at(state, basis),
+      passages: findings.map(of_finding),
+    }
+    :draft(draft) => TargetView {
+      ..view.at(state, draft.basis),
+      draft: draft.id,
+      edits: draft.edits.map(of_edit),
+    }
+  }
+}
+
+pub data FixView {
+  id: Text,
+  summary: Text,
+  author: Text,
+  created_at: Moment,
+  version: Text,
+  path: Text,
+  edits: List<EditView>?,
+  versions: List<TargetView>,
+}
+
+pub FixView is Json
+
+fn targets_of(state: State, fix_id: Str) -> List<(Text, Target)> {
+  state.targets.all().under(fix_id).to_list().map((((_, version), target)) => (version, target))
+}
+
+// A fix with each version's status, and none of its text.
+pub fn heading(state: State, id: Str, fix: Fix) -> FixView {
+  FixView {
+    id,
+    summary: fix.summary,
+    author: fix.author_name,
+    created_at: fix.created_at,
+    version: fix.version,
+    path: fix.basis.path,
+    edits: none,
+    versions: targets_of(state, id).map(((version, target)) => TargetView {
+      version,
+      status: status_of(state, version, target),
+    }),
+  }
+}
+
+pub fn in_full(state: State, id: Str, fix: Fix) -> FixView {
+  FixView {
+    ..heading(state, id, fix),
+    edits: fix.changes.map(change => of_edit(change.original_edit())),
+    versions: targets_of(state, id).map(((version, target)) => of_target(state, version, target)),
+  }
+}
