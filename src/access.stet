@@ -1,6 +1,7 @@
 // Who may do what. Anyone may read what's published. A fix and its drafts are private to its writer
 // and the editors.
 import error
+import server/http { SignedIn }
 import server/verbs
 import ./records { Fix }
 import ./roles
@@ -10,11 +11,11 @@ import ./state { State }
 pub type Writer = verbs.HasRole<Text, roles.writer_level>
 pub type Editor = verbs.HasRole<Text, roles.editor_level>
 
-pub fn sees_all_fixes(writer: Writer) -> Bool { writer.caller.role >= roles.editor_level }
+pub fn sees_all_fixes(caller: SignedIn<Text>) -> Bool { caller.role >= roles.editor_level }
 
 // Another writer's fix gets 404, as if it didn't exist.
-pub fn fix(state: State, writer: Writer, id: Str) -> Fix {
+pub fn fix(state: State, caller: SignedIn<Text>, id: Str) -> Fix {
   found = error.found(state.fixes.get(id))
-  if not sees_all_fixes(writer) and found.author_id != writer.caller.id { fail error.not_found() }
+  if not sees_all_fixes(caller) and found.author_id != caller.id { fail error.not_found() }
   found
 }

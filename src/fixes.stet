@@ -25,7 +25,7 @@ data FixList is Json { fixes: List<FixView>, next: Text? }
 // The newest come first.
 fn list(writer: Writer, request: Request, paging: Paging) -> FixList {
   database.read(request, state => {
-    found = if access.sees_all_fixes(writer) {
+    found = if access.sees_all_fixes(writer.caller) {
       state.fixes.all()
         .reversed()
         .page(paging.from, paging.limit, (id, fix) => views.heading(state, id, fix))
@@ -41,7 +41,7 @@ fn list(writer: Writer, request: Request, paging: Paging) -> FixList {
 }
 
 fn show(writer: Writer, request: Request, id: Str) -> FixView {
-  database.read(request, state => views.in_full(state, id, access.fix(state, writer, id)))
+  database.read(request, state => views.in_full(state, id, access.fix(state, writer.caller, id)))
 }
 
 // `text` is the whole page with the correction made, and `revision` is the one that it was made to.

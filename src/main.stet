@@ -10,8 +10,10 @@ import server/http
 import server/members
 import server/saved_state
 import ./accounts
+import ./corrections
 import ./fixes
 import ./pages
+import ./review
 import ./roles
 import ./state { database }
 import ./versions
@@ -21,6 +23,8 @@ fn add_routes(edit router: http.Router<Text>) {
   versions.add_routes(edit router)
   pages.add_routes(edit router)
   fixes.add_routes(edit router)
+  review.add_routes(edit router)
+  corrections.add_routes(edit router)
   router.health("/healthz", () => true)
 }
 

@@ -24,4 +24,27 @@ pub data Fix {
 pub data Draft { id: Text, basis: Basis, edits: List<Edit> }
 
 // How a fix stands in one version.
-pub type Target = no_page | already_fixed(Basis) | conflict(Basis, List<Finding>) | draft(Draft)
+pub type Target =
+  | no_page
+  | already_fixed(Basis)
+  | conflict(Basis, List<Finding>)
+  | draft(Draft)
+  | accepted(Draft)
+  | published(Draft)
+
+pub fn Target.to_draft(self) -> Draft? {
+  match self {
+    :draft(draft) | :accepted(draft) | :published(draft) => draft
+    :no_page | :already_fixed(_) | :conflict(_, _) => none
+  }
+}
+
+// All that readers see of a fix in one version. A version numbers its corrections from 1.
+pub data Correction {
+  number: Int,
+  summary: Summary,
+  page_id: Text,
+  path: Text,
+  edits: List<Edit>,
+  published_at: Moment,
+}

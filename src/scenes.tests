@@ -109,3 +109,26 @@ pub fn statuses(fix: Reply) -> Text {
     })
     .join(", ")
 }
+
+// Names the drafts that this reply has for these versions.
+fn chosen(fix: Reply, versions: [Str]) -> Text {
+  listed = List.filled_by(fix.int_at("versions.size"), at => fix.text_at("versions.{at}.version"))
+  ids = versions.map(version => {
+    fix.text_at("versions.{listed.find(version) else panic("the fix has no such version")}.draft")
+  })
+
+  json.object().put("drafts", ids).finish()
+}
+
+pub fn accept(writer: TestClient, fix: Reply, versions: [Str]) -> Reply {
+  writer.post("/fixes/{fix.text_at("id")}/accept", chosen(fix, versions))
+}
+
+pub fn publish(editor: TestClient, fix: Reply, versions: [Str]) -> Reply {
+  editor.post("/fixes/{fix.text_at("id")}/publish", chosen(fix, versions))
+}
+
+// Returns how many corrections a reader sees in this version.
+pub fn corrections(version: Str) -> Int {
+  anonymous().get("/versions/{version}/corrections").int_at("corrections.size")
+}

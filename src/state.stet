@@ -4,7 +4,7 @@ import error
 import server/saved_state { Tx }
 import server/store
 import ./body { Body }
-import ./records { Fix, Target }
+import ./records { Basis, Correction, Fix, Target }
 import ./roles
 
 // A version is copied in one change, so these keep that quick.
@@ -48,6 +48,15 @@ FixIndexes is store.Indexes<Text, Fix> {
   fn add_keys(edit self, _id: Text, fix: Fix) { @author.add(fix.author_id) }
 }
 
+pub data CorrectionIndexes { number: store.Index<(Text, Int)> }
+
+CorrectionIndexes is store.Indexes<(Text, Text), Correction> {
+  fn add_keys(edit self, key: (Text, Text), correction: Correction) {
+    (version, _) = key
+    @number.add_unique((version, correction.number))
+  }
+}
+
 pub type State {
   pub versions: store.Table<Text, Version> = store.Table(),  // by name
 
@@ -59,6 +68,10 @@ pub type State {
 
   pub fixes: store.Table<Text, Fix, store.InMemory, FixIndexes> = store.Table(),
   pub targets: store.Table<(Text, Text), Target> = store.Table(),  // by fix and version
+
+  // By version and fix.
+  pub corrections: store.Table<(Text, Text), Correction, store.InMemory, CorrectionIndexes> =
+    store.Table(),
 }
 
 pub State is store.Tables
@@ -82,6 +95,12 @@ pub fn State.page_at(self, version: Str, path: Str) -> (Text, Page)? {
 
 pub fn State.current_path(self, version: Str, page_id: Str) -> Text? {
   @pages.read((version, page_id), page => "{page.path}")
+}
+
+// Returns none if the page has been deleted or its text has changed. A new path doesn't matter.
+pub fn State.unchanged_page(self, version: Str, basis: Basis) -> Page? {
+  page = try @pages.get((version, basis.page_id))
+  if page.body.revision == basis.revision { page } else { none }
 }
 
 // Returns the page of `version` that stands for this page of `source`. That's the one with its id,
@@ -114,19 +133,61 @@ pub State is saved_state.Stored {
   // This runs after every change, whichever route made it. If a rule is broken, nothing is saved.
   fn rules(before: State, after: State, edit tx: Tx) {
     // A new table won't compile until it's listed here.
-    State { versions, pages, page_ids: _, fixes, targets: _ } = after
+    State { versions, pages, page_ids: _, fixes, targets, corrections } = after
 
     stays_retired = versions.all_old_rows(before.versions, version => version.is_supported())
     tx.guard_rule("a retired version stays retired", stays_retired)
 
-    only_supported_edited =
-      pages.all_changes(before.pages, ((version, _), _, _) => not before.is_retired(version))
+    only_supported_edited = pages.all_changes(
+      before.pages,
+      ((version, _), _, _) => not before.is_retired(version),
+    )
+      and corrections.all_changes(
+        before.corrections,
+        ((version, _), _, _) => not before.is_retired(version),
+      )
     tx.guard_rule("a retired version is never edited", only_supported_edited)
 
     tx.guard_rule("a fix never changes", fixes.all_old_rows(before.fixes, _ => false))
 
+    accepted_first = targets.all_changes(before.targets, (_, was, now) => {
+      if now is some(:published(draft)) {
+        was == some(:accepted(draft))
+      } else {
+        was is not some(:published(_))
+      }
+    })
+
+    tx.guard_rule("only an accepted draft is published, and that's final", accepted_first)
+
+    none_overwritten = targets.all_changes(before.targets, ((_, version), _, now) => {
+      if now is some(:published(draft)) {
+        before.unchanged_page(version, draft.basis) is not none
+      } else {
+        true
+      }
+    })
+
+    tx.guard_rule("a draft is published only over the text it was prepared from", none_overwritten)
+
+    all_listed = targets.all_changes(before.targets, ((fix, version), _, now) => {
+      now is not some(:published(_)) or corrections.has((version, fix))
+    })
+
+    only_published_listed = corrections.all_changes(
+      before.corrections,
+      ((version, fix), was, _) => {
+        was is none and targets.get((fix, version)) is some(:published(_))
+      },
+    )
+    tx.guard_rule(
+      "a version lists just the fixes published in it",
+      all_listed and only_published_listed,
+    )
+
     is_manual_unchanged = versions.all_changes(before.versions, (_, _, _) => false)
       and pages.all_changes(before.pages, (_, _, _) => false)
+      and corrections.all_changes(before.corrections, (_, _, _) => false)
     tx.guard_rule(
       "only an editor changes what readers see",
       tx.role >= roles.editor_level or is_manual_unchanged,

@@ -1,5 +1,6 @@
 // These tests break each rule in `State.rules` on purpose. The routes never do, so nothing else
 // would notice if a rule were weakened or removed.
+import ./records { Draft }
 import ./roles { Role }
 
 const supported = Version { created_at: Moment.epoch() }
@@ -7,11 +8,50 @@ const retired = Version { created_at: Moment.epoch(), retired_at: Moment.epoch()
 
 fn page(text: Str) -> Page { Page { path: "p", body: body.parse(text) } }
 
+fn draft_for(text: Str) -> Draft {
+  Draft {
+    id: "d",
+    basis: Basis { page_id: "p", path: "p", revision: page(text).body.revision },
+    edits: [],
+  }
+}
+
+fn list_correction(edit state: State, version: Str, fix: Str) {
+  number = state.corrections.size() + 1
+  state.corrections.put((version, fix), Correction {
+    number,
+    summary: "Typo",
+    page_id: "p",
+    path: "p",
+    edits: [],
+    published_at: Moment.epoch(),
+  })
+}
+
+fn mark_published(edit state: State, version: Str, fix: Str) {
+  draft = state.targets.get((fix, version))?.to_draft() else panic("the sample has that draft")
+  state.targets.put((fix, version), :published(draft))
+}
+
+fn publish(edit state: State, version: Str, fix: Str) {
+  mark_published(edit state, version, fix)
+  list_correction(edit state, version, fix)
+}
+
+// Each fix is named for how it stands.
 fn sample() -> State {
   var state = State {}
   state.versions.put("old", retired)
   state.versions.put("new", supported)
   for version in ["old", "new"] { state.pages.put((version, "p"), page("teh")) }
+  for version in ["old", "new"] {
+    state.targets.put(("accepted", version), :accepted(draft_for("teh")))
+  }
+
+  state.targets.put(("draft", "new"), :draft(draft_for("teh")))
+  state.targets.put(("stale", "new"), :accepted(draft_for("other")))
+  state.targets.put(("published", "new"), :published(draft_for("other")))
+  list_correction(edit state, "new", "published")
   state
 }
 
@@ -35,12 +75,34 @@ test "a retired version is never edited" {
   expect broken_rule(:admin, state => state.pages.put(("new", "p"), page("the"))) == ""
   expect broken_rule(:admin, state => state.pages.put(("old", "p"), page("the"))) == rule
   expect broken_rule(:admin, state => state.pages.remove(("old", "p"))) == rule
+  expect broken_rule(:admin, state => publish(edit state, "old", "accepted")) == rule
+}
+
+test "only an accepted draft is published, and that's final" {
+  rule = "only an accepted draft is published, and that's final"
+  expect broken_rule(:editor, state => publish(edit state, "new", "accepted")) == ""
+  expect broken_rule(:editor, state => publish(edit state, "new", "draft")) == rule
+  expect broken_rule(:editor, state => state.targets.put(("published", "new"), :no_page)) == rule
+}
+
+test "a draft is published only over the text it was prepared from" {
+  expect broken_rule(:editor, state => publish(edit state, "new", "stale"))
+    == "a draft is published only over the text it was prepared from"
+}
+
+test "a version lists just the fixes published in it" {
+  rule = "a version lists just the fixes published in it"
+  expect broken_rule(:editor, state => mark_published(edit state, "new", "accepted")) == rule
+  expect broken_rule(:editor, state => list_correction(edit state, "new", "accepted")) == rule
+  expect broken_rule(:editor, state => list_correction(edit state, "new", "published")) == rule
+  expect broken_rule(:editor, state => state.corrections.remove(("new", "published"))) == rule
 }
 
 test "only an editor changes what readers see" {
   rule = "only an editor changes what readers see"
   expect broken_rule(:editor, state => state.versions.put("new", retired)) == ""
   expect broken_rule(:writer, state => state.versions.put("new", retired)) == rule
+  expect broken_rule(:writer, state => publish(edit state, "new", "accepted")) == rule
   expect broken_rule(:writer, state => state.pages.put(("new", "p"), page("the"))) == rule
 }
 

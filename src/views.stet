@@ -40,15 +40,21 @@ fn of_finding(finding: Finding) -> FindingView {
   }
 }
 
-type Status = no_page | already_fixed | conflict | draft | retired
+type Status = no_page | already_fixed | conflict | draft | accepted | published | stale | retired
+
+fn unless_stale(state: State, version: Str, basis: Basis, status: Status) -> Status {
+  if state.unchanged_page(version, basis) is none { :stale } else { status }
+}
 
 fn status_of(state: State, version: Str, target: Target) -> Status {
-  if state.is_retired(version) { return :retired }
+  if target is not :published(_) and state.is_retired(version) { return :retired }
   match target {
     :no_page => :no_page
     :already_fixed(_) => :already_fixed
-    :conflict(_, _) => :conflict
-    :draft(_) => :draft
+    :conflict(basis, _) => unless_stale(state, version, basis, :conflict)
+    :draft(draft) => unless_stale(state, version, draft.basis, :draft)
+    :accepted(draft) => unless_stale(state, version, draft.basis, :accepted)
+    :published(_) => :published
   }
 }
 
@@ -76,7 +82,7 @@ fn of_target(state: State, version: Str, target: Target) -> TargetView {
       ..view.at(state, basis),
       passages: findings.map(of_finding),
     }
-    :draft(draft) => TargetView {
+    :draft(draft) | :accepted(draft) | :published(draft) => TargetView {
       ..view.at(state, draft.basis),
       draft: draft.id,
       edits: draft.edits.map(of_edit),

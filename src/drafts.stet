@@ -1,0 +1,53 @@
+// What people do with a fix's drafts.
+import error
+import ./body
+import ./edits
+import ./records { Correction, Draft, Fix }
+import ./state { Page, State }
+
+// Returns the version that this draft is for.
+pub fn version_of(state: State, fix_id: Str, draft_id: Str) -> Text {
+  for row in state.targets.all().under(fix_id) {
+    if row.value().to_draft()?.id == some(draft_id) { return row.key().1 }
+  }
+
+  fail error.conflict("the fix has no such draft, so it may have been replaced", code: "no_draft")
+}
+
+// Returns the draft's page as the draft would leave it. Fails if the page has changed since.
+pub fn edited_page(state: State, version: Str, draft: Draft) -> Page {
+  state.check_supported(version)
+  page = state.unchanged_page(version, draft.basis)
+    else fail error.conflict("a draft's page has changed, so carry the fix again", code: "stale")
+
+  Page { ..page, body: body.of_lines(edits.apply(page.body.lines(), draft.edits)) }
+}
+
+// Does nothing if the draft is accepted or published already.
+pub fn accept(edit state: State, fix_id: Str, version: Str) {
+  some(:draft(draft)) = state.targets.get((fix_id, version)) else return
+  _ = edited_page(state, version, draft)
+  state.targets.put((fix_id, version), :accepted(draft))
+}
+
+// Does nothing if the draft is published already.
+pub fn publish(edit state: State, fix_id: Str, fix: Fix, version: Str, now: Moment) {
+  target = state.targets.get((fix_id, version))
+  if target is some(:published(_)) { return }
+  some(:accepted(draft)) = target else fail error.conflict(
+    "a draft has to be accepted before it's published",
+    code: "not_accepted",
+  )
+
+  page = edited_page(state, version, draft)
+  state.save_page(version, draft.basis.page_id, page)
+  state.targets.put((fix_id, version), :published(draft))
+  state.corrections.insert((version, fix_id), Correction {
+    number: state.corrections.count_under(version) + 1,
+    summary: fix.summary,
+    page_id: draft.basis.page_id,
+    path: page.path,
+    edits: draft.edits,
+    published_at: now,
+  })
+}
