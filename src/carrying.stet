@@ -43,11 +43,30 @@ fn attempt(state: State, fix: Fix, version: Str) -> (Basis, Outcome)? {
   (basis, carry.carry(fix.changes, page.body.lines()))
 }
 
+// What was found or decided for a version stands until its page changes. A publication is final.
+fn needs_carrying(state: State, fix_id: Str, version: Str) -> Bool {
+  if state.is_retired(version) { return false }
+  target = state.targets.get((fix_id, version)) else return true
+  match target {
+    :no_page => true
+    :already_fixed(basis) | :conflict(basis, _) => state.unchanged_page(version, basis) is none
+    :draft(draft) | :accepted(draft) => state.unchanged_page(version, draft.basis) is none
+    :published(_) => false
+  }
+}
+
+// Matches a new fix in every supported version.
 pub fn prepare(state: State, fix: Fix) -> List<Attempt> {
-  state.versions.all()
-    .keys()
-    .filter(version => not state.is_retired(version))
-    .map(version => Attempt { version, found: attempt(state, fix, version) })
+  attempts(state, fix, state.versions.all().keys().filter(version => not state.is_retired(version)))
+}
+
+pub fn prepare_again(state: State, fix_id: Str, fix: Fix) -> List<Attempt> {
+  versions = state.versions.all().keys().filter(version => needs_carrying(state, fix_id, version))
+  attempts(state, fix, versions)
+}
+
+fn attempts(state: State, fix: Fix, versions: [Text]) -> List<Attempt> {
+  versions.map(version => Attempt { version, found: attempt(state, fix, version) })
 }
 
 fn target_for(found: (Basis, Outcome)?, draft_id: Str) -> Target {
@@ -59,9 +78,10 @@ fn target_for(found: (Basis, Outcome)?, draft_id: Str) -> Target {
   }
 }
 
-pub fn save(edit state: State, fix_id: Str, attempts: [Attempt], new_id: fn() -> Text) {
-  for Attempt { version, found } in attempts {
-    if state.is_retired(version) { continue }
+pub fn save(edit state: State, fix_id: Str, prepared: [Attempt], new_id: fn() -> Text) {
+  for Attempt { version, found } in prepared {
+    // Someone may have retired the version, or carried the fix there, since the snapshot.
+    if not needs_carrying(state, fix_id, version) { continue }
     state.targets.put((fix_id, version), target_for(found, new_id()))
   }
 }

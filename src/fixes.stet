@@ -17,6 +17,7 @@ const max_fixes_per_writer = 100_000
 pub fn add_routes(edit router: http.Router<Text>) {
   router.read("GET /fixes", list)
   router.read("GET /fixes/:id", show)
+  router.write("POST /fixes/:id/carry", carry_again)
   router.with(pages.with_text, group => group.write("POST /fixes", submit))
 }
 
@@ -90,5 +91,18 @@ fn submit(writer: Writer, request: Request, new: NewFix) -> Response {
     state.fixes.insert(id, fix)
     carrying.save(edit state, id, attempts, () => tx.new_id())
     Created(views.in_full(state, id, fix)).respond()
+  })
+}
+
+// Brings a fix up to date with pages that have changed, and with versions that are new.
+fn carry_again(writer: Writer, request: Request, id: Str) -> Response {
+  attempts = database.read(request, state => {
+    carrying.prepare_again(state, id, access.fix(state, writer.caller, id))
+  })
+
+  database.write(request, writer.caller, (state, tx) => {
+    fix = access.fix(state, writer.caller, id)
+    carrying.save(edit state, id, attempts, () => tx.new_id())
+    http.json_of(200, views.in_full(state, id, fix))
   })
 }

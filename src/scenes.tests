@@ -132,3 +132,12 @@ pub fn publish(editor: TestClient, fix: Reply, versions: [Str]) -> Reply {
 pub fn corrections(version: Str) -> Int {
   anonymous().get("/versions/{version}/corrections").int_at("corrections.size")
 }
+
+pub fn carry_again(writer: TestClient, fix: Reply) -> Reply {
+  writer.post("/fixes/{fix.text_at("id")}/carry", "")
+}
+
+pub fn accept_and_publish(editor: TestClient, fix: Reply, versions: [Str]) {
+  expect accept(editor, fix, versions).status() == 200
+  expect publish(editor, fix, versions).status() == 200
+}
