@@ -20,6 +20,9 @@ fn without_returns(line: Str) -> Str {
   line[..end]
 }
 
+// Whether this would still be just one line, and the same one, once it's saved.
+pub fn is_one_line(text: Str) -> Bool { not text.has('\n') and not text.ends_with("\r") }
+
 // Fails if the page would be too large. No line may have a line break in it.
 pub fn of_lines(lines: [Text]) -> Body {
   if lines.size > max_lines or lines.sum(line => line.size + 1) > max_bytes {

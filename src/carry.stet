@@ -14,9 +14,11 @@ fn findings_in(fix: [Change], page: [Text]) -> List<Finding> {
 
 // The passages may be in another order than in the writer's page.
 fn clear_edits(findings: [Finding]) -> List<Edit> {
-  findings
-    .filter_map(finding => if finding is :clear(one) { some(one) } else { none })
-    .sorted_by(one => (one.start, one.removed.size))
+  edits.in_order(findings.filter_map(finding => if finding is :clear(one) {
+    some(one)
+  } else {
+    none
+  }))
 }
 
 // Leaves the clear findings for a person too.

@@ -43,7 +43,8 @@ fn attempt(state: State, fix: Fix, version: Str) -> (Basis, Outcome)? {
   (basis, carry.carry(fix.changes, page.body.lines()))
 }
 
-// What was found or decided for a version stands until its page changes. A publication is final.
+// What was found for a version stands until its page changes. Carrying never undoes a publication
+// or a rejection.
 fn needs_carrying(state: State, fix_id: Str, version: Str) -> Bool {
   if state.is_retired(version) { return false }
   target = state.targets.get((fix_id, version)) else return true
@@ -51,7 +52,7 @@ fn needs_carrying(state: State, fix_id: Str, version: Str) -> Bool {
     :no_page => true
     :already_fixed(basis) | :conflict(basis, _) => state.unchanged_page(version, basis) is none
     :draft(draft) | :accepted(draft) => state.unchanged_page(version, draft.basis) is none
-    :published(_) => false
+    :published(_) | :rejected => false
   }
 }
 

@@ -1,8 +1,8 @@
 // What people do with a fix's drafts.
 import error
 import ./body
-import ./edits
-import ./records { Correction, Draft, Fix }
+import ./edits { Edit }
+import ./records { Basis, Correction, Draft, Fix }
 import ./state { Page, State }
 
 // Returns the version that this draft is for.
@@ -21,6 +21,51 @@ pub fn edited_page(state: State, version: Str, draft: Draft) -> Page {
     else fail error.conflict("a draft's page has changed, so carry the fix again", code: "stale")
 
   Page { ..page, body: body.of_lines(edits.apply(page.body.lines(), draft.edits)) }
+}
+
+fn check_undecided(state: State, fix_id: Str, version: Str) {
+  state.check_supported(version)
+  if state.targets.get((fix_id, version)) is some(:published(_)) {
+    fail error.conflict("the fix is published in that version", code: "published")
+  }
+}
+
+// Checks a person's own edits to the page at `path`, which they saw at `revision`.
+pub fn by_hand(
+  state: State,
+  version: Str,
+  path: Str,
+  revision: Str,
+  made: [Edit],
+  id: Str,
+) -> Draft {
+  (page_id, page) = error.found(state.page_at(version, path))
+  page.body.check_revision(revision)
+  (lines, ordered) = (page.body.lines(), edits.in_order(made))
+  if not edits.fit(ordered, lines) {
+    fail error.bad_request("the edits overlap, or don't match the page's lines", code: "bad_edits")
+  }
+
+  if not made.all(one => one.added.all(line => body.is_one_line(line))) {
+    fail error.bad_request("a line can't have a line break in it", code: "bad_edits")
+  }
+
+  if body.of_lines(edits.apply(lines, ordered)) == page.body {
+    fail error.bad_request("the edits change nothing", code: "no_change")
+  }
+
+  Draft { id, basis: Basis { page_id, path, revision }, edits: ordered }
+}
+
+// Replaces whatever the fix has in this version. The new draft still has to be accepted.
+pub fn propose(edit state: State, fix_id: Str, version: Str, draft: Draft) {
+  check_undecided(state, fix_id, version)
+  state.targets.put((fix_id, version), :draft(draft))
+}
+
+pub fn reject(edit state: State, fix_id: Str, version: Str) {
+  check_undecided(state, fix_id, version)
+  state.targets.put((fix_id, version), :rejected)
 }
 
 // Does nothing if the draft is accepted or published already.

@@ -12,6 +12,11 @@ pub fn fit(edits: [Edit], items: [Text]) -> Bool {
     and (every i in 1..edits.size { edits[i - 1].end() <= edits[i].start })
 }
 
+// An insertion comes before another edit that has the same start.
+pub fn in_order(edits: [Edit]) -> List<Edit> {
+  edits.sorted_by(one => (one.start, one.removed.size))
+}
+
 // Where the text that follows these edits begins.
 spec fn resume_at(edits: [Edit]) -> Int {
   if edits.last() is some(one) { one.start + one.removed.size } else { 0 }

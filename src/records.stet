@@ -31,11 +31,12 @@ pub type Target =
   | draft(Draft)
   | accepted(Draft)
   | published(Draft)
+  | rejected
 
 pub fn Target.to_draft(self) -> Draft? {
   match self {
     :draft(draft) | :accepted(draft) | :published(draft) => draft
-    :no_page | :already_fixed(_) | :conflict(_, _) => none
+    :no_page | :already_fixed(_) | :conflict(_, _) | :rejected => none
   }
 }
 

@@ -1,15 +1,58 @@
-// The routes for reviewing a fix's drafts and publishing them. Each replies with the whole fix.
+// The routes for reviewing a fix's drafts and publishing them. Each write replies with the whole
+// fix.
+import error
 import json { Json }
 import server/http { Request, Response }
 import server/verbs { Verbs }
 import ./access { Editor, Writer }
 import ./drafts
+import ./pages
 import ./state { database }
-import ./views
+import ./views { EditView }
 
 pub fn add_routes(edit router: http.Router<Text>) {
+  router.read("GET /fixes/:id/versions/:version/preview", preview)
+  router.with(
+    pages.with_text,
+    group => group.write("PUT /fixes/:id/versions/:version/draft", resolve),
+  )
+  router.write("POST /fixes/:id/versions/:version/reject", reject)
   router.write("POST /fixes/:id/accept", accept)
   router.write("POST /fixes/:id/publish", publish)
+}
+
+data Preview is Json { draft: Text, path: Text, text: Text }
+
+// Shows the whole page as a draft would leave it.
+fn preview(writer: Writer, request: Request, id: Str, version: Str) -> Preview {
+  database.read(request, state => {
+    _ = access.fix(state, writer.caller, id)
+    some(:draft(draft) | :accepted(draft)) =
+      state.targets.get((id, version)) else fail error.not_found()
+    page = drafts.edited_page(state, version, draft)
+    Preview { draft: draft.id, path: page.path, text: page.body.text }
+  })
+}
+
+// A conflict's candidates can be sent back as edits. The path may be any page of the version.
+data Resolution is Json { path: Text, revision: Text, edits: List<EditView> }
+
+fn resolve(writer: Writer, request: Request, id: Str, version: Str, given: Resolution) -> Response {
+  made = given.edits.map(view => view.to_edit())
+  database.write(request, writer.caller, (state, tx) => {
+    fix = access.fix(state, writer.caller, id)
+    draft = drafts.by_hand(state, version, given.path, given.revision, made, tx.new_id())
+    drafts.propose(edit state, id, version, draft)
+    http.json_of(200, views.in_full(state, id, fix))
+  })
+}
+
+fn reject(writer: Writer, request: Request, id: Str, version: Str) -> Response {
+  database.write(request, writer.caller, (state, _) => {
+    fix = access.fix(state, writer.caller, id)
+    drafts.reject(edit state, id, version)
+    http.json_of(200, views.in_full(state, id, fix))
+  })
 }
 
 // Drafts are named by id and not by version, so a caller acts only on what they have read. If any

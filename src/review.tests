@@ -90,3 +90,72 @@ test "a request to submit that's repeated gets its first reply, even once the fi
     expect ada.post("/fixes", sent).text_at("error") == "page_changed"
   })
 }
+
+test "a person settles a tie by choosing a candidate, and can preview the page" {
+  with_manual(() => {
+    wen = member("wen", "writer")
+    fix = submit_typo_fix(wen)
+    preview_path = "/fixes/{fix.text_at("id")}/versions/2/preview"
+    expect wen.get(preview_path).status() == 404
+
+    second = fix.json_at("versions.0.passages.0.candidates.1")
+    resolved = scenes.resolve(wen, fix, "2", "install.md", "[{second}]")
+    expect statuses(resolved).starts_with("2 draft")
+    expect scenes.carry_again(wen, fix).body == resolved.body
+    expect wen.get(preview_path).text_at("text") == "{mistaken}{corrected}"
+    expect member("wim", "writer").get(preview_path).status() == 404
+
+    scenes.accept_and_publish(admin(), resolved, ["2"])
+    expect page_text("2", "install.md") == "{mistaken}{corrected}"
+
+    // The first copy is now the only match, but this version has had its correction.
+    expect statuses(scenes.carry_again(wen, fix)).starts_with("2 published")
+  })
+}
+
+const new_title = `[{"line":1,"remove":["# Install"],"insert":["# Installing"]}]`
+
+test "edits by hand have to fit the page and change it" {
+  with_manual(() => {
+    (ada, fix) = (admin(), submit_typo_fix(admin()))
+    for (edits, refusal) in [
+      (`[{"line":2,"remove":["# Install"],"insert":[]}]`, "bad_edits"),
+      (`[{"line":7,"remove":[],"insert":["a"]}]`, "bad_edits"),
+      (`[{"line":1,"remove":[],"insert":["a\nb"]}]`, "bad_edits"),
+      (`[{"line":2,"remove":[""],"insert":[]},{"line":2,"remove":[""],"insert":[]}]`, "bad_edits"),
+      (`[{"line":2,"remove":[""],"insert":[""]}]`, "no_change"),
+      ("[]", "no_change"),
+    ] {
+      expect scenes.resolve(ada, fix, "5", "install.md", edits).text_at("error") == refusal
+    }
+
+    expect scenes.resolve(ada, fix, "5", "install.md", new_title.replace("1", "0")).status() == 400
+    expect scenes.resolve(ada, fix, "1", "install.md", new_title).text_at("error") == "retired"
+  })
+}
+
+test "a writer can't swap the text of a draft that an editor is about to publish" {
+  with_manual(() => {
+    wen = member("wen", "writer")
+    seen = scenes.accept(wen, submit_typo_fix(wen), ["6"])
+    _ = scenes.accept(wen, scenes.resolve(wen, seen, "6", "install.md", new_title), ["6"])
+    expect scenes.publish(admin(), seen, ["6"]).text_at("error") == "no_draft"
+  })
+}
+
+test "a rejection stands until a person makes a new draft, and can't undo a publication" {
+  with_manual(() => {
+    (ada, fix) = (admin(), submit_typo_fix(admin()))
+    _ = scenes.accept(ada, fix, ["5", "6"])
+    expect scenes.reject(member("wim", "writer"), fix, "5").status() == 404
+    _ = scenes.reject(ada, fix, "5")
+    expect scenes.publish(ada, fix, ["5"]).text_at("error") == "no_draft"
+    expect statuses(scenes.carry_again(ada, fix)).ends_with("5 rejected, 6 accepted")
+    expect statuses(scenes.resolve(ada, fix, "5", "install.md", new_title))
+      .ends_with("5 draft, 6 accepted")
+
+    _ = scenes.publish(ada, fix, ["6"])
+    expect scenes.reject(ada, fix, "6").text_at("error") == "published"
+    expect scenes.resolve(ada, fix, "6", "install.md", new_title).text_at("error") == "published"
+  })
+}

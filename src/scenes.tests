@@ -141,3 +141,16 @@ pub fn accept_and_publish(editor: TestClient, fix: Reply, versions: [Str]) {
   expect accept(editor, fix, versions).status() == 200
   expect publish(editor, fix, versions).status() == 200
 }
+
+// Makes a draft by hand, for the page as it is now. `edits` is a list in JSON.
+pub fn resolve(writer: TestClient, fix: Reply, version: Str, path: Str, edits: Str) -> Reply {
+  revision = read_page(version, path).text_at("revision")
+  writer.put(
+    "/fixes/{fix.text_at("id")}/versions/{version}/draft",
+    "\{\"path\":\"{path}\",\"revision\":\"{revision}\",\"edits\":{edits}\}",
+  )
+}
+
+pub fn reject(writer: TestClient, fix: Reply, version: Str) -> Reply {
+  writer.post("/fixes/{fix.text_at("id")}/versions/{version}/reject", "")
+}

@@ -15,6 +15,10 @@ pub fn of_edit(one: Edit) -> EditView {
   EditView { line: one.start + 1, remove: one.removed, insert: one.added }
 }
 
+pub fn EditView.to_edit(self) -> Edit {
+  Edit { start: @line - 1, removed: @remove, added: @insert }
+}
+
 // An EditView whose `insert` is left out if the service has nothing to suggest.
 data CandidateView { line: LineNumber, remove: List<Text>, insert: List<Text>? }
 
@@ -40,7 +44,16 @@ fn of_finding(finding: Finding) -> FindingView {
   }
 }
 
-type Status = no_page | already_fixed | conflict | draft | accepted | published | stale | retired
+type Status =
+  | no_page
+  | already_fixed
+  | conflict
+  | draft
+  | accepted
+  | published
+  | rejected
+  | stale
+  | retired
 
 fn unless_stale(state: State, version: Str, basis: Basis, status: Status) -> Status {
   if state.unchanged_page(version, basis) is none { :stale } else { status }
@@ -55,6 +68,7 @@ fn status_of(state: State, version: Str, target: Target) -> Status {
     :draft(draft) => unless_stale(state, version, draft.basis, :draft)
     :accepted(draft) => unless_stale(state, version, draft.basis, :accepted)
     :published(_) => :published
+    :rejected => :rejected
   }
 }
 
@@ -76,7 +90,7 @@ fn TargetView.at(self, state: State, basis: Basis) -> TargetView {
 fn of_target(state: State, version: Str, target: Target) -> TargetView {
   view = TargetView { version, status: status_of(state, version, target) }
   match target {
-    :no_page => view
+    :no_page | :rejected => view
     :already_fixed(basis) => view.at(state, basis)
     :conflict(basis, findings) => TargetView {
       ..view.at(state, basis),
