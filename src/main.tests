@@ -1,11 +1,155 @@
-// Tests of the server as a whole.
+// Tests of the server as a whole: races, failures, and every route at once.
+import json
+import tasks
+import server/access_test { Customer }
+import server/request_search
 import server/scenarios { anonymous }
-import ./scenes { with_server }
+import server/two_worlds
+import ./scenes {
+  admin, corrected, corrections, member, mistaken, page_text, submit_typo_fix, with_manual,
+  with_server,
+}
 
 with scenarios
 
 test "a new manual has no versions" {
   with_server(() => {
     expect anonymous().get("/versions").int_at("versions.size") == 0
+  })
+}
+
+// With `only: []` there are no faults, and just the order of the server's tasks changes.
+test "of two fixes published to one page at once, one waits, and neither is lost" {
+  with_manual(() => {
+    ada = admin()
+    both = [
+      submit_typo_fix(ada),
+      scenes.submit(ada, "6", "install.md", mistaken.replace("ends", "stops")),
+    ]
+    for fix in both { _ = scenes.accept(ada, fix, ["6"]) }
+    replies = simulate(only: [], () => tasks.map_index(2, i => scenes.publish(ada, both[i], ["6"])))
+
+    expect replies.map(reply => reply.status()).sorted() == [200, 409]
+    loser = both[if replies[0].status() == 200 { 1 } else { 0 }]
+    scenes.accept_and_publish(ada, scenes.carry_again(ada, loser), ["6"])
+    expect page_text("6", "install.md") == corrected.replace("ends", "stops")
+      and corrections("6") == 2
+  })
+}
+
+test "a version that retires during a publication has all of the fix or none" {
+  with_manual(() => {
+    (ada, fix) = (admin(), submit_typo_fix(admin()))
+    _ = scenes.accept(ada, fix, ["5", "6"])
+    replies = simulate(only: [], () => tasks.map_index(2, i => {
+      if i == 0 { scenes.publish(ada, fix, ["5", "6"]) } else { scenes.retire(ada, "6") }
+    }))
+
+    expect replies[1].status() == 200
+    if replies[0].status() != 200 { expect replies[0].text_at("error") == "retired" }
+    wanted = if replies[0].status() == 200 { (corrected, 1) } else { (mistaken, 0) }
+    for version in ["5", "6"] {
+      expect (page_text(version, "install.md"), corrections(version)) == wanted
+    }
+  })
+}
+
+test "two carries at once make one draft" {
+  with_manual(() => {
+    (ada, fix) = (admin(), submit_typo_fix(admin()))
+    _ = scenes.copy_version(ada, "6", "7")
+    replies = simulate(only: [], () => tasks.map_index(2, _ => scenes.carry_again(ada, fix)))
+    expect replies[0].text_at("versions.5.draft") == replies[1].text_at("versions.5.draft")
+  })
+}
+
+test "whatever fails, a publication is whole, is kept once acknowledged, and can be retried" {
+  set_time_limit(5m)
+  with_manual(() => {
+    (ada, fix) = (admin(), submit_typo_fix(admin()))
+    _ = scenes.accept(ada, fix, ["5", "6"])
+    reply = simulate(() => scenes.publish(ada, fix, ["5", "6"]))
+
+    is_saved = reply.end is :status(200) or corrections("5") > 0
+    wanted = if is_saved { (corrected, 1) } else { (mistaken, 0) }
+    for version in ["5", "6"] {
+      expect (page_text(version, "install.md"), corrections(version)) == wanted
+    }
+
+    expect scenes.publish(ada, fix, ["5", "6"]).status() == 200
+    for version in ["5", "6"] {
+      expect (page_text(version, "install.md"), corrections(version)) == (corrected, 1)
+    }
+  })
+}
+
+// Each writer's fixes are private, so a writer is what the next tests call a customer. This takes
+// one through every route, on two versions of their own.
+fn set_up_writer(name: Str) -> Customer {
+  (writer, editor) = (member(name, "writer"), member("{name}-editor", "editor"))
+  (first, second) = ("v{name.size}{name[0]}", "w{name.size}{name[0]}")
+  _ = scenes.add_version(editor, first)
+  for path in ["a.md", "b.md", "c.md"] { _ = scenes.add_page(editor, first, path, mistaken) }
+  _ = scenes.copy_version(editor, first, second)
+  _ = scenes.rename_page(editor, second, "b.md", "d.md")
+  _ = scenes.revise_page(editor, second, "d.md", scenes.drifted)
+  _ = editor.delete("/versions/{second}/pages/c.md")
+  same_as = json.object().put("version", first).put("path", "c.md")
+  linked = json.object().put("path", "e.md").put("text", "").object("same_as", same_as)
+  _ = editor.post("/versions/{second}/pages", linked.finish())
+  scenes.accept_and_publish(editor, scenes.submit(writer, first, "b.md", corrected), [
+    first,
+    second,
+  ])
+
+  fix = scenes.submit(writer, first, "a.md", "{mistaken}Ask {name} for help.")
+  _ = scenes.reject(writer, fix, second)
+  _ = scenes.resolve(
+    writer,
+    fix,
+    second,
+    "a.md",
+    `[{"line":1,"remove":["# Install",""],"insert":["A","B"]}]`,
+  )
+  _ = scenes.accept(writer, scenes.carry_again(writer, fix), [first])
+  _ = writer.get("/fixes/{fix.text_at("id")}/versions/{first}/preview")
+  Customer {
+    people: [writer],
+    staff: [admin(), editor],
+    staff_only: ["POST PUT DELETE /versions/*", "/members/*", "/fixes/:id/publish"],
+  }
+}
+
+test "each route keeps one writer's fixes from another" {
+  set_time_limit(5m)
+
+  // The versions and what's published in them belong to everyone.
+  access_test.run(with_server, set_up_writer, [
+    :shared("GET /versions/*"),
+    :shared_input("/fixes/*", "version"),
+  ])
+}
+
+// This sends thousands of generated requests, and fails if one breaks a rule in state.stet, causes
+// a panic or gets a 500.
+test "no sequence of requests breaks a rule" (seed: request_search.Seed) {
+  set_time_limit(5m)
+  request_search.run(with_server, seed, name => {
+    customer = set_up_writer(name)
+    Customer { people: customer.staff + customer.people }
+  })
+}
+
+// This runs in two worlds, and Wen submits her fix in only one. Then the others try every route,
+// and the test fails if they're sent anything different.
+test "neither a reader nor another writer can tell that a fix is on its way" {
+  set_time_limit(5m)
+  two_worlds.run(with_manual, worlds => {
+    wen = member("wen", "writer")
+    _ = worlds.secretly(
+      owner: wen,
+      outsiders: [member("wim", "writer"), member("rae", "reader"), anonymous()],
+      () => scenes.accept(wen, submit_typo_fix(wen), ["5", "6"]),
+    )
   })
 }
