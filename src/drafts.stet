@@ -75,24 +75,28 @@ pub fn accept(edit state: State, fix_id: Str, version: Str) {
   state.targets.put((fix_id, version), :accepted(draft))
 }
 
-// Does nothing if the draft is published already.
-pub fn publish(edit state: State, fix_id: Str, fix: Fix, version: Str, now: Moment) {
-  target = state.targets.get((fix_id, version))
-  if target is some(:published(_)) { return }
-  some(:accepted(draft)) = target else fail error.conflict(
-    "a draft has to be accepted before it's published",
-    code: "not_accepted",
-  )
+// Publishes the fix's draft in each of these versions, unless that's been done. Each draft is
+// checked against the State as it was before any of them.
+pub fn publish(edit state: State, fix_id: Str, fix: Fix, versions: Set<Text>, now: Moment) {
+  before = copy state
+  for version in versions {
+    target = before.targets.get((fix_id, version))
+    if target is some(:published(_)) { continue }
+    some(:accepted(draft)) = target else fail error.conflict(
+      "a draft has to be accepted before it's published",
+      code: "not_accepted",
+    )
 
-  page = edited_page(state, version, draft)
-  state.save_page(version, draft.basis.page_id, page)
-  state.targets.put((fix_id, version), :published(draft))
-  state.corrections.insert((version, fix_id), Correction {
-    number: state.corrections.count_under(version) + 1,
-    summary: fix.summary,
-    page_id: draft.basis.page_id,
-    path: page.path,
-    edits: draft.edits,
-    published_at: now,
-  })
+    page = edited_page(before, version, draft)
+    state.save_page(version, draft.basis.page_id, page)
+    state.targets.put((fix_id, version), :published(draft))
+    state.corrections.insert((version, fix_id), Correction {
+      number: before.corrections.count_under(version) + 1,
+      summary: fix.summary,
+      page_id: draft.basis.page_id,
+      path: page.path,
+      edits: draft.edits,
+      published_at: now,
+    })
+  }
 }

@@ -74,10 +74,8 @@ fn accept(writer: Writer, request: Request, id: Str, chosen: Chosen) -> Response
 fn publish(editor: Editor, request: Request, id: Str, chosen: Chosen) -> Response {
   database.write(request, editor.caller, (state, tx) => {
     fix = access.fix(state, editor.caller, id)
-    for draft_id in chosen.drafts {
-      drafts.publish(edit state, id, fix, drafts.version_of(state, id, draft_id), tx.now)
-    }
-
+    versions = Set.of(chosen.drafts.map(draft_id => drafts.version_of(state, id, draft_id)))
+    drafts.publish(edit state, id, fix, versions, tx.now)
     http.json_of(200, views.in_full(state, id, fix))
   })
 }

@@ -127,70 +127,88 @@ pub fn State.save_page(edit self, version: Str, id: Str, page: Page) {
 
 pub const database = saved_state.Database<State>.new()
 
+fn keeps_retired_versions(before: State, after: State) -> Bool {
+  pages =
+    after.pages.all_changes(before.pages, ((version, _), _, _) => not before.is_retired(version))
+  corrections = after.corrections.all_changes(before.corrections, ((version, _), _, _) => {
+    not before.is_retired(version)
+  })
+
+  pages and corrections
+}
+
+fn publishes_only_accepted(before: State, after: State) -> Bool {
+  after.targets.all_changes(before.targets, (_, was, now) => match now {
+    some(:published(draft)) => was == some(:accepted(draft))
+    else => was is not some(:published(_))
+  })
+}
+
+fn overwrites_nothing(before: State, after: State) -> Bool {
+  after.targets.all_changes(before.targets, ((_, version), _, now) => match now {
+    some(:published(draft)) => before.unchanged_page(version, draft.basis) is not none
+    else => true
+  })
+}
+
+fn lists_what_is_published(before: State, after: State) -> Bool {
+  all_listed = after.targets.all_changes(before.targets, ((fix, version), _, now) => {
+    now is not some(:published(_)) or after.corrections.has((version, fix))
+  })
+
+  no_others = after.corrections.all_changes(before.corrections, ((version, fix), was, _) => {
+    was is none and after.targets.get((fix, version)) is some(:published(_))
+  })
+
+  all_listed and no_others
+}
+
+fn looks_the_same_to_readers(before: State, after: State) -> Bool {
+  after.versions.all_changes(before.versions, (_, _, _) => false)
+    and after.pages.all_changes(before.pages, (_, _, _) => false)
+    and after.corrections.all_changes(before.corrections, (_, _, _) => false)
+}
+
 pub State is saved_state.Stored {
   keeps_members = true
 
   // This runs after every change, whichever route made it. If a rule is broken, nothing is saved.
   fn rules(before: State, after: State, edit tx: Tx) {
-    // A new table won't compile until it's listed here.
-    State { versions, pages, page_ids: _, fixes, targets, corrections } = after
+    // A new table won't compile until it's listed here. Give it a rule if it needs one.
+    State { versions, fixes, pages: _, page_ids: _, targets: _, corrections: _ } = after
 
     stays_retired = versions.all_old_rows(before.versions, version => version.is_supported())
-    tx.guard_rule("a retired version stays retired", stays_retired)
+    kept_retirement = tx.keeps_rule("a retired version stays retired", stays_retired)
+    proved require kept_retirement
 
-    only_supported_edited = pages.all_changes(
-      before.pages,
-      ((version, _), _, _) => not before.is_retired(version),
+    kept_retired =
+      tx.keeps_rule("a retired version is never edited", keeps_retired_versions(before, after))
+    proved require kept_retired
+
+    kept_fixes = tx.keeps_rule("a fix never changes", fixes.all_old_rows(before.fixes, _ => false))
+    proved require kept_fixes
+
+    kept_order = tx.keeps_rule(
+      "only an accepted draft is published, and that's final",
+      publishes_only_accepted(before, after),
     )
-      and corrections.all_changes(
-        before.corrections,
-        ((version, _), _, _) => not before.is_retired(version),
-      )
-    tx.guard_rule("a retired version is never edited", only_supported_edited)
+    proved require kept_order
 
-    tx.guard_rule("a fix never changes", fixes.all_old_rows(before.fixes, _ => false))
-
-    accepted_first = targets.all_changes(before.targets, (_, was, now) => {
-      if now is some(:published(draft)) {
-        was == some(:accepted(draft))
-      } else {
-        was is not some(:published(_))
-      }
-    })
-
-    tx.guard_rule("only an accepted draft is published, and that's final", accepted_first)
-
-    none_overwritten = targets.all_changes(before.targets, ((_, version), _, now) => {
-      if now is some(:published(draft)) {
-        before.unchanged_page(version, draft.basis) is not none
-      } else {
-        true
-      }
-    })
-
-    tx.guard_rule("a draft is published only over the text it was prepared from", none_overwritten)
-
-    all_listed = targets.all_changes(before.targets, ((fix, version), _, now) => {
-      now is not some(:published(_)) or corrections.has((version, fix))
-    })
-
-    only_published_listed = corrections.all_changes(
-      before.corrections,
-      ((version, fix), was, _) => {
-        was is none and targets.get((fix, version)) is some(:published(_))
-      },
+    kept_edits = tx.keeps_rule(
+      "a draft is published only over the text it was prepared from",
+      overwrites_nothing(before, after),
     )
-    tx.guard_rule(
+    proved require kept_edits
+
+    kept_lists = tx.keeps_rule(
       "a version lists just the fixes published in it",
-      all_listed and only_published_listed,
+      lists_what_is_published(before, after),
     )
+    proved require kept_lists
 
-    is_manual_unchanged = versions.all_changes(before.versions, (_, _, _) => false)
-      and pages.all_changes(before.pages, (_, _, _) => false)
-      and corrections.all_changes(before.corrections, (_, _, _) => false)
     tx.guard_rule(
       "only an editor changes what readers see",
-      tx.role >= roles.editor_level or is_manual_unchanged,
+      tx.role >= roles.editor_level or looks_the_same_to_readers(before, after),
     )
   }
 }
