@@ -17,8 +17,12 @@ const max_fixes_per_writer = 100_000
 pub fn add_routes(edit router: http.Router<Text>) {
   router.read("GET /fixes", list)
   router.read("GET /fixes/:id", show)
-  router.write("POST /fixes/:id/carry", carry_again)
-  router.with(pages.with_text, group => group.write("POST /fixes", submit))
+
+  // Matching the largest fix in every version can take more than the usual time.
+  router.with(http.Options { ..pages.with_text, time_limit: 5m }, group => {
+    group.write("POST /fixes", submit)
+    group.write("POST /fixes/:id/carry", carry_again)
+  })
 }
 
 data FixList is Json { fixes: List<FixView>, next: Text? }

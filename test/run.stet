@@ -1,25 +1,26 @@
-// A check of the built server, for what a simulation can't show: real sockets and files.
+// Carries a fix through the built server, and checks that it's really on the disk.
 import exec
-import json { Json }
-import settings
-import web
-
-data Version is Json { name: Text }
-data Versions is Json { versions: List<Version> }
-
-// Starts the server, and waits until it says that it's ready.
-fn start() -> exec.Child {
-  program = settings.program("PROGRAM") else panic("PROGRAM isn't set")
-  options = exec.Start { output: :pipe, error: :inherit, overrides: exec.any_environment() }
-  :started(server) = exec.start(program, options) else panic("the server didn't start")
-  if Exec.stream(server, :output)?.next() is none { panic("the server didn't start") }
-  server
-}
+import ./support/service
 
 fn main() {
-  url = settings.url("URL") else panic("URL isn't set")
-  api = web.Client { site: web.site(url) }
-  server = start()
-  if not api.get_json<Versions>("/versions").versions.is_empty() { panic("it isn't empty") }
-  if exec.stop(server, :term, 10s) is not :exited(0) { panic("the server didn't stop cleanly") }
+  var server = service.start()
+  api = service.log_in()
+  for version in ["1", "2"] {
+    service.add_version(api, version)
+    service.add_page(
+      api,
+      version,
+      "install.md",
+      "Install\nRun teh installer for version {version}\n",
+    )
+  }
+
+  service.fix_everywhere(api, "2", "install.md", "Install\nRun the installer for version 2\n")
+  _ = exec.stop(server, :kill, 0s)
+  server = service.start()
+  if service.page_text(api, "1", "install.md") != "Install\nRun the installer for version 1\n" {
+    panic("the fix is lost")
+  }
+
+  service.stop(server)
 }
