@@ -3,8 +3,14 @@
 ## Open questions
 SPEC.md leaves these open. Each has the answer that the program gives today.
 - **Who is a draft private from?** From everyone but the fix's writer and the editors.
-- **Who accepts a draft?** The fix's writer or an editor. Only an editor publishes.
+- **Who accepts a draft?** The fix's writer or an editor. Only an editor publishes, and may publish
+  their own fix.
 - **Does the writer's own version change at once?** No. It gets a draft like the others.
+- **What is "equally good"?** A match is scored by the words that it shares with the passage and with
+  the three lines on each side. A perfect match beats any other. One that has drifted has to lead by
+  more than one changed word, so near ties go to a person too.
+- **How is a rename known?** From the service's own record of renames, or an editor's `same_as`. It's
+  never guessed from a page's text.
 - **Can a retired version come back?** No. It stays readable, and can be copied to a new version.
 - **Is six a limit?** No, it's taken as the team's size today.
 
@@ -16,3 +22,27 @@ SPEC.md leaves these open. Each has the answer that the program gives today.
 5. Readers see nothing of a fix until an editor publishes a draft that was accepted.
 6. Publishing a draft never overwrites a change that was made after the draft was prepared.
 7. A version's list of corrections has each fix that was published there, once, and no others.
+
+## Other rules
+- Anyone may join, and is a reader until the admin gives them a role. An admin can't change an
+  admin's role.
+- A page is saved as whole lines that end with LF, whatever line endings it was sent with.
+- A version's name, and each part of a path, is ASCII letters, digits, dots, dashes and underscores.
+- A page that's added is taken to be the one that last had its path in any version, unless `same_as`
+  says otherwise or this version has that page already.
+- A copy of a version starts with no corrections. An editor's direct revision isn't listed as one.
+- The writer's own page gets exactly their edits, even where it repeats itself, unless it has changed
+  since.
+- In a reworded passage, only the words that the writer changed are replaced, and only if the nearest
+  word on each side is the same.
+- Lines that the writer added are placed only where both of their neighbors are side by side.
+- A match is uncertain if it's no better than another place in the writer's own page.
+- A version gets a draft only if every passage is clear or already fixed. A conflict lists at most ten
+  candidates for each.
+- Any change to a page's text makes its drafts stale, and a rename doesn't. Carrying again replaces a
+  stale draft, even one made by hand, with one that has a new id and has to be accepted again.
+- Carrying again never undoes a rejection. A draft by hand does.
+- Readers see a correction's summary and edits, and not who wrote it.
+- Limits: a page has 256 KiB and 10,000 lines, and a version 5,000 pages and 32 MiB. There are at most
+  1,000 versions, and 20 that are supported. A fix changes at most 50 passages and 500 lines, its
+  summary has 1,000 bytes, and a writer has 100,000 fixes.
