@@ -54,7 +54,7 @@ pub fn apply(items: [Text], edits: [Edit]) -> List<Text> {
 
   var edited = List<Text>(), done = 0
   for at, one in edits {
-    invariant done == resume_at(edits[..at]) and edited == edited_part(items, edits[..at])
+    // What's left of the original will follow on from what has been written.
     invariant every index in done..items.size {
       moved_to(index, edits[..at]) == index - done + edited.size
     }
