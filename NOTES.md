@@ -1,18 +1,7 @@
 # Notes
 
 ## Open questions
-SPEC.md leaves these open. Each has the answer that the program gives today.
-- **Who is a draft private from?** From everyone but the fix's writer and the editors.
-- **Who accepts a draft?** The fix's writer or an editor. Only an editor publishes, and may publish
-  their own fix.
-- **Does the writer's own version change at once?** No. It gets a draft like the others.
-- **What is "equally good"?** A match is scored by the words that it shares with the passage and with
-  the three lines on each side. A perfect match beats any other. One that has drifted has to lead by
-  more than one changed word, so near ties go to a person too.
-- **How is a rename known?** From the service's own record of renames, or an editor's `same_as`. It's
-  never guessed from a page's text.
-- **Can a retired version come back?** No. It stays readable, and can be copied to a new version.
-- **Is six a limit?** No, it's taken as the team's size today.
+None.
 
 ## Rules that must always hold
 1. When a passage has two equally good matches, a person decides. The service never picks one.
@@ -24,6 +13,17 @@ SPEC.md leaves these open. Each has the answer that the program gives today.
 7. A version's list of corrections has each fix that was published there, once, and no others.
 
 ## Other rules
+- A draft is private from everyone but the fix's writer and the editors.
+- The fix's writer or an editor accepts a draft. Only an editor publishes, and may publish their own
+  fix.
+- The writer's own version doesn't change at once. It gets a draft like the others.
+- A match is scored by the words that it shares with the passage and with the three lines on each
+  side. A perfect match beats any other. One that has drifted has to lead by more than one changed
+  word, so near ties count as equally good, and go to a person too.
+- A rename is known from the service's own record of renames, or an editor's `same_as`. It's never
+  guessed from a page's text.
+- A retired version can't come back. It stays readable, and can be copied to a new version.
+- Six versions is the team's size today, and not a limit.
 - Anyone may join, and is a reader until the admin gives them a role. An admin can't change an
   admin's role.
 - A page is saved as whole lines that end with LF, whatever line endings it was sent with.
