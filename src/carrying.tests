@@ -1,4 +1,4 @@
-import server/scenarios
+import server/scenarios { Reply, kill, start }
 import ./scenes {
   accept_and_publish, admin, carry_again, corrected, corrections, mistaken, page_text, statuses,
   submit_typo_fix, with_manual,
@@ -55,5 +55,67 @@ test "carrying again reaches new versions and pages, and passes over retired one
     _ = scenes.add_page(ada, "7", "install.md", mistaken)
     expect statuses(carry_again(ada, fix)).ends_with("7 draft")
     expect carry_again(scenes.member("wim", "writer"), fix).status() == 404
+  })
+}
+
+const usr1 = "On SIGUSR1 the server waits 30 seconds and then reopens its logs.\n"
+const term = "On SIGTERM the server waits 30 seconds and then closes its sockets.\n"
+
+fn signals(middle: Str) -> Text {
+  "# Signals\n\nThe server answers to these signals from the shell.\n{middle}"
+    + "Send each signal to the main process and never to a worker.\n"
+}
+
+// Gives each version its text of one page, and submits `text` as a fix to version 6's.
+fn fix_among(versions: [(Str, Str)], text: Str) -> Reply {
+  ada = admin()
+  for (version, page) in versions {
+    _ = scenes.add_version(ada, version)
+    _ = scenes.add_page(ada, version, "page.md", page)
+  }
+
+  scenes.submit(ada, "6", "page.md", text)
+}
+
+// Returns the reason for the conflict in a fix's nth version, and the line of its first candidate.
+fn conflict_in(fix: Reply, nth: Int) -> (Text, Int) {
+  passage = "versions.{nth}.passages.0"
+  (fix.text_at("{passage}.reason"), fix.int_at("{passage}.candidates.0.line"))
+}
+
+test "a version that lacks the passage gets a conflict, whichever value its neighbor has" {
+  neighbor = term.replace("30", each("30", "5"))
+  scenes.with_server(() => {
+    fix = fix_among(
+      [
+        ("4", signals(usr1.replace("logs", "files") + neighbor)),
+        ("5", signals(neighbor)),
+        ("6", signals(usr1 + neighbor)),
+      ],
+      signals(usr1.replace("30", "5") + neighbor),
+    )
+
+    expect statuses(fix) == "4 draft, 5 conflict, 6 draft"
+    expect conflict_in(fix, 1) == ("uncertain", 4)
+
+    accept_and_publish(admin(), fix, ["4"])
+    expect page_text("4", "page.md")
+      == signals("On SIGUSR1 the server waits 5 seconds and then reopens its files.\n{neighbor}")
+  })
+}
+
+test "carrying again goes by the writer's page as it was when the fix was submitted" {
+  scenes.with_server(() => {
+    (ada, fixed) = (admin(), usr1.replace("30", "5"))
+    fix = fix_among([("5", signals(term)), ("6", signals(usr1 + term))], signals(fixed + term))
+    accept_and_publish(ada, fix, ["6"])
+    expect scenes.revise_page(ada, "6", "page.md", signals(fixed)).status() == 200
+    _ = scenes.copy_version(ada, "5", "5.1")
+    kill()
+    start([])
+
+    again = carry_again(ada, fix)
+    expect statuses(again) == "5 conflict, 5.1 conflict, 6 published"
+    expect conflict_in(again, 1) == ("uncertain", 4)
   })
 }
