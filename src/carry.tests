@@ -113,3 +113,80 @@ test "a page that has the whole text twice gets no draft" (drawn: List<Line>, ma
   twice = rule + before + rule + before + rule
   expect carry(fix_between(before, after), twice) is not :draft(_)
 }
+
+// A list of signals, whose lines differ in little but their names.
+table Wait | seconds: Int | corrected: Int {
+  short    | 10           | 20
+  medium   | 20           | 30
+  long     | 30           | 10
+}
+
+type Layout = plain | bulleted | wrapped | spaced
+
+// A line that the writer leaves alone, as it's laid out in their page and, unless it's missing
+// there, in the target.
+data Neighbor { wait: Wait, ours: Layout, theirs: Layout? }
+
+fn signal(name: Str, seconds: Int, layout: Layout = :plain) -> Text {
+  (head, tail) = ("On {name} the server waits {seconds} seconds and then", "runs on_{name}.")
+  match layout {
+    :plain => "{head} {tail}|"
+    :bulleted => "  * {head} {tail}|"
+    :wrapped => "{head}|{tail}|"
+    :spaced => "{head} {tail}||"
+  }
+}
+
+// Returns the lines as the writer's page has them, and as the target does.
+fn neighbors(prefix: Str, drawn: [Neighbor]) -> (Text, Text) {
+  var ours = "", theirs = ""
+  for at, one in drawn {
+    ours.add(signal("{prefix}{at}", one.wait.seconds, one.ours))
+    if one.theirs is some(layout) { theirs.add(signal("{prefix}{at}", one.wait.seconds, layout)) }
+  }
+
+  (ours, theirs)
+}
+
+fn signals(above: Str, passage: Str, below: Str) -> Text {
+  "# Signals||The server answers to these signals from the shell.|{above}{passage}{below}"
+    + "Send each signal to the main process and never to a worker."
+}
+
+type FewNeighbors = List<Neighbor> where it.size <= 3
+
+test "a line that the writer left alone never stands in for one that they corrected" (
+  above: FewNeighbors,
+  below: FewNeighbors,
+  first: Wait,
+  second: Wait?,
+) {
+  (ours_above, theirs_above) = neighbors("UP", above)
+  (ours_below, theirs_below) = neighbors("DOWN", below)
+  var wrong: List<Text> = [signal("USR1", first.seconds)]
+  var mended: List<Text> = [signal("USR1", first.corrected)]
+  if second is some(wait) {
+    wrong.push(signal("USR2", wait.seconds))
+    mended.push(signal("USR2", wait.corrected))
+  }
+
+  ours = [wrong, mended].map(passage => signals(ours_above, passage.join(""), ours_below))
+  change = fix(ours[0], ours[1])
+
+  // With any line of the passage missing, there's nothing to correct and nothing that's correct.
+  for passage in [wrong, mended] {
+    for missing in passage {
+      rest = passage.join("").replace(missing, "")
+      expect carry(change, lines(signals(theirs_above, rest, theirs_below))) is :conflict(_)
+    }
+  }
+
+  // With all of it there, it's corrected and its neighbors aren't.
+  target = lines(signals(theirs_above, wrong.join(""), theirs_below))
+  wanted = lines(signals(theirs_above, mended.join(""), theirs_below))
+  match carry(change, target) {
+    :draft(needed) => expect edits.apply(target, needed) == wanted
+    :already_fixed => expect target == wanted
+    :conflict(_) => expect target != lines(ours[0])
+  }
+}
