@@ -11,6 +11,8 @@ None.
 5. Readers see nothing of a fix until an editor publishes a draft that was accepted.
 6. Publishing a draft never overwrites a change that was made after the draft was prepared.
 7. A version's list of corrections has each fix that was published there, once, and no others.
+8. A line that the writer could see in their own page, and left alone, is never taken for a rewording
+   of a line that they corrected.
 
 ## Other rules
 - A draft is private from everyone but the fix's writer and the editors.
@@ -37,6 +39,11 @@ None.
   word on each side is the same.
 - Lines that the writer added are placed only where both of their neighbors are side by side.
 - A match is uncertain if it's no better than another place in the writer's own page.
+- The best match is also uncertain if the text that the fix left alone has its words in a row,
+  wherever the lines break. Marks and spacing don't count, and capitals do. In a match of several
+  lines, one such line is enough. The passage's own words, before or after the fix, are exempt.
+- That goes by the writer's page as it was when the fix was submitted. A fix that was saved without
+  its page is carried without that rule. A tie or a near tie is `ambiguous` all the same.
 - A version gets a draft only if every passage is clear or already fixed. A conflict lists at most ten
   candidates for each.
 - Any change to a page's text makes its drafts stale, and a rename doesn't. Carrying again replaces a

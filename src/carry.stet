@@ -3,13 +3,14 @@ import ./changes { Change }
 import ./edits { Edit }
 import ./passages { Haystack }
 import ./placing { Candidate, Finding, Reason }
+import ./untouched { Untouched }
 
 // A conflict has a finding for each of the fix's changes, in order.
 pub type Outcome = draft(List<Edit>) | already_fixed | conflict(List<Finding>)
 
-fn findings_in(fix: [Change], page: [Text]) -> List<Finding> {
+fn findings_in(fix: [Change], untouched: Untouched, page: [Text]) -> List<Finding> {
   haystack = Haystack(page)
-  fix.map(change => placing.place(change, page, haystack))
+  fix.map(change => placing.place(change, untouched, page, haystack))
 }
 
 // The passages may be in another order than in the writer's page.
@@ -42,7 +43,7 @@ fn readings_in(change: Change, page: [Text]) -> List<placing.Reading> {
   placing.readings_of(change, Haystack(page))
 }
 
-pub fn carry(fix: [Change], page: [Text]) -> Outcome {
+pub fn carry(fix: [Change], untouched: Untouched, page: [Text]) -> Outcome {
   // If any of the fix's passages has two equally good matches, a person decides.
   claim every change in fix {
     if placing.has_tie(readings_in(change, page)) { result is :conflict(_) }
@@ -55,13 +56,13 @@ pub fn carry(fix: [Change], page: [Text]) -> Outcome {
     }
   }
 
-  findings = findings_in(fix, page)
+  findings = findings_in(fix, untouched, page)
   outcome = outcome_of(findings, page)
   :draft(needed) = outcome else return outcome
 
   // If the fix would apply again to its own result, there's no telling that it isn't there already.
   edited = edits.apply(page, needed)
-  if outcome_of(findings_in(fix, edited), edited) is :draft(_) {
+  if outcome_of(findings_in(fix, untouched, edited), edited) is :draft(_) {
     return :conflict(doubted(findings, :repeats))
   }
 
@@ -69,11 +70,11 @@ pub fn carry(fix: [Change], page: [Text]) -> Outcome {
 }
 
 // Carrying a fix into the text that it has produced makes no draft.
-pub proof fn second_carry_changes_nothing(fix: [Change], page: [Text]) {
-  claim if carry(fix, page) returns first {
+pub proof fn second_carry_changes_nothing(fix: [Change], untouched: Untouched, page: [Text]) {
+  claim if carry(fix, untouched, page) returns first {
     if first is :draft(made) {
       if edits.apply(page, made) returns edited {
-        if carry(fix, edited) returns second { second is not :draft(_) }
+        if carry(fix, untouched, edited) returns second { second is not :draft(_) }
       }
     }
   }

@@ -1,8 +1,14 @@
-import ./samples { fix, lines }
+import ./samples { lines }
+
+// Carries the fix that turns `before` into `after`.
+fn carry_between(before: [Text], after: [Text], target: [Text]) -> Outcome {
+  fix = changes.describe(before, edits.between(before, after))
+  carry(fix, Untouched(before, fix), target)
+}
 
 // Returns the target once the fix is carried into it, or else what was found for each change.
 fn carried(before: Str, after: Str, target: Str) -> Text {
-  match carry(fix(before, after), lines(target)) {
+  match carry_between(lines(before), lines(after), lines(target)) {
     :draft(needed) => edits.apply(lines(target), needed).join("|")
     :already_fixed => "already fixed"
     :conflict(findings) => findings
@@ -75,15 +81,11 @@ fn drifted(original: [Text], steps: [Drift]) -> List<Text> {
   page
 }
 
-fn fix_between(before: [Text], after: [Text]) -> List<Change> {
-  changes.describe(before, edits.between(before, after))
-}
-
 test "a second carry changes nothing" (drawn: List<Line>, made: Drift, drift: List<Drift>) {
   before = page_of(drawn)
-  (change, target) = (fix_between(before, drifted(before, [made])), drifted(before, drift))
-  if carry(change, target) is :draft(needed) {
-    expect carry(change, edits.apply(target, needed)) is not :draft(_)
+  (after, target) = (drifted(before, [made]), drifted(before, drift))
+  if carry_between(before, after, target) is :draft(needed) {
+    expect carry_between(before, after, edits.apply(target, needed)) is not :draft(_)
   }
 }
 
@@ -93,7 +95,7 @@ test "a draft for the writer's own text is just what they wrote" (
 ) {
   before = page_of(drawn)
   after = drifted(before, made)
-  match carry(fix_between(before, after), before) {
+  match carry_between(before, after, before) {
     :draft(needed) => expect edits.apply(before, needed) == after
     :already_fixed => expect before == after
     :conflict(_) => {}
@@ -103,7 +105,7 @@ test "a draft for the writer's own text is just what they wrote" (
 test "the writer's corrected text gets no draft" (drawn: List<Line>, made: List<Drift>) {
   before = page_of(drawn)
   after = drifted(before, made)
-  expect carry(fix_between(before, after), after) is not :draft(_)
+  expect carry_between(before, after, after) is not :draft(_)
 }
 
 test "a page that has the whole text twice gets no draft" (drawn: List<Line>, made: Drift) {
@@ -111,7 +113,7 @@ test "a page that has the whole text twice gets no draft" (drawn: List<Line>, ma
   after = page_of([:heading]) + drifted(page_of(drawn), [made]) + page_of([:other])
   rule = lines("one|two|three|four|five")
   twice = rule + before + rule + before + rule
-  expect carry(fix_between(before, after), twice) is not :draft(_)
+  expect carry_between(before, after, twice) is not :draft(_)
 }
 
 // A list of signals, whose lines differ in little but their names.
@@ -170,23 +172,25 @@ test "a line that the writer left alone never stands in for one that they correc
     mended.push(signal("USR2", wait.corrected))
   }
 
-  ours = [wrong, mended].map(passage => signals(ours_above, passage.join(""), ours_below))
-  change = fix(ours[0], ours[1])
+  before = lines(signals(ours_above, wrong.join(""), ours_below))
+  after = lines(signals(ours_above, mended.join(""), ours_below))
 
   // With any line of the passage missing, there's nothing to correct and nothing that's correct.
   for passage in [wrong, mended] {
     for missing in passage {
       rest = passage.join("").replace(missing, "")
-      expect carry(change, lines(signals(theirs_above, rest, theirs_below))) is :conflict(_)
+      expect carry_between(before, after, lines(signals(theirs_above, rest, theirs_below)))
+        is :conflict(_)
     }
   }
 
   // With all of it there, it's corrected and its neighbors aren't.
   target = lines(signals(theirs_above, wrong.join(""), theirs_below))
   wanted = lines(signals(theirs_above, mended.join(""), theirs_below))
-  match carry(change, target) {
-    :draft(needed) => expect edits.apply(target, needed) == wanted
-    :already_fixed => expect target == wanted
-    :conflict(_) => expect target != lines(ours[0])
+  outcome = carry_between(before, after, target)
+  if outcome is :draft(needed) {
+    expect edits.apply(target, needed) == wanted
+  } else {
+    expect outcome is :conflict(_) and target != before
   }
 }

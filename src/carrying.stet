@@ -7,6 +7,7 @@ import ./changes { Change }
 import ./edits
 import ./records { Basis, Draft, Fix, Target }
 import ./state { State }
+import ./untouched { Untouched }
 
 // These bound the time that one request spends matching.
 const max_changes = 50
@@ -31,7 +32,7 @@ pub fn compare(page: Body, corrected: Body) -> List<Change> {
 // `found` is none if the version has no such page.
 pub data Attempt { version: Text, found: (Basis, Outcome)? }
 
-fn attempt(state: State, fix: Fix, version: Str) -> (Basis, Outcome)? {
+fn attempt(state: State, fix: Fix, untouched: Untouched, version: Str) -> (Basis, Outcome)? {
   (page_id, page) = try state.counterpart(version, fix.version, fix.basis.page_id, fix.basis.path)
   basis = Basis { page_id, path: page.path, revision: page.body.revision }
 
@@ -40,7 +41,7 @@ fn attempt(state: State, fix: Fix, version: Str) -> (Basis, Outcome)? {
     return (basis, :draft(fix.changes.map(change => change.original_edit())))
   }
 
-  (basis, carry.carry(fix.changes, page.body.lines()))
+  (basis, carry.carry(fix.changes, untouched, page.body.lines()))
 }
 
 // What was found for a version stands until its page changes. Carrying never undoes a publication
@@ -67,7 +68,13 @@ pub fn prepare_again(state: State, fix_id: Str, fix: Fix) -> List<Attempt> {
 }
 
 fn attempts(state: State, fix: Fix, versions: [Text]) -> List<Attempt> {
-  versions.map(version => Attempt { version, found: attempt(state, fix, version) })
+  untouched = if fix.page is some(page) {
+    Untouched(page.lines(), fix.changes)
+  } else {
+    Untouched([], [])
+  }
+
+  versions.map(version => Attempt { version, found: attempt(state, fix, untouched, version) })
 }
 
 fn target_for(found: (Basis, Outcome)?, draft_id: Str) -> Target {

@@ -70,6 +70,7 @@ fn prepare(
     basis: Basis { page_id, path: page.path, revision: page.body.revision },
     changes: carrying.compare(page.body, body.parse(new.text)),
     created_at: now,
+    page: page.body,
   }
 
   (fix, carrying.prepare(state, fix))

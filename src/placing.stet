@@ -4,6 +4,7 @@ import ./changes { Change, Wording }
 import ./edits { Edit }
 import ./passages { Haystack, Match }
 import ./reword
+import ./untouched { Untouched }
 
 // One reworded word costs two misses, and that alone shouldn't settle which passage is meant.
 const margin = 2
@@ -153,7 +154,7 @@ fn conflict(reason: Reason, change: Change, page: [Text], readings: [Reading]) -
   :conflict(reason, shown)
 }
 
-fn decide(change: Change, page: [Text], readings: [Reading]) -> Finding {
+fn decide(change: Change, untouched: Untouched, page: [Text], readings: [Reading]) -> Finding {
   claim if has_tie(readings) { result is :conflict(:ambiguous, _) }
   claim if result is :clear(one) { is_at_best_match(one, readings) }
 
@@ -161,6 +162,10 @@ fn decide(change: Change, page: [Text], readings: [Reading]) -> Finding {
   best = best_place(readings) else return conflict(:ambiguous, change, page, readings)
   for reading in best {
     at = reading.at
+    if untouched.is_in_match(change, page[at.start..at.end]) {
+      return conflict(:uncertain, change, page, readings)
+    }
+
     if reading.is_corrected {
       if not has_fix(change, page, at) { continue }
       if not is_convincing(at, change.corrected) {
@@ -197,6 +202,6 @@ pub fn readings_of(change: Change, haystack: Haystack) -> List<Reading> {
     + corrected.map(at => Reading { at, is_corrected: true })
 }
 
-pub fn place(change: Change, page: [Text], haystack: Haystack) -> Finding {
-  decide(change, page, readings_of(change, haystack))
+pub fn place(change: Change, untouched: Untouched, page: [Text], haystack: Haystack) -> Finding {
+  decide(change, untouched, page, readings_of(change, haystack))
 }

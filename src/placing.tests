@@ -2,9 +2,10 @@ import ./samples { fix, lines }
 
 // Returns the target once the fix's only change is made, or else what was found.
 fn placed(before: Str, after: Str, target: Str) -> Text {
-  [change] = fix(before, after) else panic("the sample has one change")
+  made = fix(before, after)
+  [change] = made else panic("the sample has one change")
   page = lines(target)
-  match place(change, page, Haystack(page)) {
+  match place(change, Untouched(lines(before), made), page, Haystack(page)) {
     :clear(one) => edits.apply(page, [one]).join("|")
     :already_fixed => "already fixed"
     :conflict(reason, candidates) => "{reason.name} {candidates.map(each => each.start)}"

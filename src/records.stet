@@ -1,4 +1,5 @@
 // What's stored about a fix, and about each version that it's carried to.
+import ./body { Body }
 import ./changes { Change }
 import ./edits { Edit }
 import ./placing { Finding }
@@ -18,6 +19,9 @@ pub data Fix {
   basis: Basis,
   changes: List<Change>,
   created_at: Moment,
+
+  // The writer's page at `basis`. It's none in fixes that were saved before this was kept.
+  page: Body? = none,
 }
 
 // A draft that's prepared again gets a new id, so nobody acts on one that they haven't seen.

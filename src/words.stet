@@ -39,12 +39,15 @@ fn hash(word: Str) -> u64 {
   sum
 }
 
-// Returns the hashes of a line's words. Marks are left out, or all the rows of a table would be
-// alike. But a line of nothing else, such as a code fence, counts as one word.
-pub fn of_line(line: Str) -> List<u64> {
-  hashes = tokens(line).filter(token => kind(token) is :word).map(hash)
-  if hashes.is_empty() and not line.is_blank() { [hash(line.trim())] } else { hashes }
+// Returns a line's words. Marks are left out, or all the rows of a table would be alike. But a line
+// of nothing else, such as a code fence, counts as one word.
+pub fn spelled_out(line: Str) -> List<Str> {
+  found = tokens(line).filter(token => kind(token) is :word)
+  if found.is_empty() and not line.is_blank() { [line.trim()] } else { found }
 }
+
+// Returns the hashes of a line's words.
+pub fn of_line(line: Str) -> List<u64> { spelled_out(line).map(hash) }
 
 // A line's words, whatever their order.
 pub type Bag { hashes: List<u64> }
