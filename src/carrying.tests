@@ -119,3 +119,57 @@ test "carrying again goes by the writer's page as it was when the fix was submit
     expect conflict_in(again, 1) == ("uncertain", 4)
   })
 }
+
+fn download(line: Str) -> Text {
+  "# Download\nGet the archive from the site.\n{line}\nUnpack it anywhere.\n"
+}
+
+// Corrects one line of version 6, and carries that to version 5, which has `theirs` in its place.
+fn fix_download(before: Str, after: Str, theirs: Str) -> Reply {
+  fix_among([("5", download(theirs)), ("6", download(before))], download(after))
+}
+
+test "a version that has another number gets a conflict, and no wording is suggested" {
+  (line, before, after, theirs) = each(
+    ("This manual covers release # of the tool.", "6.2.1", "6.2.3", "5.2.1"),
+    ("This manual covers release # of the tool.", "6.2.1", "6.2.3", "5.2.3"),
+    ("Point the client at # to begin with.", "10.0.0.1", "10.0.0.2", "172.16.0.1"),
+    ("The limit is # requests a day.", "10,000", "20,000", "10,000,000"),
+    ("Support ends on # for this release.", "2026-03-15", "2026-03-31", "2025-03-15"),
+  )
+
+  scenes.with_server(() => {
+    found = line.replace("#", theirs)
+    fix = fix_download(line.replace("#", before), line.replace("#", after), found)
+    expect statuses(fix) == "5 conflict, 6 draft"
+    expect conflict_in(fix, 0) == ("text_differs", 3)
+    expect fix.json_at("versions.0.passages.0.candidates")
+      == "[\{\"line\":3,\"remove\":[\"{found}\"]\}]"
+  })
+}
+
+test "a version that has the whole number is corrected in its own words, or is already fixed" {
+  (ours, theirs, before, after) = each(
+    (
+      "This manual covers release # of the tool.",
+      "This guide covers release # of the tool.",
+      "6.2.1",
+      "6.2.3",
+    ),
+    ("The default port is #.", "The usual port is #.", "8080", "8443"),
+  )
+
+  scenes.with_server(() => {
+    ada = admin()
+    fix = fix_download(
+      ours.replace("#", before),
+      ours.replace("#", after),
+      theirs.replace("#", before),
+    )
+    accept_and_publish(ada, fix, ["5"])
+    expect page_text("5", "page.md") == download(theirs.replace("#", after))
+
+    _ = scenes.copy_version(ada, "5", "5.1")
+    expect statuses(carry_again(ada, fix)) == "5 published, 5.1 already_fixed, 6 draft"
+  })
+}
