@@ -106,3 +106,50 @@ test "two copies of a paragraph are equally good however each is wrapped" {
   expect placed(before, before.replace("teh", "the"), "{before.replace("|", " ")}||{narrow}")
     == "ambiguous [0, 3, 4]"
 }
+
+// Every number of one to three parts, each of which is 1 or 2.
+fn short_numbers(joiner: Str) -> List<Text> {
+  parts: List<Text> = ["1", "2"]
+  pairs = parts.flat_map(first => parts.map(last => "{first}{joiner}{last}"))
+  parts + pairs + pairs.flat_map(pair => parts.map(last => "{pair}{joiner}{last}"))
+}
+
+// The pairs include numbers that gain or lose parts at either end.
+test "a corrected number is carried only to that whole number" {
+  numbers = short_numbers(each(".", ",", ":", "-"))
+  line = each(
+    "# is what the tool needs on each host",
+    "The tool needs (#) on each host that you own",
+    "On each host that you own the tool needs #.",
+  )
+
+  page = "{intro}|{line}|{outro}"
+  for wrong in numbers {
+    for right in numbers.filter(number => number != wrong) {
+      (before, after) = (page.replace("#", wrong), page.replace("#", right))
+      for theirs in numbers {
+        found = placed(before, after, page.replace("#", theirs))
+        if theirs == wrong {
+          expect found == after
+        } else if theirs == right {
+          expect found == "already fixed"
+        } else {
+          expect found == "text_differs [2]"
+        }
+      }
+    }
+  }
+}
+
+test "a number that the writer didn't change may be any other" {
+  numbers = short_numbers(each(".", ",", ":", "-"))
+  for ours in numbers {
+    for theirs in numbers {
+      expect placed(
+        typo.replace("3.0", ours),
+        fixed.replace("3.0", ours),
+        typo.replace("3.0", theirs),
+      ) == fixed.replace("3.0", theirs)
+    }
+  }
+}
