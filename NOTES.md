@@ -13,6 +13,7 @@ None.
 7. A version's list of corrections has each fix that was published there, once, and no others.
 8. A line that the writer could see in their own page, and left alone, is never taken for a rewording
    of a line that they corrected.
+9. Carrying a fix never changes part of a number that differs from the one that the writer corrected.
 
 ## Other rules
 - A draft is private from everyone but the fix's writer and the editors.
@@ -37,6 +38,10 @@ None.
   since.
 - In a reworded passage, only the words that the writer changed are replaced, and only if the nearest
   word on each side is the same.
+- Words that are joined by an ASCII dot, comma, colon or hyphen with a digit on each side make one
+  number, and so do full-width digits in a row. Where the writer changed any part of one, a draft
+  needs that whole number, and `already_fixed` the whole corrected one. Any other is `text_differs`,
+  with no `insert`. A number that the writer didn't change counts as separate words.
 - Lines that the writer added are placed only where both of their neighbors are side by side.
 - A match is uncertain if it's no better than another place in the writer's own page.
 - The best match is also uncertain if the text that the fix left alone has its words in a row,

@@ -74,6 +74,17 @@ pub fn apply(items: [Text], edits: [Edit]) -> List<Text> {
   edited
 }
 
+// Returns the edits that take these back, once they've been applied.
+pub fn undoing(edits: [Edit]) -> List<Edit> {
+  var found = List<Edit>(), shift = 0
+  for one in edits {
+    found.push(Edit { start: one.start + shift, removed: one.added, added: one.removed })
+    shift += one.added.size - one.removed.size
+  }
+
+  found
+}
+
 // Returns the edits that turn `before` into `after`. No two of them touch.
 pub fn between(before: [Text], after: [Text]) -> List<Edit> {
   var found = List<Edit>(), passed = 0

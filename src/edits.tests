@@ -26,4 +26,5 @@ test "the edits between two lists turn one into the other" (from: List<Letter>, 
   before: List<Text> = from.map(letter => copy letter.name)
   after: List<Text> = to.map(letter => copy letter.name)
   expect apply(before, between(before, after)) == after
+  expect apply(after, undoing(between(before, after))) == before
 }

@@ -1,6 +1,7 @@
 // Making a writer's change in lines that have been reworded since. Only the words that the writer
 // changed are replaced, so a version keeps its own wording, indentation and line breaks.
 import ./edits { Edit }
+import ./numbers
 import ./words
 
 // A passage's tokens. It's given a line break at each end, so that its first and last words have
@@ -62,17 +63,23 @@ fn Needle.only_place(self, passage: Tokens) -> Int? {
 
 // Returns `target` with the change from `before` to `after` made in it. Returns none if the words
 // that it changes, or those beside them, differ in `target` or could be in more than one place.
+// A change to part of a number needs the whole number to be the same.
 pub fn merge(before: [Text], after: [Text], target: [Text]) -> List<Text>? {
   if target == before { return copy after }
   (original, drifted) = (Tokens(before), Tokens(target))
+  made = edits.between(original.all, Tokens(after).all)
   var moved = List<Edit>()
-  for change in edits.between(original.all, Tokens(after).all) {
+  for change in made {
     needle = Needle(original.all, change)
     _ = try needle.only_place(original)
     moved.push(Edit { ..change, start: (try needle.only_place(drifted)) + needle.removed_from })
   }
 
   if not edits.fit(moved, drifted.all) { return none }
+  if numbers.changed_by(moved, drifted.all) != numbers.changed_by(made, original.all) {
+    return none
+  }
+
   text = edits.apply(drifted.all, moved).join("")
   if not text.ends_with("\n") { return none }
   (try text.strip_prefix("\n")).lines().map(line => copy line)

@@ -48,3 +48,28 @@ test "a change of white space alone is made only where that space is the same" {
 test "changes aren't made if the target has them in another order" {
   expect merged("a x b, c y d", "a X b, c Y d", "c y d, a x b") is none
 }
+
+test "a number is changed only where all of it is the same" {
+  for (before, after, target) in [
+    ("Get v6.2.1 now", "Get v6.2.3 now", "Get v5.2.1 now"),
+    ("Get 6.2.x now", "Get 6.2.3 now", "Get 5.2.x now"),
+    ("Get 6.2.1 now", "Get v6.2.1 now", "Get 6.2.0 now"),
+    ("At 2026-03-15 09:30:00", "At 2026-03-15 10:30:00", "At 2026-03-15 09:30:59"),
+    ("Use 1,2 here", "Use 1, 2 here", "Use 0,1,2 here"),
+    ("From 1.2.3 to 1.2.4 now", "From 1.2.4 to 1.2.3 now", "From 5.2.3 to 5.2.4 now"),
+    ("端口８０００です", "端口９０００です", "端口８０８０です"),
+  ] {
+    expect merged(before, after, target) is none
+    expect merged("So, {before}", "So, {after}", "Well, {before}") == "Well, {after}"
+  }
+}
+
+test "the words around a changed number, and other numbers, may differ" {
+  expect merged("release 6.2.1 of it", "release 6.2.3 of it", "version 6.2.1 of it")
+    == "version 6.2.3 of it"
+  expect merged("In 6.2, use 1.5.0", "In 6.2, use 1.5.1", "In 5.2, use 1.5.0")
+    == "In 5.2, use 1.5.1"
+  expect merged("Get 6.2.1 now", "Get 6.2.1-beta now", "Get 5.2.1 now") == "Get 5.2.1-beta now"
+  expect merged("Get 6.2.1", "Get 6.2.1.", "Get 5.2.1") == "Get 5.2.1."
+  expect merged("Get 6.2.1 or 6.3.0", "Get 6.3.0", "Get 6.2.1 or 6.3.1") == "Get 6.3.1"
+}
