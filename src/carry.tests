@@ -194,3 +194,22 @@ test "a line that the writer left alone never stands in for one that they correc
     expect outcome is :conflict(_) and target != before
   }
 }
+
+// Breaks a paragraph after every `width` words.
+fn wrapped(paragraph: Str, width: Int) -> Text {
+  paragraph.words().list().chunks(width).map(line => "{line.join(" ")}|").join("")
+}
+
+test "nor does a sentence that shares a line with the corrected one" {
+  (width, seconds, is_first) = (each(6..=20), each(30, 5), each(true, false))
+  term = "On SIGTERM the server waits {seconds} seconds and then closes its sockets."
+  pages = [30, 5].map(wait => {
+    usr1 = "On SIGUSR1 the server waits {wait} seconds and then reopens its logs."
+    signals("", wrapped(if is_first { "{usr1} {term}" } else { "{term} {usr1}" }, width), "")
+  })
+
+  for their_width in 6..=12 {
+    target = signals("", wrapped(term, their_width), "")
+    expect carry_between(lines(pages[0]), lines(pages[1]), lines(target)) is :conflict(_)
+  }
+}
