@@ -47,6 +47,7 @@ None.
 - The best match is also uncertain if the text that the fix left alone has its words in a row,
   wherever the lines break. Marks and spacing don't count, and capitals do. In a match of several
   lines, one such line is enough. The passage's own words, before or after the fix, are exempt.
+  That text may begin or end on a corrected line, unless the correction changes only marks.
 - That goes by the writer's page as it was when the fix was submitted. A fix that was saved without
   its page is carried without that rule. A tie or a near tie is `ambiguous` all the same.
 - A version gets a draft only if every passage is clear or already fixed. A conflict lists at most ten

@@ -20,30 +20,45 @@ fn line_phrases(lines: [Text]) -> List<Text> {
   lines.filter(line => not line.is_blank()).map(line => phrase_of([line]))
 }
 
-// `whole` runs straight on where a passage was, as a version that lacks the passage would.
-pub type Untouched { whole: Text, lines: Set<Text> }
+// `kept` is the phrase of the unchanged lines. It runs straight on where a passage was, as a
+// version that lacks the passage would. `before` and `after` are the phrases of the whole page.
+pub type Untouched { kept: Text, kept_lines: Set<Text>, before: Text, after: Text }
 
 // `page` is the one that the writer made these changes to.
 pub fn Untouched.new(page: [Text], fix: [Change]) -> Untouched {
-  kept = edits.apply(page, fix.map(change => Edit { ..change.original_edit(), added: [] }))
-  Untouched { whole: phrase_of(kept), lines: Set.of(line_phrases(kept)) }
+  made = fix.map(change => change.original_edit())
+  kept = edits.apply(page, made.map(one => Edit { ..one, added: [] }))
+  Untouched {
+    kept: phrase_of(kept),
+    kept_lines: Set.of(line_phrases(kept)),
+    before: phrase_of(page),
+    after: phrase_of(edits.apply(page, made)),
+  }
+}
+
+// A sentence that's left alone may begin or end on a corrected line. Its words are then in the page
+// both before and after the fix, though that tells nothing if the fix changes only marks.
+fn Untouched.has_overlapping(self, found: Str, mistaken: Str, corrected: Str) -> Bool {
+  if mistaken == corrected or mistaken.contains(found) or corrected.contains(found) { return false }
+  @before.contains(found) and @after.contains(found)
 }
 
 // Whether the lines that were matched for this change are untouched text, or include a line of it.
 // Words that are also the passage's own, before or after the fix, don't count.
 pub fn Untouched.is_in_match(self, change: Change, matched: [Text]) -> Bool {
-  wordings = [change.mistaken.passage, change.corrected.passage]
-  found = phrase_of(matched)
-  if wordings.any(passage => phrase_of(passage.lines) == found) { return false }
-  if @whole.contains(found) { return true }
+  (mistaken, corrected) = (change.mistaken.passage.lines, change.corrected.passage.lines)
+  (found, own) = (phrase_of(matched), [phrase_of(mistaken), phrase_of(corrected)])
+  if own.has(found) { return false }
+  if @kept.contains(found) { return true }
+
+  own_lines = Set.of(line_phrases(mistaken) + line_phrases(corrected))
+  other_lines = line_phrases(matched).filter(line => not own_lines.has(line))
 
   // Rewrapping a passage can leave a few words on a line of their own, which any page might have.
-  is_word_for_word =
-    wordings.any(passage => not passage.is_gap() and found.contains(phrase_of(passage.lines)))
+  // So if the passage is there word for word, only a whole line counts.
+  if own.any(phrase => phrase != phrase_of([]) and found.contains(phrase)) {
+    return other_lines.any(line => @kept_lines.has(line))
+  }
 
-  own_lines = Set.of(wordings.flat_map(passage => line_phrases(passage.lines)))
-  line_phrases(matched).any(line => {
-    not own_lines.has(line)
-      and if is_word_for_word { @lines.has(line) } else { @whole.contains(line) }
-  })
+  other_lines.any(line => @kept.contains(line)) or @has_overlapping(found, own[0], own[1])
 }

@@ -39,3 +39,13 @@ test "one untouched line among the matched ones is enough" {
 test "the short last line of a rewrapped passage isn't taken for untouched text" {
   expect not is_in_match("Start teh tool on each host", "first. Start teh tool on each|host")
 }
+
+test "text that runs into the corrected line counts only if the fix isn't in it" {
+  expect is_in_match("Stop teh tool now", "tool now. Run teh tests")
+  expect not is_in_match("Stop teh tool now", "teh tool now. Run teh tests")
+  expect not is_in_match("Stop teh tool now", "tool now")
+
+  (before, after) = ("Wait|Stop the tool now|Then go", "Wait|Stop the tool, now|Then go")
+  made = fix(before, after)
+  expect not Untouched(lines(before), made).is_in_match(made[0], ["the tool now. Then"])
+}
