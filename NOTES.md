@@ -23,6 +23,8 @@ None.
 - A match is scored by the words that it shares with the passage and with the three lines on each
   side. A perfect match beats any other. One that has drifted has to lead by more than one changed
   word, so near ties count as equally good, and go to a person too.
+- A place may match both line for line and, ignoring line breaks, word for word. If the better of
+  its two scores ties with another place's, nearly ties or beats the chosen one, it's `ambiguous`.
 - A rename is known from the service's own record of renames, or an editor's `same_as`. It's never
   guessed from a page's text.
 - A retired version can't come back. It stays readable, and can be copied to a new version.

@@ -39,20 +39,28 @@ fn outcome_of(findings: [Finding], page: [Text]) -> Outcome {
   if edits.fit(needed, page) { :draft(needed) } else { :conflict(doubted(findings, :overlaps)) }
 }
 
-fn readings_in(change: Change, page: [Text]) -> List<placing.Reading> {
+fn readings_in(change: Change, page: [Text]) -> placing.Readings {
   placing.readings_of(change, Haystack(page))
 }
 
 pub fn carry(fix: [Change], untouched: Untouched, page: [Text]) -> Outcome {
   // If any of the fix's passages has two equally good matches, a person decides.
   claim every change in fix {
-    if placing.has_tie(readings_in(change, page)) { result is :conflict(_) }
+    if placing.has_tie(readings_in(change, page).places) { result is :conflict(_) }
+  }
+
+  // So they do after a tie or a near tie among all that the searches found.
+  claim every change in fix {
+    if placing.has_near_tie(readings_in(change, page).all) { result is :conflict(_) }
   }
 
   // A draft replaces only lines that are the best match for one of the fix's passages.
   claim if result is :draft(made) {
     edits.fit(made, page) and every one in made {
-      any change in fix { placing.is_at_best_match(one, readings_in(change, page)) }
+      any change in fix {
+        placing.is_at_best_match(one, readings_in(change, page).places)
+          and placing.meets_every_best_match(one, readings_in(change, page).all)
+      }
     }
   }
 

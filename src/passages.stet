@@ -38,8 +38,16 @@ pub fn cut(page: [Text], start: Int, end: Int) -> Passage {
 
 // Lines `start..end` of a page could be the passage. Of the words in the passage and around it,
 // `agreed` are found there and `misses` aren't, so a perfect match has no misses. It's solid if
-// enough agrees that it's unlikely to be some other passage.
-pub data Match { start: Size, end: Size, agreed: Int, misses: Int, is_solid: Bool }
+// enough agrees that it's unlikely to be some other passage. If it was found word for word,
+// `first_word` says where among the page's words it begins.
+pub data Match {
+  start: Size,
+  end: Size,
+  agreed: Int,
+  misses: Int,
+  is_solid: Bool,
+  first_word: Size? = none,
+}
 
 // A page, ready to be searched. `filled` has the lines that aren't blank, and `filled_before[i]`
 // says how many of those come before line i. `stream` has all of the words in order, and `line_of`
@@ -185,6 +193,7 @@ fn search_by_word(passage: Passage, page: Haystack) -> List<Match> {
       agreed: wanted.size + around,
       misses: above.size + below.size - around + 1,  // The other line breaks count as one.
       is_solid: true,
+      first_word: first,
     })
   }
 
@@ -200,11 +209,17 @@ fn Haystack.run_of(self, wanted: [u64], from: Int, step: Int) -> Int {
   wanted.size
 }
 
-// Returns each place where the passage could be.
-pub fn search(passage: Passage, page: Haystack) -> List<Match> {
-  by_line = search_by_line(passage, page)
-  spans = Set.of(by_line.map(found => (found.start, found.end)))
-  rewrapped = search_by_word(passage, page).filter(found => not spans.has((found.start, found.end)))
+// All that the two searches found. One place is often in both lists, with different scores.
+pub data Matches { by_line: List<Match>, by_word: List<Match> }
+
+pub fn find_all(passage: Passage, page: Haystack) -> Matches {
+  Matches { by_line: search_by_line(passage, page), by_word: search_by_word(passage, page) }
+}
+
+// Returns one match for each place. It may not be the one with the best score.
+pub fn Matches.places(self, page: Haystack) -> List<Match> {
+  spans = Set.of(@by_line.map(found => (found.start, found.end)))
+  rewrapped = @by_word.filter(found => not spans.has((found.start, found.end)))
 
   // Part of a rewrapped passage is often like the whole, and mustn't be taken for a second place.
   var misses_at: List<Int?> = List.filled(page.bags.size, none)
@@ -212,9 +227,14 @@ pub fn search(passage: Passage, page: Haystack) -> List<Match> {
     for line in found.start..found.end { misses_at[line] = found.misses }
   }
 
-  rewrapped + by_line.filter(found => {
+  rewrapped + @by_line.filter(found => {
     not misses_at[found.start..found.end].any(
       misses => misses is some(fewer) and fewer <= found.misses
     )
   })
+}
+
+// Returns each place where the passage could be.
+pub fn search(passage: Passage, page: Haystack) -> List<Match> {
+  find_all(passage, page).places(page)
 }

@@ -30,6 +30,10 @@ pub type Finding = clear(Edit) | already_fixed | conflict(Reason, List<Candidate
 // A match for the mistaken wording or for the corrected one.
 pub data Reading { at: Match, is_corrected: Bool }
 
+// `all` has every match that was found. `places` has one of each wording for each place, and those
+// are what's chosen from.
+pub data Readings { all: List<Reading>, places: List<Reading> }
+
 // Lines usually match both wordings, since a fix changes few of their words.
 fn are_one_place(a: Reading, b: Reading) -> Bool {
   a.is_corrected != b.is_corrected and max(a.at.start, b.at.start) < min(a.at.end, b.at.end)
@@ -74,6 +78,41 @@ pub spec fn is_at_best_match(one: Edit, readings: [Reading]) -> Bool {
   }
 }
 
+spec fn is_best(reading: Reading, readings: [Reading]) -> Bool {
+  every other in readings { reading.at.misses <= other.at.misses }
+}
+
+// Whether two matches can't be one passage that was found in two ways: they have no line in common,
+// or each has all of the same wording's words, and they begin at different ones.
+spec fn are_two_copies(a: Reading, b: Reading) -> Bool {
+  (a != b and (a.at.end <= b.at.start or b.at.end <= a.at.start))
+    or (a.is_corrected == b.is_corrected
+      and a.at.first_word is some(i)
+      and b.at.first_word is some(j)
+      and i != j)
+}
+
+// Whether another copy is as good as the best match, or within one reworded word of one that has
+// drifted.
+pub spec fn has_near_tie(all: [Reading]) -> Bool {
+  any best in all {
+    is_best(best, all) and any other in all {
+      are_two_copies(best, other)
+        and other.at.misses - best.at.misses <= if best.at.misses == 0 { 0 } else { 2 }
+    }
+  }
+}
+
+// Whether the edit is on the same lines as each of the best matches, however they were found.
+pub spec fn meets_every_best_match(one: Edit, all: [Reading]) -> Bool {
+  every best in all {
+    if is_best(best, all) {
+      (one.start == best.at.start and one.start + one.removed.size == best.at.end)
+        or (one.start < best.at.end and best.at.start < one.start + one.removed.size)
+    }
+  }
+}
+
 // Returns the readings of the best place, with the likelier first, or none if no place is clearly
 // the best.
 fn best_place(readings: [Reading]) -> List<Reading>? {
@@ -92,6 +131,25 @@ fn best_place(readings: [Reading]) -> List<Reading>? {
     }
     else => none
   }
+}
+
+fn are_rivals(a: Reading, b: Reading) -> Bool {
+  if a.at.end <= b.at.start or b.at.end <= a.at.start { return a != b }
+  a.is_corrected == b.is_corrected
+    and a.at.first_word is not none
+    and b.at.first_word is not none
+    and a.at.first_word != b.at.first_word
+}
+
+// A place can seem to be the best just because another's better score was left out of `places`.
+fn is_contested(chosen: [Reading], all: [Reading]) -> Bool {
+  fewest = all.map(reading => reading.at.misses).min() else return false
+  close = all.filter(reading => not beats(fewest, reading.at.misses))
+  close.any(leader => {
+    leader.at.misses == fewest
+      and (close.any(other => are_rivals(leader, other))
+        or chosen.any(other => are_rivals(leader, other)))
+  })
 }
 
 fn beats_lookalike(found: Match, wording: Wording) -> Bool {
@@ -154,12 +212,17 @@ fn conflict(reason: Reason, change: Change, page: [Text], readings: [Reading]) -
   :conflict(reason, shown)
 }
 
-fn decide(change: Change, untouched: Untouched, page: [Text], readings: [Reading]) -> Finding {
-  claim if has_tie(readings) { result is :conflict(:ambiguous, _) }
-  claim if result is :clear(one) { is_at_best_match(one, readings) }
+fn decide(change: Change, untouched: Untouched, page: [Text], found: Readings) -> Finding {
+  claim if has_tie(found.places) { result is :conflict(:ambiguous, _) }
+  claim if has_near_tie(found.all) { result is :conflict(_, _) }
+  claim if result is :clear(one) {
+    is_at_best_match(one, found.places) and meets_every_best_match(one, found.all)
+  }
 
+  readings = found.places
   if readings.is_empty() { return :conflict(:not_found, []) }
   best = best_place(readings) else return conflict(:ambiguous, change, page, readings)
+  if is_contested(best, found.all) { return conflict(:ambiguous, change, page, found.all) }
   for reading in best {
     at = reading.at
     if untouched.is_in_match(change, page[at.start..at.end]) {
@@ -190,16 +253,27 @@ fn decide(change: Change, untouched: Untouched, page: [Text], readings: [Reading
   conflict(:text_differs, change, page, readings)
 }
 
-// Returns every place in the page that has the passage, with the mistake or without it.
-pub fn readings_of(change: Change, haystack: Haystack) -> List<Reading> {
-  mistaken = passages.search(change.mistaken.passage, haystack)
-
+fn as_readings(change: Change, mistaken: [Match], corrected: [Match]) -> List<Reading> {
   // A gap with one neighbor is a place where lines might go. It's no sign that any were removed.
-  corrected = passages.search(change.corrected.passage, haystack)
-    .filter(at => at.is_solid or not change.corrected.passage.is_gap())
-
+  is_gap = change.corrected.passage.is_gap()
   mistaken.map(at => Reading { at, is_corrected: false })
-    + corrected.map(at => Reading { at, is_corrected: true })
+    + corrected
+      .filter(at => at.is_solid or not is_gap)
+      .map(at => Reading { at, is_corrected: true })
+}
+
+// Returns every place in the page that has the passage, with the mistake or without it.
+pub fn readings_of(change: Change, haystack: Haystack) -> Readings {
+  mistaken = passages.find_all(change.mistaken.passage, haystack)
+  corrected = passages.find_all(change.corrected.passage, haystack)
+  Readings {
+    all: as_readings(
+      change,
+      mistaken.by_line + mistaken.by_word,
+      corrected.by_line + corrected.by_word,
+    ),
+    places: as_readings(change, mistaken.places(haystack), corrected.places(haystack)),
+  }
 }
 
 pub fn place(change: Change, untouched: Untouched, page: [Text], haystack: Haystack) -> Finding {

@@ -107,6 +107,52 @@ test "two copies of a paragraph are equally good however each is wrapped" {
     == "ambiguous [0, 3, 4]"
 }
 
+test "two copies of a passage are equally good even if they share a line" {
+  before = "run teh installer as root|on each host that you own"
+  after = "run the installer as root|on every host that you own"
+  target = "run teh installer as root on|each host that you own. run|teh installer as|"
+    + "root on each host that you own"
+
+  expect placed(before, after, target).starts_with("ambiguous")
+}
+
+test "a reworded copy doesn't win over one that's only wrapped differently" {
+  before = paragraph(3, 10)
+  reworded = before.replace("root", "admin")
+  expect placed(before, before.replace("teh", "the"), "{reworded}||{paragraph(1, 12)}")
+    .starts_with("ambiguous")
+}
+
+// A paragraph with line breaks before the words at these indexes.
+fn paragraph(first_break: Int, second_break: Int) -> Text {
+  var text = ""
+  for at, word in "once done you run teh installer as root on each host we own".words().list() {
+    if at > 0 {
+      text.add(if at == first_break or at == second_break { "|" } else { " " })
+    }
+
+    text.add(word)
+  }
+
+  text
+}
+
+test "no way of wrapping one copy of a paragraph lets another win" {
+  set_time_limit(120s)
+  (before, first_break) = (paragraph(3, 10), each(0..13))
+  for second_break in first_break..13 {
+    one = paragraph(first_break, second_break)
+
+    // The writer's own line breaks make a perfect match, which beats any other.
+    if one == before { continue }
+    for other in [paragraph(0, 0), paragraph(6, 0), paragraph(2, 11), paragraph(3, 0)] {
+      for target in ["{one}||{other}", "{other}||{one}"] {
+        expect placed(before, before.replace("teh", "the"), target).starts_with("ambiguous")
+      }
+    }
+  }
+}
+
 // Every number of one to three parts, each of which is 1 or 2.
 fn short_numbers(joiner: Str) -> List<Text> {
   parts: List<Text> = ["1", "2"]
