@@ -7,7 +7,11 @@ expect parse("\n".repeat(10_001)) fails error.Error { status: 413, .. }
 expect parse("a".repeat(256 * 1024 - 1)).text.size == 256 * 1024
 expect parse("a".repeat(256 * 1024)) fails error.Error { status: 413, .. }
 
-type Piece = letter | space | line_feed | carriage_return
+// Only a mark that's sent at the very start is dropped, and never one that has been saved.
+expect parse("\u{feff}a").text == "a\n"
+expect of_lines(["\u{feff}a", "b"]).lines() == ["\u{feff}a", "b"]
+
+type Piece = letter | space | line_feed | carriage_return | byte_order_mark
 
 test "lines are the same after they're saved" (pieces: List<Piece>) {
   text = pieces
@@ -16,6 +20,7 @@ test "lines are the same after they're saved" (pieces: List<Piece>) {
       :space => " "
       :line_feed => "\n"
       :carriage_return => "\r"
+      :byte_order_mark => "\u{feff}"
     })
     .join("")
 

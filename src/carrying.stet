@@ -15,6 +15,11 @@ const max_changed_lines = 500
 
 // Compares a page with the writer's correction of it.
 pub fn compare(page: Body, corrected: Body) -> List<Change> {
+  // The changes are exactly the writer's: made in their page, they give the text that they sent.
+  claim if succeeds {
+    page.becomes(result.map(change => change.original_edit()), corrected)
+  }
+
   lines = page.lines()
   made = edits.between(lines, corrected.lines())
   if made.is_empty() {

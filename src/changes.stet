@@ -18,6 +18,9 @@ pub fn Change.original_edit(self) -> Edit {
 type Site { lines: [Text], page: read Haystack, start: Int, end: Int }
 
 fn wording(site: Site, opposite: Site) -> Wording {
+  claim 0 <= site.start <= site.end <= site.lines.size
+  claim result.passage.lines == site.lines[site.start..site.end]
+
   passage = passages.cut(site.lines, site.start, site.end)
   others = passages.search(passage, site.page).filter(found => found.start != site.start)
     + passages.search(passage, opposite.page)
@@ -29,10 +32,17 @@ fn wording(site: Site, opposite: Site) -> Wording {
 
 // Describes each of the edits that a writer made to `before`.
 pub fn describe(before: [Text], made: [Edit]) -> List<Change> {
+  claim result.size == made.size
+  claim every at in 0..made.size { result[at].original_edit() == made[at] }
+
   after = edits.apply(before, made)
   (old_page, new_page) = (Haystack(before), Haystack(after))
   var found = List<Change>(), shift = 0
-  for one in made {
+  for at, one in made {
+    invariant found.size == at and every i in 0..at { found[i].original_edit() == made[i] }
+    invariant shift == edits.growth(made[..at])
+
+    proof edits.added_lines_are_there(before, made, at)
     new_start = one.start + shift
     was = Site { lines: before, page: old_page, start: one.start, end: one.end() }
     now = Site { lines: after, page: new_page, start: new_start, end: new_start + one.added.size }

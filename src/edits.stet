@@ -30,6 +30,12 @@ spec fn edited_part(items: [Text], edits: [Edit]) -> [Text] {
   edited_part(items, earlier) + items[resume_at(earlier)..one.start] + one.added
 }
 
+// The items once the edits are made: everything outside the edits as it was, and nothing else.
+pub spec fn applied(items: [Text], edits: [Edit]) -> [Text] {
+  if not (0 <= resume_at(edits) <= items.size) { return [] }
+  edited_part(items, edits) + items[resume_at(edits)..]
+}
+
 spec fn is_untouched(at: Int, edits: [Edit]) -> Bool {
   every one in edits { at < one.start or at >= one.start + one.removed.size }
 }
@@ -45,7 +51,7 @@ pub fn apply(items: [Text], edits: [Edit]) -> List<Text> {
   require fit(edits, items)
 
   // Everything outside the edits is kept as it was, in order, and nothing else is added.
-  claim result == edited_part(items, edits) + items[resume_at(edits)..]
+  claim result == applied(items, edits)
 
   // No item is lost or altered unless an edit names it.
   claim every index in 0..items.size {
@@ -74,6 +80,42 @@ pub fn apply(items: [Text], edits: [Edit]) -> List<Text> {
   edited
 }
 
+// How many more items there are once the edits are made.
+pub spec fn growth(edits: [Edit]) -> Int { edits.sum(one => one.added.size - one.removed.size) }
+
+proof fn size_of_edited_part(items: [Text], edits: [Edit]) {
+  require fit(edits, items)
+  claim edited_part(items, edits).size == resume_at(edits) + growth(edits)
+
+  if not edits.is_empty() { size_of_edited_part(items, edits[..edits.size - 1]) }
+}
+
+proof fn later_edits_only_add(items: [Text], edits: [Edit], count: Int) {
+  require fit(edits, items), 0 <= count <= edits.size
+  claim edited_part(items, edits[..count]).is_prefix_of(edited_part(items, edits))
+
+  if count < edits.size {
+    prove edits[..edits.size - 1][..count] == edits[..count]
+    later_edits_only_add(items, edits[..edits.size - 1], count)
+  }
+}
+
+pub proof fn added_lines_are_there(items: [Text], edits: [Edit], at: Int) {
+  require fit(edits, items), 0 <= at < edits.size
+
+  spec from = edits[at].start + growth(edits[..at])
+  claim 0 <= from and from + edits[at].added.size <= applied(items, edits).size
+  claim applied(items, edits)[from..from + edits[at].added.size] == edits[at].added
+
+  size_of_edited_part(items, edits[..at])
+  later_edits_only_add(items, edits, at + 1)
+  prove edits[..at + 1][..at] == edits[..at]
+  prove edited_part(items, edits[..at + 1])
+    == edited_part(items, edits[..at])
+      + items[resume_at(edits[..at])..edits[at].start]
+      + edits[at].added
+}
+
 // Returns the edits that take these back, once they've been applied.
 pub fn undoing(edits: [Edit]) -> List<Edit> {
   var found = List<Edit>(), shift = 0
@@ -87,20 +129,33 @@ pub fn undoing(edits: [Edit]) -> List<Edit> {
 
 // Returns the edits that turn `before` into `after`. No two of them touch.
 pub fn between(before: [Text], after: [Text]) -> List<Edit> {
-  var found = List<Edit>(), passed = 0
-  for run in diff.items(before, after).chunks_by(change => change is :same(_, _)) {
-    var one = Edit { start: passed, removed: [], added: [] }
-    for change in run {
-      match change {
-        :same(_, _) => {}
-        :removed(at) => one.removed.push(before[at])
-        :added(at) => one.added.push(after[at])
-      }
+  claim fit(result, before) and applied(before, result) == after
 
-      if change is not :added(_) { passed += 1 }
+  // The edits are what lies between the items that the diff pairs up.
+  var found = List<Edit>(), old_at: Size = 0, new_at: Size = 0
+  for change in diff.items(before, after) {
+    invariant old_at <= before.size and new_at <= after.size
+    invariant fit(found, before) and resume_at(found) <= old_at
+    invariant edited_part(before, found) + before[resume_at(found)..old_at] == after[..new_at]
+
+    :same(i, j) = change else continue
+    if i < old_at or j < new_at or before[i] != after[j] {
+      panic("a diff pairs equal items in order")
     }
 
-    if run[0] is not :same(_, _) { found.push(one) }
+    if i > old_at or j > new_at {
+      found.push(Edit {
+        start: old_at,
+        removed: copy before[old_at..i],
+        added: copy after[new_at..j],
+      })
+    }
+
+    (old_at, new_at) = (i + 1, j + 1)
+  }
+
+  if old_at < before.size or new_at < after.size {
+    found.push(Edit { start: old_at, removed: copy before[old_at..], added: copy after[new_at..] })
   }
 
   found
