@@ -14,6 +14,7 @@ None.
 8. A line that the writer could see in their own page, and left alone, is never taken for a rewording
    of a line that they corrected.
 9. Carrying a fix never changes part of a number that differs from the one that the writer corrected.
+10. Publishing saves each draft's page with just that draft's edits made, and changes no other page.
 
 ## Other rules
 - A draft is private from everyone but the fix's writer and the editors.

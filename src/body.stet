@@ -29,6 +29,14 @@ fn without_returns(line: Str) -> Str {
 // Whether this would still be just one line, and the same one, once it's saved.
 pub fn is_one_line(text: Str) -> Bool { not text.has('\n') and not text.ends_with("\r") }
 
+fn text_of(lines: [Text]) -> Text {
+  claim result == joined(lines)
+
+  var text = ""
+  for line in lines { text.add("{line}\n") }
+  text
+}
+
 // Fails if the page would be too large. No line may have a line break in it.
 pub fn of_lines(lines: [Text]) -> Body {
   claim if succeeds { result.text == joined(lines) }
@@ -37,8 +45,7 @@ pub fn of_lines(lines: [Text]) -> Body {
     fail error.new(413, "a page has at most 256 KiB and 10,000 lines", code: "page_too_large")
   }
 
-  var text = ""
-  for line in lines { text.add("{line}\n") }
+  text = text_of(lines)
   Body { revision: codec.hex(sha256.sha256(text)[..16]), text }
 }
 
@@ -69,4 +76,11 @@ pub fn Body.check_revision(self, revision: Str) {
 // changed.
 pub spec fn Body.becomes(self, made: [Edit], other: Body) -> Bool {
   edits.fit(made, @lines()) and other.text == joined(edits.applied(@lines(), made))
+}
+
+pub fn Body.is_edited_into(self, made: [Edit], other: Body) -> Bool {
+  claim result == @becomes(made, other)
+
+  lines = @lines()
+  edits.fit(made, lines) and other.text == text_of(edits.apply(lines, made))
 }

@@ -16,6 +16,13 @@ pub fn version_of(state: State, fix_id: Str, draft_id: Str) -> Text {
 
 // Returns the draft's page as the draft would leave it. Fails if the page has changed since.
 pub fn edited_page(state: State, version: Str, draft: Draft) -> Page {
+  claim if succeeds {
+    state.pages.row((version, draft.basis.page_id)) is some(was)
+      and was.body.revision == draft.basis.revision
+      and result.path == was.path
+      and was.body.becomes(draft.edits, result.body)
+  }
+
   state.check_supported(version)
   page = state.unchanged_page(version, draft.basis)
     else fail error.conflict("a draft's page has changed, so carry the fix again", code: "stale")
@@ -75,11 +82,59 @@ pub fn accept(edit state: State, fix_id: Str, version: Str) {
   state.targets.put((fix_id, version), :accepted(draft))
 }
 
+spec fn is_left_alone(before: State, after: State, fix_id: Str, version: Str) -> Bool {
+  after.targets.row((fix_id, version)) == before.targets.row((fix_id, version)) and every id: Text {
+    after.pages.row((version, id)) == before.pages.row((version, id))
+  }
+}
+
+// Whether the version's accepted draft was published, on its own page and no other.
+spec fn is_newly_published(before: State, after: State, fix_id: Str, version: Str) -> Bool {
+  before.targets.row((fix_id, version)) is some(:accepted(draft))
+    and after.targets.row((fix_id, version)) == some(:published(draft))
+    and before.pages.row((version, draft.basis.page_id)) is some(was)
+    and after.pages.row((version, draft.basis.page_id)) is some(saved)
+    and saved.path == was.path
+    and was.body.becomes(draft.edits, saved.body)
+    and every id: Text {
+      id == draft.basis.page_id or after.pages.row((version, id)) == before.pages.row((version, id))
+    }
+}
+
 // Publishes the fix's draft in each of these versions, unless that's been done. Each draft is
 // checked against the State as it was before any of them.
 pub fn publish(edit state: State, fix_id: Str, fix: Fix, versions: Set<Text>, now: Moment) {
+  // Each version that's named ends up published, and no other is touched.
+  claim if succeeds {
+    every name: Text {
+      if versions.has(name) and (old state).targets.row((fix_id, name)) is not some(:published(_)) {
+        is_newly_published(old state, state, fix_id, name)
+      } else {
+        is_left_alone(old state, state, fix_id, name)
+      }
+    }
+  }
+
+  claim every key: (Text, Text) {
+    key.0 == fix_id or state.targets.row(key) == (old state).targets.row(key)
+  }
+
   before = copy state
   for version in versions {
+    invariant every key: (Text, Text) {
+      key.0 == fix_id or state.targets.row(key) == before.targets.row(key)
+    }
+
+    invariant every name: Text {
+      if versions.has(name)
+          and not _rest.has(name)
+          and before.targets.row((fix_id, name)) is not some(:published(_)) {
+        is_newly_published(before, state, fix_id, name)
+      } else {
+        is_left_alone(before, state, fix_id, name)
+      }
+    }
+
     target = before.targets.get((fix_id, version))
     if target is some(:published(_)) { continue }
     some(:accepted(draft)) = target else fail error.conflict(

@@ -144,10 +144,38 @@ fn publishes_only_accepted(before: State, after: State) -> Bool {
   })
 }
 
+// The rules don't call `unchanged_page`, or a mistake there would be in them too.
+fn is_current(state: State, version: Str, basis: Basis) -> Bool {
+  state.pages.read((version, basis.page_id), page => page.body.revision == basis.revision) == true
+}
+
 fn overwrites_nothing(before: State, after: State) -> Bool {
   after.targets.all_changes(before.targets, ((_, version), _, now) => match now {
-    some(:published(draft)) => before.unchanged_page(version, draft.basis) is not none
+    some(:published(draft)) => is_current(before, version, draft.basis)
     else => true
+  })
+}
+
+fn saves_the_drafts_edits(before: State, after: State) -> Bool {
+  after.targets.all_changes(before.targets, ((_, version), _, now) => match now {
+    some(:published(draft)) => before.pages.get((version, draft.basis.page_id)) is some(was)
+      and after.pages.get((version, draft.basis.page_id)) is some(saved)
+      and saved.path == was.path
+      and was.body.is_edited_into(draft.edits, saved.body)
+    else => true
+  })
+}
+
+// Where a change publishes a fix, each page that it touches, in any version, is one that the fix
+// has just been published on.
+fn keeps_other_pages(before: State, after: State) -> Bool {
+  after.targets.all_changes(before.targets, ((fix, _), _, now) => {
+    now is not some(:published(_))
+      or after.pages.all_changes(before.pages, ((version, id), _, _) => {
+        before.targets.get((fix, version)) is some(:accepted(draft))
+          and after.targets.get((fix, version)) is some(:published(_))
+          and draft.basis.page_id == id
+      })
   })
 }
 
@@ -156,8 +184,12 @@ fn lists_what_is_published(before: State, after: State) -> Bool {
     now is not some(:published(_)) or after.corrections.has((version, fix))
   })
 
-  no_others = after.corrections.all_changes(before.corrections, ((version, fix), was, _) => {
-    was is none and after.targets.get((fix, version)) is some(:published(_))
+  no_others = after.corrections.all_changes(before.corrections, ((version, fix), was, now) => {
+    was is none
+      and now is some(correction)
+      and after.targets.get((fix, version)) is some(:published(draft))
+      and correction.page_id == draft.basis.page_id
+      and correction.edits == draft.edits
   })
 
   all_listed and no_others
@@ -205,6 +237,16 @@ pub State is saved_state.Stored {
       lists_what_is_published(before, after),
     )
     proved require kept_lists
+
+    kept_text = tx.keeps_rule(
+      "publishing saves the page with just the draft's edits made",
+      saves_the_drafts_edits(before, after),
+    )
+    proved require kept_text
+
+    kept_others =
+      tx.keeps_rule("publishing changes no other page", keeps_other_pages(before, after))
+    proved require kept_others
 
     tx.guard_rule(
       "only an editor changes what readers see",

@@ -1,10 +1,12 @@
 // These tests break each rule in `State.rules` on purpose. The routes never do, so nothing else
 // would notice if a rule were weakened or removed.
+import ./edits { Edit }
 import ./records { Draft }
 import ./roles { Role }
 
 const supported = Version { created_at: Moment.epoch() }
 const retired = Version { created_at: Moment.epoch(), retired_at: Moment.epoch() }
+const typo_fix = Edit { start: 0, removed: ["teh"], added: ["the"] }
 
 fn page(text: Str) -> Page { Page { path: "p", body: body.parse(text) } }
 
@@ -12,7 +14,7 @@ fn draft_for(text: Str) -> Draft {
   Draft {
     id: "d",
     basis: Basis { page_id: "p", path: "p", revision: page(text).body.revision },
-    edits: [],
+    edits: [typo_fix],
   }
 }
 
@@ -23,7 +25,7 @@ fn list_correction(edit state: State, version: Str, fix: Str) {
     summary: "Typo",
     page_id: "p",
     path: "p",
-    edits: [],
+    edits: [typo_fix],
     published_at: Moment.epoch(),
   })
 }
@@ -36,6 +38,7 @@ fn mark_published(edit state: State, version: Str, fix: Str) {
 fn publish(edit state: State, version: Str, fix: Str) {
   mark_published(edit state, version, fix)
   list_correction(edit state, version, fix)
+  state.pages.put((version, "p"), page("the\nend"))
 }
 
 // Each fix is named for how it stands.
@@ -43,12 +46,14 @@ fn sample() -> State {
   var state = State {}
   state.versions.put("old", retired)
   state.versions.put("new", supported)
-  for version in ["old", "new"] { state.pages.put((version, "p"), page("teh")) }
-  for version in ["old", "new"] {
-    state.targets.put(("accepted", version), :accepted(draft_for("teh")))
+  state.versions.put("next", supported)
+  for version in ["old", "new", "next"] {
+    state.pages.put((version, "p"), page("teh\nend"))
+    state.pages.put((version, "q"), Page { ..page("teh\nend"), path: "q" })
+    state.targets.put(("accepted", version), :accepted(draft_for("teh\nend")))
   }
 
-  state.targets.put(("draft", "new"), :draft(draft_for("teh")))
+  state.targets.put(("draft", "new"), :draft(draft_for("teh\nend")))
   state.targets.put(("stale", "new"), :accepted(draft_for("other")))
   state.targets.put(("published", "new"), :published(draft_for("other")))
   list_correction(edit state, "new", "published")
@@ -96,6 +101,48 @@ test "a version lists just the fixes published in it" {
   expect broken_rule(:editor, state => list_correction(edit state, "new", "accepted")) == rule
   expect broken_rule(:editor, state => list_correction(edit state, "new", "published")) == rule
   expect broken_rule(:editor, state => state.corrections.remove(("new", "published"))) == rule
+}
+
+// Returns the rule that's broken if this edit is made along with a publication.
+fn broken_by_publishing_and(make_edit: fn(edit State)) -> Text {
+  broken_rule(:editor, state => {
+    publish(edit state, "new", "accepted")
+    make_edit(edit state)
+  })
+}
+
+test "a correction shows the page and the edits of its draft" {
+  for (page_id, edits) in [("q", [typo_fix]), ("p", [Edit { ..typo_fix, added: ["a"] }])] {
+    expect broken_by_publishing_and(state => {
+      _ = state.corrections.update(("new", "accepted"), listed => {
+        (listed.page_id, listed.edits) = (page_id, edits)
+      })
+    }) == "a version lists just the fixes published in it"
+  }
+}
+
+test "publishing saves the page with just the draft's edits made" {
+  rule = "publishing saves the page with just the draft's edits made"
+  for saved in [
+    page("teh\nend"),
+    page("the"),
+    page("the\nEnd"),
+    Page { ..page("the\nend"), path: "r" },
+  ] {
+    expect broken_by_publishing_and(state => state.pages.put(("new", "p"), saved)) == rule
+  }
+
+  expect broken_by_publishing_and(state => state.pages.remove(("new", "p"))) == rule
+}
+
+test "publishing changes no other page" {
+  rule = "publishing changes no other page"
+  expect broken_by_publishing_and(state => publish(edit state, "next", "accepted")) == ""
+  expect broken_by_publishing_and(state => state.pages.remove(("new", "q"))) == rule
+  expect broken_by_publishing_and(state => state.pages.put(("next", "p"), page("the\nend"))) == rule
+  expect broken_by_publishing_and(state => {
+    state.pages.put(("new", "r"), Page { ..page(""), path: "r" })
+  }) == rule
 }
 
 test "only an editor changes what readers see" {
