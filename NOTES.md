@@ -15,6 +15,7 @@ None.
    of a line that they corrected.
 9. Carrying a fix never changes part of a number that differs from the one that the writer corrected.
 10. Publishing saves each draft's page with just that draft's edits made, and changes no other page.
+11. Only an editor changes what readers see.
 
 ## Other rules
 - A draft is private from everyone but the fix's writer and the editors.

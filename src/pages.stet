@@ -70,6 +70,7 @@ fn shared_id(state: State, version: Str, new: NewPage) -> Text? {
 fn add(editor: Editor, request: Request, version: Str, new: NewPage) -> Response {
   page = Page { path: new.path, body: body.parse(new.text) }
   database.write(request, editor.caller, (state, tx) => {
+    access.check_editor(tx)
     id = shared_id(state, version, new) else tx.new_id()
     state.save_page(version, id, page)
     state.page_ids.put(page.path, id)
@@ -88,7 +89,8 @@ fn revise(
   revised: Revised,
 ) -> Response {
   new_body = body.parse(revised.text)
-  database.write(request, editor.caller, (state, _) => {
+  database.write(request, editor.caller, (state, tx) => {
+    access.check_editor(tx)
     state.check_supported(version)
     (id, current) = error.found(state.page_at(version, path.text))
     current.body.check_revision(revised.revision)
@@ -101,7 +103,8 @@ fn revise(
 data Rename is Json { from: Text, to: PagePath }
 
 fn rename(editor: Editor, request: Request, version: Str, paths: Rename) -> Response {
-  database.write(request, editor.caller, (state, _) => {
+  database.write(request, editor.caller, (state, tx) => {
+    access.check_editor(tx)
     (id, current) = error.found(state.page_at(version, paths.from))
     page = Page { ..current, path: paths.to }
     state.save_page(version, id, page)
@@ -111,7 +114,8 @@ fn rename(editor: Editor, request: Request, version: Str, paths: Rename) -> Resp
 }
 
 fn delete(editor: Editor, request: Request, version: Str, path: Rest) -> Response {
-  database.write(request, editor.caller, (state, _) => {
+  database.write(request, editor.caller, (state, tx) => {
+    access.check_editor(tx)
     state.check_supported(version)
     (id, _) = error.found(state.page_at(version, path.text))
     state.pages.remove((version, id))

@@ -73,6 +73,7 @@ fn accept(writer: Writer, request: Request, id: Str, chosen: Chosen) -> Response
 
 fn publish(editor: Editor, request: Request, id: Str, chosen: Chosen) -> Response {
   database.write(request, editor.caller, (state, tx) => {
+    access.check_editor(tx)
     fix = access.fix(state, editor.caller, id)
     versions = Set.of(chosen.drafts.map(draft_id => drafts.version_of(state, id, draft_id)))
     drafts.publish(edit state, id, fix, versions, tx.now)

@@ -248,9 +248,10 @@ pub State is saved_state.Stored {
       tx.keeps_rule("publishing changes no other page", keeps_other_pages(before, after))
     proved require kept_others
 
-    tx.guard_rule(
+    kept_readers = tx.keeps_rule(
       "only an editor changes what readers see",
       tx.role >= roles.editor_level or looks_the_same_to_readers(before, after),
     )
+    proved require kept_readers
   }
 }

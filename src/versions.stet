@@ -41,6 +41,7 @@ data NewVersion is Json { name: VersionName, copy_of: Text? = none }
 
 fn add(editor: Editor, request: Request, new: NewVersion) -> Response {
   database.write(request, editor.caller, (state, tx) => {
+    access.check_editor(tx)
     if state.versions.has(new.name) { fail error.conflict("that version exists", code: "taken") }
     supported = state.versions.all().values().count(version => version.is_supported())
     if supported >= max_supported or state.versions.size() >= max_versions {
@@ -62,6 +63,7 @@ fn add(editor: Editor, request: Request, new: NewVersion) -> Response {
 
 fn retire(editor: Editor, request: Request, version: Str) -> Response {
   database.write(request, editor.caller, (state, tx) => {
+    access.check_editor(tx)
     var row = error.found(state.versions.get(version))
     if row.is_supported() {
       row.retired_at = tx.now
