@@ -92,9 +92,10 @@ fn target_for(found: (Basis, Outcome)?, draft_id: Str) -> Target {
 }
 
 pub fn save(edit state: State, fix_id: Str, prepared: [Attempt], new_id: fn() -> Text) {
+  before = copy state
   for Attempt { version, found } in prepared {
     // Someone may have retired the version, or carried the fix there, since the snapshot.
-    if not needs_carrying(state, fix_id, version) { continue }
+    if not needs_carrying(before, fix_id, version) { continue }
     state.targets.put((fix_id, version), target_for(found, new_id()))
   }
 }

@@ -61,7 +61,7 @@ pub fn by_hand(
     fail error.bad_request("the edits change nothing", code: "no_change")
   }
 
-  Draft { id, basis: Basis { page_id, path, revision }, edits: ordered }
+  Draft { id, basis: Basis { page_id, path, revision }, edits: ordered, is_by_hand: true }
 }
 
 // Replaces whatever the fix has in this version. The new draft still has to be accepted.
@@ -75,11 +75,15 @@ pub fn reject(edit state: State, fix_id: Str, version: Str) {
   state.targets.put((fix_id, version), :rejected)
 }
 
-// Does nothing if the draft is accepted or published already.
-pub fn accept(edit state: State, fix_id: Str, version: Str) {
-  some(:draft(draft)) = state.targets.get((fix_id, version)) else return
-  _ = edited_page(state, version, draft)
-  state.targets.put((fix_id, version), :accepted(draft))
+// Passes over a draft that's accepted or published already.
+pub fn accept(edit state: State, fix_id: Str, draft_ids: [Text]) {
+  before = copy state
+  for draft_id in draft_ids {
+    version = version_of(before, fix_id, draft_id)
+    some(:draft(draft)) = before.targets.get((fix_id, version)) else continue
+    _ = edited_page(before, version, draft)
+    state.targets.put((fix_id, version), :accepted(draft))
+  }
 }
 
 spec fn is_left_alone(before: State, after: State, fix_id: Str, version: Str) -> Bool {

@@ -25,7 +25,8 @@ pub data Fix {
 }
 
 // A draft that's prepared again gets a new id, so nobody acts on one that they haven't seen.
-pub data Draft { id: Text, basis: Basis, edits: List<Edit> }
+// `is_by_hand` lets `State.rules` tell a person's decision from a second carry.
+pub data Draft { id: Text, basis: Basis, edits: List<Edit>, is_by_hand: Bool = false }
 
 // How a fix stands in one version.
 pub type Target =
@@ -41,6 +42,15 @@ pub fn Target.to_draft(self) -> Draft? {
   match self {
     :draft(draft) | :accepted(draft) | :published(draft) => draft
     :no_page | :already_fixed(_) | :conflict(_, _) | :rejected => none
+  }
+}
+
+// Whether a person chose this. Carrying makes all the others.
+pub fn Target.is_decision(self) -> Bool {
+  match self {
+    :no_page | :already_fixed(_) | :conflict(_, _) => false
+    :draft(draft) => draft.is_by_hand
+    :accepted(_) | :published(_) | :rejected => true
   }
 }
 

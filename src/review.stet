@@ -63,10 +63,7 @@ data Chosen is Json { drafts: DraftIds }
 fn accept(writer: Writer, request: Request, id: Str, chosen: Chosen) -> Response {
   database.write(request, writer.caller, (state, _) => {
     fix = access.fix(state, writer.caller, id)
-    for draft_id in chosen.drafts {
-      drafts.accept(edit state, id, drafts.version_of(state, id, draft_id))
-    }
-
+    drafts.accept(edit state, id, chosen.drafts)
     http.json_of(200, views.in_full(state, id, fix))
   })
 }

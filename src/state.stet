@@ -134,7 +134,18 @@ fn keeps_retired_versions(before: State, after: State) -> Bool {
     not before.is_retired(version)
   })
 
-  pages and corrections
+  targets = after.targets.all_changes(before.targets, ((_, version), _, _) => {
+    not before.is_retired(version)
+  })
+
+  pages and corrections and targets
+}
+
+fn accepts_only_drafts(before: State, after: State) -> Bool {
+  after.targets.all_changes(before.targets, (_, was, now) => match now {
+    some(:accepted(draft)) => was == some(:draft(draft))
+    else => true
+  })
 }
 
 fn publishes_only_accepted(before: State, after: State) -> Bool {
@@ -147,6 +158,22 @@ fn publishes_only_accepted(before: State, after: State) -> Bool {
 // The rules don't call `unchanged_page`, or a mistake there would be in them too.
 fn is_current(state: State, version: Str, basis: Basis) -> Bool {
   state.pages.read((version, basis.page_id), page => page.body.revision == basis.revision) == true
+}
+
+fn still_stands(state: State, version: Str, target: Target) -> Bool {
+  match target {
+    :no_page => false
+    :already_fixed(basis) | :conflict(basis, _) => is_current(state, version, basis)
+    :draft(draft) | :accepted(draft) => is_current(state, version, draft.basis)
+    :published(_) | :rejected => true
+  }
+}
+
+fn keeps_what_stands(before: State, after: State) -> Bool {
+  after.targets.all_changes(before.targets, ((_, version), was, now) => {
+    earlier = was else return true
+    not still_stands(before, version, earlier) or (now is some(later) and later.is_decision())
+  })
 }
 
 fn overwrites_nothing(before: State, after: State) -> Bool {
@@ -225,6 +252,16 @@ pub State is saved_state.Stored {
       publishes_only_accepted(before, after),
     )
     proved require kept_order
+
+    kept_standing = tx.keeps_rule(
+      "only a person replaces a rejection, or what was found for an unchanged page",
+      keeps_what_stands(before, after),
+    )
+    proved require kept_standing
+
+    kept_drafts =
+      tx.keeps_rule("a draft is accepted just as it was saved", accepts_only_drafts(before, after))
+    proved require kept_drafts
 
     kept_edits = tx.keeps_rule(
       "a draft is published only over the text it was prepared from",

@@ -54,6 +54,9 @@ fn sample() -> State {
   }
 
   state.targets.put(("draft", "new"), :draft(draft_for("teh\nend")))
+  state.targets.put(("conflict", "new"), :conflict(draft_for("teh\nend").basis, []))
+  state.targets.put(("fixed", "new"), :already_fixed(draft_for("teh\nend").basis))
+  state.targets.put(("rejected", "new"), :rejected)
   state.targets.put(("stale", "new"), :accepted(draft_for("other")))
   state.targets.put(("published", "new"), :published(draft_for("other")))
   list_correction(edit state, "new", "published")
@@ -81,6 +84,36 @@ test "a retired version is never edited" {
   expect broken_rule(:admin, state => state.pages.put(("old", "p"), page("the"))) == rule
   expect broken_rule(:admin, state => state.pages.remove(("old", "p"))) == rule
   expect broken_rule(:admin, state => publish(edit state, "old", "accepted")) == rule
+  expect broken_rule(:admin, state => state.targets.put(("accepted", "old"), :rejected)) == rule
+}
+
+test "only a person replaces a rejection, or what was found for an unchanged page" {
+  rule = "only a person replaces a rejection, or what was found for an unchanged page"
+  carried = Draft { ..draft_for("teh\nend"), id: "again" }
+  by_hand = Draft { ..carried, is_by_hand: true }
+  expect broken_rule(:editor, state => state.targets.put(("stale", "new"), :draft(carried))) == ""
+  for fix in ["draft", "accepted", "conflict", "fixed", "rejected"] {
+    expect broken_rule(:editor, state => state.targets.put((fix, "new"), :draft(carried))) == rule
+    expect broken_rule(:editor, state => state.targets.put((fix, "new"), :no_page)) == rule
+    expect broken_rule(:editor, state => state.targets.remove((fix, "new"))) == rule
+    expect broken_rule(:editor, state => state.targets.put((fix, "new"), :draft(by_hand))) == ""
+    expect broken_rule(:editor, state => state.targets.put((fix, "new"), :rejected)) == ""
+  }
+}
+
+test "a draft is accepted just as it was saved" {
+  rule = "a draft is accepted just as it was saved"
+  saved = draft_for("teh\nend")
+  altered = Draft { ..saved, edits: [] }
+  expect broken_rule(:editor, state => state.targets.put(("draft", "new"), :accepted(saved))) == ""
+  for (fix, draft) in [
+    ("draft", altered),
+    ("accepted", altered),
+    ("stale", saved),
+    ("conflict", saved),
+  ] {
+    expect broken_rule(:editor, state => state.targets.put((fix, "new"), :accepted(draft))) == rule
+  }
 }
 
 test "only an accepted draft is published, and that's final" {
