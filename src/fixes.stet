@@ -5,7 +5,7 @@ import server/http { Created, Reply, Request, Response }
 import server/verbs { Verbs }
 import ./access { Writer }
 import ./body
-import ./carrying { Attempt }
+import ./carrying { Prepared }
 import ./pages
 import ./paging { Paging }
 import ./records { Basis, Fix, Summary }
@@ -52,13 +52,20 @@ fn show(writer: Writer, request: Request, id: Str) -> FixView {
 // `text` is the whole page with the correction made, and `revision` is the one that it was made to.
 data NewFix is Json { version: Text, path: Text, revision: Text, text: Text, summary: Summary }
 
-fn prepare(
-  state: State,
-  author_id: Str,
-  author_name: Str,
-  new: NewFix,
-  now: Moment,
-) -> (Fix, List<Attempt>) {
+fn prepare(state: State, author_id: Str, author_name: Str, new: NewFix, now: Moment) -> Prepared {
+  // The fix is of the page that was named, and its own edits make that the text that was sent.
+  claim if succeeds {
+    state.page_at(new.version, new.path) is some((id, named))
+      and result.fix.version == new.version
+      and result.fix.basis.page_id == id
+      and result.fix.basis.revision == named.body.revision
+      and result.fix.page == some(named.body)
+      and named.body.becomes(
+        result.fix.changes.map(change => change.original_edit()),
+        body.parse(new.text),
+      )
+  }
+
   state.check_supported(new.version)
   (page_id, page) = error.found(state.page_at(new.version, new.path))
   page.body.check_revision(new.revision)
@@ -73,13 +80,13 @@ fn prepare(
     page: page.body,
   }
 
-  (fix, carrying.prepare(state, fix))
+  carrying.prepare(state, fix)
 }
 
 fn submit(writer: Writer, request: Request, new: NewFix) -> Response {
   author = database.members().get(writer.caller.id) else panic("members are never removed")
   now = Clock.now()
-  (fix, attempts) = database.read(
+  prepared = database.read(
     request,
     state => prepare(state, author.id, author.name, new, now),
   ) catch e {
@@ -93,21 +100,21 @@ fn submit(writer: Writer, request: Request, new: NewFix) -> Response {
     }
 
     id = tx.new_id()
-    state.fixes.insert(id, fix)
-    carrying.save(edit state, id, attempts, () => tx.new_id())
-    Created(views.in_full(state, id, fix)).respond()
+    state.fixes.insert(id, prepared.fix)
+    carrying.save(edit state, id, prepared, () => tx.new_id())
+    Created(views.in_full(state, id, prepared.fix)).respond()
   })
 }
 
 // Brings a fix up to date with pages that have changed, and with versions that are new.
 fn carry_again(writer: Writer, request: Request, id: Str) -> Response {
-  attempts = database.read(request, state => {
+  prepared = database.read(request, state => {
     carrying.prepare_again(state, id, access.fix(state, writer.caller, id))
   })
 
   database.write(request, writer.caller, (state, tx) => {
     fix = access.fix(state, writer.caller, id)
-    carrying.save(edit state, id, attempts, () => tx.new_id())
+    carrying.save(edit state, id, prepared, () => tx.new_id())
     http.json_of(200, views.in_full(state, id, fix))
   })
 }

@@ -63,6 +63,21 @@ test "two carries at once make one draft" {
   })
 }
 
+test "a carry that races with a revision never gets a draft published over it" {
+  with_manual(() => {
+    (ada, fix) = (admin(), submit_typo_fix(admin()))
+    _ = scenes.copy_version(ada, "6", "7")
+    replies = simulate(only: [], () => tasks.map_index(2, i => {
+      if i == 0 { return scenes.carry_again(ada, fix) }
+      scenes.revise_page(ada, "7", "install.md", "Draft\n{mistaken}")
+    }))
+
+    expect replies.all(reply => reply.status() == 200)
+    scenes.accept_and_publish(ada, scenes.carry_again(ada, fix), ["7"])
+    expect page_text("7", "install.md") == "Draft\n{corrected}"
+  })
+}
+
 test "whatever fails, a publication is whole, is kept once acknowledged, and can be retried" {
   set_time_limit(5m)
   with_manual(() => {
