@@ -3,7 +3,7 @@ import json
 import tasks
 import server/access_test { Customer }
 import server/request_search
-import server/scenarios { anonymous }
+import server/scenarios { Reply, TestClient, anonymous }
 import server/two_worlds
 import ./scenes {
   admin, corrected, corrections, member, mistaken, page_text, submit_typo_fix, with_manual,
@@ -155,16 +155,41 @@ test "no sequence of requests breaks a rule" (seed: request_search.Seed) {
   })
 }
 
+// Takes a fix as far as it can go without being published. It then has a draft by hand, a rejection
+// and two accepted drafts.
+fn prepare_in_private(writer: TestClient) -> Reply {
+  fix = submit_typo_fix(writer)
+  chosen = "[{fix.json_at("versions.0.passages.0.candidates.1")}]"
+  expect scenes.resolve(writer, fix, "2", "install.md", chosen).status() == 200
+  expect scenes.reject(writer, fix, "4").status() == 200
+  scenes.accept(writer, fix, ["5", "6"])
+}
+
 // This runs in two worlds, and Wen submits her fix in only one. Then the others try every route,
 // and the test fails if they're sent anything different.
 test "neither a reader nor another writer can tell that a fix is on its way" {
   set_time_limit(5m)
   two_worlds.run(with_manual, worlds => {
-    wen = member("wen", "writer")
-    _ = worlds.secretly(
-      owner: wen,
-      outsiders: [member("wim", "writer"), member("rae", "reader"), anonymous()],
-      () => scenes.accept(wen, submit_typo_fix(wen), ["5", "6"]),
-    )
+    (wen, wim, rae) = (member("wen", "writer"), member("wim", "writer"), member("rae", "reader"))
+    hidden =
+      worlds.secretly(owner: wen, outsiders: [wim, rae, anonymous()], () => prepare_in_private(wen))
+
+    // Wim makes the same fix, and names her drafts under his fix and under hers.
+    own = submit_typo_fix(wim)
+    expect scenes.accept(wim, scenes.carry_again(wim, own), ["6"]).status() == 200
+    hers = json.object().put("drafts", [hidden.text_at("versions.0.draft")]).finish()
+    expect wim.post("/fixes/{own.text_at("id")}/accept", hers).text_at("error") == "no_draft"
+    expect wim.post("/fixes/{hidden.text_at("id")}/accept", hers).status() == 404
+
+    // The test can't make up the arguments of these two. The page is one that has a hidden draft.
+    for (name, outsider) in [("wim", wim), ("rae", rae), ("nobody", anonymous())] {
+      _ = outsider.delete("/versions/5/pages/install.md")
+      passwords = json.object().put("password", "{name} password").put("new_password", "a new one!")
+      _ = outsider.post("/password", passwords.finish())
+    }
+
+    // Nor can they tell from what an editor's deletion of that page leaves behind.
+    expect admin().delete("/versions/5/pages/install.md").status() == 204
+    worlds.also_get(["/fixes?limit=1", "/fixes?from={hidden.text_at("id")}"])
   })
 }
