@@ -16,9 +16,10 @@ None.
 9. Carrying a fix never changes part of a number that differs from the one that the writer corrected.
 10. Publishing saves each draft's page with just that draft's edits made, and changes no other page.
 11. Only an editor changes what readers see.
+12. A fix and its drafts are private from everyone but its writer and the editors, and nobody else
+    acts on them.
 
 ## Other rules
-- A draft is private from everyone but the fix's writer and the editors.
 - The fix's writer or an editor accepts a draft. Only an editor publishes, and may publish their own
   fix.
 - The writer's own version doesn't change at once. It gets a draft like the others.

@@ -1,7 +1,6 @@
 // Who may do what. Anyone may read what's published. A fix and its drafts are private to its writer
 // and the editors.
 import error
-import server/http { SignedIn }
 import server/saved_state { Tx }
 import server/verbs
 import ./records { Fix }
@@ -18,11 +17,21 @@ pub fn check_editor(tx: Tx) {
   if tx.role < roles.editor_level { fail error.forbidden() }
 }
 
-pub fn sees_all_fixes(caller: SignedIn<Text>) -> Bool { caller.role >= roles.editor_level }
+// Whoever is asking about a fix.
+pub type Viewer { pub readonly id: Text, pub readonly role: Int }
+
+pub fn reading(writer: Writer) -> Viewer {
+  Viewer { id: writer.caller.id, role: writer.caller.role }
+}
+
+// Use this inside a change, since it's the user that `State.rules` goes by.
+pub fn changing(tx: Tx) -> Viewer { Viewer { id: tx.user_id, role: tx.role } }
+
+pub fn Viewer.sees_all_fixes(self) -> Bool { @role >= roles.editor_level }
 
 // Another writer's fix gets 404, as if it didn't exist.
-pub fn fix(state: State, caller: SignedIn<Text>, id: Str) -> Fix {
+pub fn fix(state: State, viewer: Viewer, id: Str) -> Fix {
   found = error.found(state.fixes.get(id))
-  if not sees_all_fixes(caller) and found.author_id != caller.id { fail error.not_found() }
+  if not viewer.sees_all_fixes() and found.author_id != viewer.id { fail error.not_found() }
   found
 }

@@ -30,7 +30,7 @@ data FixList is Json { fixes: List<FixView>, next: Text? }
 // The newest come first.
 fn list(writer: Writer, request: Request, paging: Paging) -> FixList {
   database.read(request, state => {
-    found = if access.sees_all_fixes(writer.caller) {
+    found = if access.reading(writer).sees_all_fixes() {
       state.fixes.all()
         .reversed()
         .page(paging.from, paging.limit, (id, fix) => views.heading(state, id, fix))
@@ -46,7 +46,10 @@ fn list(writer: Writer, request: Request, paging: Paging) -> FixList {
 }
 
 fn show(writer: Writer, request: Request, id: Str) -> FixView {
-  database.read(request, state => views.in_full(state, id, access.fix(state, writer.caller, id)))
+  database.read(
+    request,
+    state => views.in_full(state, id, access.fix(state, access.reading(writer), id)),
+  )
 }
 
 // `text` is the whole page with the correction made, and `revision` is the one that it was made to.
@@ -101,19 +104,20 @@ fn submit(writer: Writer, request: Request, new: NewFix) -> Response {
 
     id = tx.new_id()
     state.fixes.insert(id, prepared.fix)
+    fix = access.fix(state, access.changing(tx), id)
     carrying.save(edit state, id, prepared, () => tx.new_id())
-    Created(views.in_full(state, id, prepared.fix)).respond()
+    Created(views.in_full(state, id, fix)).respond()
   })
 }
 
 // Brings a fix up to date with pages that have changed, and with versions that are new.
 fn carry_again(writer: Writer, request: Request, id: Str) -> Response {
   prepared = database.read(request, state => {
-    carrying.prepare_again(state, id, access.fix(state, writer.caller, id))
+    carrying.prepare_again(state, id, access.fix(state, access.reading(writer), id))
   })
 
   database.write(request, writer.caller, (state, tx) => {
-    fix = access.fix(state, writer.caller, id)
+    fix = access.fix(state, access.changing(tx), id)
     carrying.save(edit state, id, prepared, () => tx.new_id())
     http.json_of(200, views.in_full(state, id, fix))
   })

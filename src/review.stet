@@ -26,7 +26,7 @@ data Preview is Json { draft: Text, path: Text, text: Text }
 // Shows the whole page as a draft would leave it.
 fn preview(writer: Writer, request: Request, id: Str, version: Str) -> Preview {
   database.read(request, state => {
-    _ = access.fix(state, writer.caller, id)
+    _ = access.fix(state, access.reading(writer), id)
     some(:draft(draft) | :accepted(draft)) =
       state.targets.get((id, version)) else fail error.not_found()
     page = drafts.edited_page(state, version, draft)
@@ -40,7 +40,7 @@ data Resolution is Json { path: Text, revision: Text, edits: List<EditView> }
 fn resolve(writer: Writer, request: Request, id: Str, version: Str, given: Resolution) -> Response {
   made = given.edits.map(view => view.to_edit())
   database.write(request, writer.caller, (state, tx) => {
-    fix = access.fix(state, writer.caller, id)
+    fix = access.fix(state, access.changing(tx), id)
     draft = drafts.by_hand(state, version, given.path, given.revision, made, tx.new_id())
     drafts.propose(edit state, id, version, draft)
     http.json_of(200, views.in_full(state, id, fix))
@@ -48,8 +48,8 @@ fn resolve(writer: Writer, request: Request, id: Str, version: Str, given: Resol
 }
 
 fn reject(writer: Writer, request: Request, id: Str, version: Str) -> Response {
-  database.write(request, writer.caller, (state, _) => {
-    fix = access.fix(state, writer.caller, id)
+  database.write(request, writer.caller, (state, tx) => {
+    fix = access.fix(state, access.changing(tx), id)
     drafts.reject(edit state, id, version)
     http.json_of(200, views.in_full(state, id, fix))
   })
@@ -61,8 +61,8 @@ type DraftIds = List<Text> where 1 <= it.size <= 100
 data Chosen is Json { drafts: DraftIds }
 
 fn accept(writer: Writer, request: Request, id: Str, chosen: Chosen) -> Response {
-  database.write(request, writer.caller, (state, _) => {
-    fix = access.fix(state, writer.caller, id)
+  database.write(request, writer.caller, (state, tx) => {
+    fix = access.fix(state, access.changing(tx), id)
     drafts.accept(edit state, id, chosen.drafts)
     http.json_of(200, views.in_full(state, id, fix))
   })
@@ -71,7 +71,7 @@ fn accept(writer: Writer, request: Request, id: Str, chosen: Chosen) -> Response
 fn publish(editor: Editor, request: Request, id: Str, chosen: Chosen) -> Response {
   database.write(request, editor.caller, (state, tx) => {
     access.check_editor(tx)
-    fix = access.fix(state, editor.caller, id)
+    fix = access.fix(state, access.changing(tx), id)
     versions = Set.of(chosen.drafts.map(draft_id => drafts.version_of(state, id, draft_id)))
     drafts.publish(edit state, id, fix, versions, tx.now)
     http.json_of(200, views.in_full(state, id, fix))

@@ -228,6 +228,13 @@ fn looks_the_same_to_readers(before: State, after: State) -> Bool {
     and after.corrections.all_changes(before.corrections, (_, _, _) => false)
 }
 
+fn touches_only_fixes_of(user_id: Str, before: State, after: State) -> Bool {
+  after.fixes.all_new_values(before.fixes, fix => fix.author_id, author => author == user_id)
+    and after.targets.all_changes(before.targets, ((id, _), _, _) => {
+      after.fixes.read(id, fix => fix.author_id == user_id) == true
+    })
+}
+
 pub State is saved_state.Stored {
   keeps_members = true
 
@@ -290,5 +297,11 @@ pub State is saved_state.Stored {
       tx.role >= roles.editor_level or looks_the_same_to_readers(before, after),
     )
     proved require kept_readers
+
+    kept_owners = tx.keeps_rule(
+      "only its writer or an editor acts on a fix",
+      tx.role >= roles.editor_level or touches_only_fixes_of(tx.user_id, before, after),
+    )
+    proved require kept_owners
   }
 }

@@ -41,6 +41,18 @@ fn publish(edit state: State, version: Str, fix: Str) {
   state.pages.put((version, "p"), page("the\nend"))
 }
 
+fn fix_by(author: Str) -> Fix {
+  Fix {
+    author_id: author,
+    author_name: author,
+    summary: "Typo",
+    version: "new",
+    basis: draft_for("teh\nend").basis,
+    changes: [],
+    created_at: Moment.epoch(),
+  }
+}
+
 // Each fix is named for how it stands.
 fn sample() -> State {
   var state = State {}
@@ -53,6 +65,8 @@ fn sample() -> State {
     state.targets.put(("accepted", version), :accepted(draft_for("teh\nend")))
   }
 
+  state.fixes.put("draft", fix_by("ann"))
+  state.fixes.put("accepted", fix_by("bo"))
   state.targets.put(("draft", "new"), :draft(draft_for("teh\nend")))
   state.targets.put(("conflict", "new"), :conflict(draft_for("teh\nend").basis, []))
   state.targets.put(("fixed", "new"), :already_fixed(draft_for("teh\nend").basis))
@@ -184,6 +198,21 @@ test "only an editor changes what readers see" {
   expect broken_rule(:writer, state => state.versions.put("new", retired)) == rule
   expect broken_rule(:writer, state => publish(edit state, "new", "accepted")) == rule
   expect broken_rule(:writer, state => state.pages.put(("new", "p"), page("the"))) == rule
+}
+
+test "only its writer or an editor acts on a fix" {
+  rule = "only its writer or an editor acts on a fix"
+  expect broken_rule(:writer, state => state.targets.put(("draft", "new"), :rejected)) == ""
+  expect broken_rule(:editor, state => state.targets.put(("accepted", "new"), :rejected)) == ""
+  expect broken_rule(:writer, state => state.targets.put(("accepted", "new"), :rejected)) == rule
+  expect broken_rule(:writer, state => state.fixes.put("another", fix_by("ann"))) == ""
+  expect broken_rule(:writer, state => state.fixes.put("another", fix_by("bo"))) == rule
+}
+
+test "a fix never changes" {
+  rule = "a fix never changes"
+  expect broken_rule(:admin, state => state.fixes.put("accepted", fix_by("ann"))) == rule
+  expect broken_rule(:admin, state => state.fixes.remove("accepted")) == rule
 }
 
 test "a version has a quota of pages and of bytes" {
