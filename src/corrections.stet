@@ -4,7 +4,7 @@ import json { Json }
 import server/http { Anyone, Request }
 import server/verbs { Verbs }
 import ./paging { Paging }
-import ./state { database }
+import ./state { database, State }
 import ./views { EditView }
 
 pub fn add_routes(edit router: http.Router<Text>) {
@@ -20,21 +20,23 @@ data CorrectionView {
   edits: List<EditView>,
 }
 
-data CorrectionList is Json { corrections: List<CorrectionView>, next: Text? }
+pub data CorrectionList is Json { corrections: List<CorrectionView>, next: Text? }
+
+fn list(_: Anyone, request: Request, version: Str, paging: Paging) -> CorrectionList {
+  database.read(request, state => listing(state, version, paging))
+}
 
 // The newest come first.
-fn list(_: Anyone, request: Request, version: Str, paging: Paging) -> CorrectionList {
-  database.read(request, state => {
-    _ = error.found(state.versions.get(version))
-    rows = state.corrections.all_by(it => it.number).under(version).reversed()
-    found = rows.page(paging.from, paging.limit, (_, correction) => CorrectionView {
-      number: correction.number,
-      summary: correction.summary,
-      path: state.current_path(version, correction.page_id) else correction.path,
-      published_at: correction.published_at,
-      edits: correction.edits.map(views.of_edit),
-    })
-
-    CorrectionList { corrections: found.items, next: found.next }
+pub fn listing(state: State, version: Str, paging: Paging) -> CorrectionList {
+  _ = error.found(state.versions.get(version))
+  rows = state.corrections.all_by(it => it.number).under(version).reversed()
+  found = rows.page(paging.from, paging.limit, (_, correction) => CorrectionView {
+    number: correction.number,
+    summary: correction.summary,
+    path: state.current_path(version, correction.page_id) else correction.path,
+    published_at: correction.published_at,
+    edits: correction.edits.map(views.of_edit),
   })
+
+  CorrectionList { corrections: found.items, next: found.next }
 }

@@ -3,12 +3,13 @@ import error
 import json { Json }
 import server/http { Created, Reply, Request, Response }
 import server/verbs { Verbs }
-import ./access { Writer }
+import ./access { Viewer, Writer }
 import ./body
 import ./carrying { Prepared }
 import ./pages
 import ./paging { Paging }
 import ./records { Basis, Fix, Summary }
+import ./roles
 import ./state { database, State }
 import ./views { FixView }
 
@@ -27,29 +28,42 @@ pub fn add_routes(edit router: http.Router<Text>) {
 
 data FixList is Json { fixes: List<FixView>, next: Text? }
 
-// The newest come first.
 fn list(writer: Writer, request: Request, paging: Paging) -> FixList {
-  database.read(request, state => {
-    found = if access.reading(writer).sees_all_fixes() {
-      state.fixes.all()
-        .reversed()
-        .page(paging.from, paging.limit, (id, fix) => views.heading(state, id, fix))
-    } else {
-      state.fixes
-        .all_with_key(it => it.author, writer.caller.id)
-        .reversed()
-        .page(paging.from, paging.limit, (id, fix) => views.heading(state, id, fix))
-    }
+  database.read(request, state => listing(state, access.reading(writer), paging))
+}
 
-    FixList { fixes: found.items, next: found.next }
-  })
+// It's never none. An optional lets a proof use it without showing that it returns.
+fn item(state: State, id: Str, fix: Fix) -> FixView? { views.heading(state, id, fix) }
+
+// The newest come first.
+fn listing(state: State, viewer: Viewer, paging: Paging) -> FixList {
+  // Someone who isn't an editor is shown only fixes that they wrote.
+  claim if succeeds and viewer.role < roles.editor_level {
+    every listed in result.fixes {
+      state.fixes.row(listed.id) is some(fix)
+        and fix.author_id == viewer.id
+        and item(state, listed.id, fix) == some(listed)
+    }
+  }
+
+  found = if viewer.sees_all_fixes() {
+    state.fixes.all().reversed().page(paging.from, paging.limit, (id, fix) => item(state, id, fix))
+  } else {
+    state.fixes
+      .all_with_key(it => it.author, viewer.id)
+      .reversed()
+      .page(paging.from, paging.limit, (id, fix) => item(state, id, fix))
+  }
+
+  FixList { fixes: found.items, next: found.next }
 }
 
 fn show(writer: Writer, request: Request, id: Str) -> FixView {
-  database.read(
-    request,
-    state => views.in_full(state, id, access.fix(state, access.reading(writer), id)),
-  )
+  database.read(request, state => shown(state, access.reading(writer), id))
+}
+
+pub fn shown(state: State, viewer: Viewer, id: Str) -> FixView {
+  views.in_full(state, id, access.fix(state, viewer, id))
 }
 
 // `text` is the whole page with the correction made, and `revision` is the one that it was made to.

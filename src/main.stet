@@ -13,6 +13,7 @@ import ./accounts
 import ./corrections
 import ./fixes
 import ./pages
+import ./privacy
 import ./review
 import ./roles
 import ./state { database }

@@ -24,27 +24,31 @@ pub fn add_routes(edit router: http.Router<Text>) {
 }
 
 data PageHeading is Json { path: Text, revision: Text }
-data PageList is Json { pages: List<PageHeading>, next: Text? }
-data PageView is Json { path: Text, revision: Text, text: Text }
+pub data PageList is Json { pages: List<PageHeading>, next: Text? }
+pub data PageView is Json { path: Text, revision: Text, text: Text }
 
 fn heading(page: Page) -> PageHeading {
   PageHeading { path: page.path, revision: page.body.revision }
 }
 
 fn list(_: Anyone, request: Request, version: Str, paging: Paging) -> PageList {
-  database.read(request, state => {
-    _ = error.found(state.versions.get(version))
-    rows = state.pages.all_by(it => it.path).under(version)
-    found = rows.page(paging.from, paging.limit, (_, page) => heading(page))
-    PageList { pages: found.items, next: found.next }
-  })
+  database.read(request, state => listing(state, version, paging))
+}
+
+pub fn listing(state: State, version: Str, paging: Paging) -> PageList {
+  _ = error.found(state.versions.get(version))
+  rows = state.pages.all_by(it => it.path).under(version)
+  found = rows.page(paging.from, paging.limit, (_, page) => heading(page))
+  PageList { pages: found.items, next: found.next }
 }
 
 fn show(_: Anyone, request: Request, version: Str, path: Rest) -> PageView {
-  database.read(request, state => {
-    (_, page) = error.found(state.page_at(version, path.text))
-    PageView { path: page.path, revision: page.body.revision, text: page.body.text }
-  })
+  database.read(request, state => shown(state, version, path.text))
+}
+
+pub fn shown(state: State, version: Str, path: Str) -> PageView {
+  (_, page) = error.found(state.page_at(version, path))
+  PageView { path: page.path, revision: page.body.revision, text: page.body.text }
 }
 
 data PageName { version: Text, path: Text }

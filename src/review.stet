@@ -4,10 +4,10 @@ import error
 import json { Json }
 import server/http { Request, Response }
 import server/verbs { Verbs }
-import ./access { Editor, Writer }
+import ./access { Editor, Viewer, Writer }
 import ./drafts
 import ./pages
-import ./state { database }
+import ./state { database, State }
 import ./views { EditView }
 
 pub fn add_routes(edit router: http.Router<Text>) {
@@ -21,17 +21,19 @@ pub fn add_routes(edit router: http.Router<Text>) {
   router.write("POST /fixes/:id/publish", publish)
 }
 
-data Preview is Json { draft: Text, path: Text, text: Text }
+pub data Preview is Json { draft: Text, path: Text, text: Text }
 
-// Shows the whole page as a draft would leave it.
 fn preview(writer: Writer, request: Request, id: Str, version: Str) -> Preview {
-  database.read(request, state => {
-    _ = access.fix(state, access.reading(writer), id)
-    some(:draft(draft) | :accepted(draft)) =
-      state.targets.get((id, version)) else fail error.not_found()
-    page = drafts.edited_page(state, version, draft)
-    Preview { draft: draft.id, path: page.path, text: page.body.text }
-  })
+  database.read(request, state => previewed(state, access.reading(writer), id, version))
+}
+
+// The whole page as a draft would leave it.
+pub fn previewed(state: State, viewer: Viewer, id: Str, version: Str) -> Preview {
+  _ = access.fix(state, viewer, id)
+  some(:draft(draft) | :accepted(draft)) =
+    state.targets.get((id, version)) else fail error.not_found()
+  page = drafts.edited_page(state, version, draft)
+  Preview { draft: draft.id, path: page.path, text: page.body.text }
 }
 
 // A conflict's candidates can be sent back as edits. The path may be any page of the version.

@@ -4,7 +4,7 @@ import json { Json }
 import server/http { Anyone, Created, Reply, Request, Response }
 import server/verbs { Verbs }
 import ./access { Editor }
-import ./state { database, Version, VersionName }
+import ./state { database, State, Version, VersionName }
 
 const max_versions = 1_000
 
@@ -19,7 +19,7 @@ pub fn add_routes(edit router: http.Router<Text>) {
 
 type Support = supported | retired
 data VersionView is Json { name: Text, status: Support, created_at: Moment, retired_at: Moment? }
-data VersionList is Json { versions: List<VersionView> }
+pub data VersionList is Json { versions: List<VersionView> }
 
 fn view(name: Str, version: Version) -> VersionView {
   VersionView {
@@ -31,9 +31,11 @@ fn view(name: Str, version: Version) -> VersionView {
 }
 
 fn list(_: Anyone, request: Request) -> VersionList {
-  database.read(request, state => {
-    VersionList { versions: state.versions.all().to_list().map(((name, row)) => view(name, row)) }
-  })
+  database.read(request, state => listing(state))
+}
+
+pub fn listing(state: State) -> VersionList {
+  VersionList { versions: state.versions.all().to_list().map(((name, row)) => view(name, row)) }
 }
 
 // A copy starts with the other version's pages, and with no corrections.

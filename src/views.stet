@@ -118,11 +118,26 @@ pub data FixView {
 pub FixView is Json
 
 fn targets_of(state: State, fix_id: Str) -> List<(Text, Target)> {
-  state.targets.all().under(fix_id).to_list().map((((_, version), target)) => (version, target))
+  keys = state.targets.keys_in(:under(fix_id))
+  keys.map(key => (key.1, state.targets.get(key) else panic("that key was just listed")))
+}
+
+// What's shown of a fix doesn't depend on any other fix's drafts.
+pub proof fn other_fixes_are_ignored(a: State, b: State, id: Str, fix: Fix) {
+  require identical(a.versions, b.versions), identical(a.pages, b.pages)
+  require every key: (Text, Text) { key.0 != id or a.targets.row(key) == b.targets.row(key) }
+  claim if in_full(a, id, fix) returns first and in_full(b, id, fix) returns second {
+    first == second
+  }
+
+  same_members_sorted(a.targets.keys_in(:under(id)), b.targets.keys_in(:under(id)), (x, y) => x < y)
+  prove targets_of(a, id) == targets_of(b, id)
 }
 
 // A fix with each version's status, and none of its text.
 pub fn heading(state: State, id: Str, fix: Fix) -> FixView {
+  claim result.id == id
+
   FixView {
     id,
     summary: fix.summary,
