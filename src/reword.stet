@@ -17,6 +17,13 @@ fn Tokens.new(lines: [Text]) -> Tokens {
   Tokens { all, positions }
 }
 
+// Turns tokens back into lines. Returns none if they've lost the line break at either end.
+fn lines_from(tokens: [Text]) -> List<Text>? {
+  text = tokens.join("")
+  if not text.starts_with("\n") or not text.ends_with("\n") { return none }
+  text.lines()[1..].map(line => copy line)
+}
+
 // What an edit has to find: the tokens that it removes, and those on each side as far as the
 // nearest word, or else the passage's edge. So "30 seconds" isn't corrected in "30 minutes".
 type Needle { tokens: List<Text>, removed_from: Int, removed_to: Int, at_start: Bool, at_end: Bool }
@@ -80,7 +87,5 @@ pub fn merge(before: [Text], after: [Text], target: [Text]) -> List<Text>? {
     return none
   }
 
-  text = edits.apply(drifted.all, moved).join("")
-  if not text.ends_with("\n") { return none }
-  (try text.strip_prefix("\n")).lines().map(line => copy line)
+  lines_from(edits.apply(drifted.all, moved))
 }

@@ -73,3 +73,8 @@ test "the words around a changed number, and other numbers, may differ" {
   expect merged("Get 6.2.1", "Get 6.2.1.", "Get 5.2.1") == "Get 5.2.1."
   expect merged("Get 6.2.1 or 6.3.0", "Get 6.3.0", "Get 6.2.1 or 6.3.1") == "Get 6.3.1"
 }
+
+test "a byte order mark at the start of the passage is kept" {
+  expect merge(["Run teh tool"], ["Run the tool"], ["\u{feff}Run teh tool"])
+    == some(["\u{feff}Run the tool"])
+}
