@@ -80,6 +80,21 @@ pub fn apply(items: [Text], edits: [Edit]) -> List<Text> {
   edited
 }
 
+// Returns the index that each item has once the edits are made, or none if they remove it.
+pub fn new_places(items: [Text], edits: [Edit]) -> List<Int?> {
+  require fit(edits, items)
+
+  var places = List<Int?>(), shift = 0
+  for one in edits {
+    for index in places.size..one.start { places.push(index + shift) }
+    places.grow_by(one.removed.size, none)
+    shift += one.added.size - one.removed.size
+  }
+
+  for index in places.size..items.size { places.push(index + shift) }
+  places
+}
+
 // How many more items there are once the edits are made.
 pub spec fn growth(edits: [Edit]) -> Int { edits.sum(one => one.added.size - one.removed.size) }
 

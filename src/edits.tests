@@ -8,6 +8,7 @@ test "edits replace, insert and delete" {
   ]
 
   expect apply(page, edits) == ["x", "y", "b", "z", "c"]
+  expect new_places(page, edits) == [none, some(2), some(4), none]
   expect between(page, ["x", "y", "b", "z", "c"]) == edits
 }
 

@@ -83,7 +83,8 @@ pub fn merge(before: [Text], after: [Text], target: [Text]) -> List<Text>? {
   }
 
   if not edits.fit(moved, drifted.all) { return none }
-  if numbers.changed_by(moved, drifted.all) != numbers.changed_by(made, original.all) {
+  if numbers.changed_by(moved, drifted.all) != numbers.changed_by(made, original.all)
+      or numbers.lost_by(moved, drifted.all) != numbers.lost_by(made, original.all) {
     return none
   }
 

@@ -78,3 +78,14 @@ test "a byte order mark at the start of the passage is kept" {
   expect merge(["Run teh tool"], ["Run the tool"], ["\u{feff}Run teh tool"])
     == some(["\u{feff}Run the tool"])
 }
+
+test "a number isn't split just because the fix makes another like it" {
+  (before, after) = ("Use 1, 2 here and not 1,2 there", "Use 1,2 here and not 1, 2 there")
+  expect merged(before, after, "Use 0,1, 2 here and not 0,1,2 there") is none
+  expect merged(before, after, "So {before}") == "So {after}"
+}
+
+test "a correction isn't shared between the number and its neighbor" {
+  expect merged("Get 3.1.2 now", "Get 1.2.4 now", "Get 3.1.2 1.2 now") is none
+  expect merged("Get 1.2.3 now", "Get 3.1.2 now", "Get 1.2 or 1.2.3 now") is none
+}
