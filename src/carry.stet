@@ -54,12 +54,14 @@ pub fn carry(fix: [Change], untouched: Untouched, page: [Text]) -> Outcome {
     if placing.has_near_tie(readings_in(change, page).all) { result is :conflict(_) }
   }
 
-  // A draft replaces only lines that are the best match for one of the fix's passages.
+  // A draft replaces only lines that are the best match for one of the fix's passages. In them it
+  // changes only the words that the writer did, and no part of any other number.
   claim if result is :draft(made) {
     edits.fit(made, page) and every one in made {
       any change in fix {
         placing.is_at_best_match(one, readings_in(change, page).places)
           and placing.meets_every_best_match(one, readings_in(change, page).all)
+          and placing.makes_change(one, change)
       }
     }
   }

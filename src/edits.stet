@@ -36,7 +36,7 @@ pub spec fn applied(items: [Text], edits: [Edit]) -> [Text] {
   edited_part(items, edits) + items[resume_at(edits)..]
 }
 
-spec fn is_untouched(at: Int, edits: [Edit]) -> Bool {
+pub spec fn is_untouched(at: Int, edits: [Edit]) -> Bool {
   every one in edits { at < one.start or at >= one.start + one.removed.size }
 }
 
@@ -80,12 +80,26 @@ pub fn apply(items: [Text], edits: [Edit]) -> List<Text> {
   edited
 }
 
+// The same as `moved_to`, or none if the edits remove the item.
+pub spec fn place_of(at: Int, edits: [Edit]) -> Int? {
+  if is_untouched(at, edits) { moved_to(at, edits) } else { none }
+}
+
 // Returns the index that each item has once the edits are made, or none if they remove it.
 pub fn new_places(items: [Text], edits: [Edit]) -> List<Int?> {
   require fit(edits, items)
+  claim result.size == items.size
+  claim every index, place in result { place == place_of(index, edits) }
 
   var places = List<Int?>(), shift = 0
-  for one in edits {
+  for at, one in edits {
+    invariant places.size == resume_at(edits[..at])
+    invariant every index in places.size..items.size {
+      is_untouched(index, edits[..at]) and moved_to(index, edits[..at]) == index + shift
+    }
+
+    invariant every index, place in places { place == place_of(index, edits[..at]) }
+
     for index in places.size..one.start { places.push(index + shift) }
     places.grow_by(one.removed.size, none)
     shift += one.added.size - one.removed.size

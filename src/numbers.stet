@@ -2,8 +2,6 @@
 import unicode
 import ./edits { Edit }
 
-const joiners = ascii_set(".,:-")
-
 fn starts_with_digit(token: Str) -> Bool { token.chars.first() is some(c) and unicode.is_digit(c) }
 
 fn ends_with_digit(token: Str) -> Bool { token.chars.last() is some(c) and unicode.is_digit(c) }
@@ -11,7 +9,7 @@ fn ends_with_digit(token: Str) -> Bool { token.chars.last() is some(c) and unico
 // Whether the token at this index is a joiner with a digit on each side.
 fn joins_digits(tokens: [Text], at: Int) -> Bool {
   0 < at < tokens.size - 1
-    and joiners.has(tokens[at][0])
+    and tokens[at] is "." | "," | ":" | "-"
     and ends_with_digit(tokens[at - 1])
     and starts_with_digit(tokens[at + 1])
 }
@@ -48,7 +46,16 @@ pub fn changed_by(made: [Edit], tokens: [Text]) -> List<Edit> {
 }
 
 // Whether the tokens have just this number at `start`, and not a longer one.
+spec fn is_whole_at(tokens: [Text], start: Int, number: [Text]) -> Bool {
+  0 <= start <= tokens.size - number.size
+    and tokens[start..start + number.size] == number
+    and not continues_number(tokens, start)
+    and not continues_number(tokens, start + number.size)
+}
+
 fn has_whole(tokens: [Text], start: Int, number: [Text]) -> Bool {
+  claim result == is_whole_at(tokens, start, number)
+
   end = start + number.size
   0 <= start
     and end <= tokens.size
@@ -57,17 +64,64 @@ fn has_whole(tokens: [Text], start: Int, number: [Text]) -> Bool {
     and not continues_number(tokens, end)
 }
 
-// Returns each number that the edits don't leave whole and in its place. That's where its first or
-// last token ends up, so "1.2 or 1.3" keeps 1.3 even if what it loses is "2 or 1.".
+// Whether tokens `start..end` are all of a number that has several parts.
+pub spec fn is_number(tokens: [Text], start: Int, end: Int) -> Bool {
+  0 <= start
+    and start + 1 < end <= tokens.size
+    and not continues_number(tokens, start)
+    and not continues_number(tokens, end)
+    and every at in start + 1..end { continues_number(tokens, at) }
+}
+
+// Whether that number is still whole, and in its place, once the edits are made. That's where its
+// first or last token ends up, so "1.2 or 1.3" keeps 1.3 even if what it loses is "2 or 1.".
+pub spec fn is_kept(tokens: [Text], start: Int, end: Int, made: [Edit]) -> Bool {
+  if not (0 <= start < end <= tokens.size and edits.fit(made, tokens)) { return false }
+  (edited, number) = (edits.apply(tokens, made), tokens[start..end])
+  (edits.place_of(start, made) is some(at) and is_whole_at(edited, at, number))
+    or (edits.place_of(end - 1, made) is some(at)
+      and is_whole_at(edited, at + 1 - number.size, number))
+}
+
+// Whether the tokens have this number, and the edits change or remove it.
+pub spec fn is_lost(number: [Text], made: [Edit], tokens: [Text]) -> Bool {
+  any start in 0..tokens.size {
+    is_number(tokens, start, start + number.size)
+      and tokens[start..start + number.size] == number
+      and not is_kept(tokens, start, start + number.size, made)
+  }
+}
+
+// Returns each number that the edits change or remove, in order.
 pub fn lost_by(made: [Edit], tokens: [Text]) -> List<List<Text>> {
+  claim every number in result { is_lost(number, made, tokens) }
+  claim every from in 0..tokens.size {
+    every to in 0..=tokens.size {
+      if is_number(tokens, from, to) {
+        is_kept(tokens, from, to, made) or result.has(tokens[from..to])
+      }
+    }
+  }
+
   (edited, places) = (edits.apply(tokens, made), edits.new_places(tokens, made))
   var found = List<List<Text>>(), start = 0
   for last in 0..tokens.size {
+    invariant 0 <= start <= last and not continues_number(tokens, start)
+    invariant every at in start + 1..=last { continues_number(tokens, at) }
+    invariant every each in found { is_lost(each, made, tokens) }
+    invariant every from in 0..tokens.size {
+      every to in 0..=last {
+        if is_number(tokens, from, to) {
+          is_kept(tokens, from, to, made) or found.has(tokens[from..to])
+        }
+      }
+    }
+
     if continues_number(tokens, last + 1) { continue }
     number = tokens[start..=last]
-    is_kept = (places[start] is some(at) and has_whole(edited, at, number))
+    stays = (places[start] is some(at) and has_whole(edited, at, number))
       or (places[last] is some(at) and has_whole(edited, at - (last - start), number))
-    if number.size > 1 and not is_kept { found.push(number) }
+    if number.size > 1 and not stays { found.push(number) }
     start = last + 1
   }
 

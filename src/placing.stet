@@ -113,6 +113,12 @@ pub spec fn meets_every_best_match(one: Edit, all: [Reading]) -> Bool {
   }
 }
 
+// Whether the edit does to its lines just what the writer did to theirs.
+pub spec fn makes_change(one: Edit, change: Change) -> Bool {
+  (mistaken, corrected) = (change.mistaken.passage.lines, change.corrected.passage.lines)
+  reword.is_same_correction(mistaken, corrected, one.removed, one.added)
+}
+
 // Returns the readings of the best place, with the likelier first, or none if no place is clearly
 // the best.
 fn best_place(readings: [Reading]) -> List<Reading>? {
@@ -218,6 +224,8 @@ fn decide(change: Change, untouched: Untouched, page: [Text], found: Readings) -
   claim if result is :clear(one) {
     is_at_best_match(one, found.places) and meets_every_best_match(one, found.all)
   }
+
+  claim if result is :clear(one) { makes_change(one, change) }
 
   readings = found.places
   if readings.is_empty() { return :conflict(:not_found, []) }

@@ -8,10 +8,14 @@ import ./words
 // white space beside them as the others do.
 type Tokens { all: List<Text>, positions: Map<Text, List<Int>> }
 
-fn Tokens.new(lines: [Text]) -> Tokens {
+fn tokens_of(lines: [Text]) -> List<Text> {
   var text = "\n"
   for line in lines { text.add("{line}\n") }
-  all: List<Text> = words.tokens(text).map(token => copy token)
+  words.tokens(text).map(token => copy token)
+}
+
+fn Tokens.new(lines: [Text]) -> Tokens {
+  all = tokens_of(lines)
   var positions = Map<Text, List<Int>>()
   for at, token in all { positions.get_or_insert(token, []).push(at) }
   Tokens { all, positions }
@@ -68,15 +72,58 @@ fn Needle.only_place(self, passage: Tokens) -> Int? {
   only
 }
 
+// Whether `moved` removes and adds just the tokens that the writer's edits do, and keeps every
+// number whole, unless it's the very number that they corrected.
+spec fn are_same_edits(original: [Text], made: [Edit], drifted: [Text], moved: [Edit]) -> Bool {
+  opaque
+  moved.size == made.size
+    and (every i, one in moved {
+      one.removed == made[i].removed and one.added == made[i].added
+    })
+    and every start in 0..drifted.size {
+      every end in 0..=drifted.size {
+        if numbers.is_number(drifted, start, end) {
+          numbers.is_kept(drifted, start, end, moved)
+            or numbers.is_lost(drifted[start..end], made, original)
+        }
+      }
+    }
+}
+
+// Whether `target` becomes `merged` by the same correction that turned `before` into `after`.
+pub spec fn is_same_correction(
+  before: [Text],
+  after: [Text],
+  target: [Text],
+  merged: [Text],
+) -> Bool {
+  opaque
+  if target == before { return merged == after }
+  (original, drifted) = (tokens_of(before), tokens_of(target))
+  any moved: List<Edit> {
+    edits.fit(moved, drifted)
+      and lines_from(edits.apply(drifted, moved)) == some(merged)
+      and are_same_edits(original, edits.between(original, tokens_of(after)), drifted, moved)
+  }
+}
+
 // Returns `target` with the change from `before` to `after` made in it. Returns none if the words
 // that it changes, or those beside them, differ in `target` or could be in more than one place.
 // A change to part of a number needs the whole number to be the same.
 pub fn merge(before: [Text], after: [Text], target: [Text]) -> List<Text>? {
+  claim if target == before { result == some(after) }
+  claim if result is some(merged) { is_same_correction(before, after, target, merged) }
+
   if target == before { return copy after }
   (original, drifted) = (Tokens(before), Tokens(target))
-  made = edits.between(original.all, Tokens(after).all)
+  made = edits.between(original.all, tokens_of(after))
   var moved = List<Edit>()
-  for change in made {
+  for at, change in made {
+    invariant moved.size == at
+    invariant every i, one in moved {
+      one.removed == made[i].removed and one.added == made[i].added
+    }
+
     needle = Needle(original.all, change)
     _ = try needle.only_place(original)
     moved.push(Edit { ..change, start: (try needle.only_place(drifted)) + needle.removed_from })
@@ -88,5 +135,7 @@ pub fn merge(before: [Text], after: [Text], target: [Text]) -> List<Text>? {
     return none
   }
 
+  prove original.all == tokens_of(before) and drifted.all == tokens_of(target)
+  prove are_same_edits(original.all, made, drifted.all, moved)
   lines_from(edits.apply(drifted.all, moved))
 }
