@@ -55,14 +55,23 @@ pub fn carry(fix: [Change], untouched: Untouched, page: [Text]) -> Outcome {
   }
 
   // A draft replaces only lines that are the best match for one of the fix's passages. In them it
-  // changes only the words that the writer did, and no part of any other number.
+  // changes only the words that the writer did, and no part of any other number. They're never
+  // text that the writer left alone.
   claim if result is :draft(made) {
     edits.fit(made, page) and every one in made {
       any change in fix {
         placing.is_at_best_match(one, readings_in(change, page).places)
           and placing.meets_every_best_match(one, readings_in(change, page).all)
           and placing.makes_change(one, change)
+          and not untouched.is_in_match(change, one.removed)
       }
+    }
+  }
+
+  // Nor does text that the writer left alone pass for the corrected passage.
+  claim if result is :already_fixed {
+    every change in fix {
+      placing.shows_fix(change, untouched, page, readings_in(change, page).places)
     }
   }
 

@@ -7,7 +7,7 @@ import ./changes { Change }
 import ./edits
 import ./records { Basis, Draft, Fix, Target }
 import ./state { State }
-import ./untouched { Untouched }
+import ./untouched { Untouched, is_left_alone }
 
 // These bound the time that one request spends matching.
 const max_changes = 50
@@ -38,6 +38,13 @@ pub fn compare(page: Body, corrected: Body) -> List<Change> {
 data Attempt { version: Text, found: (Basis, Outcome)? }
 
 fn untouched_by(fix: Fix) -> Untouched {
+  // It goes by the writer's page as it was when the fix was submitted.
+  claim if fix.page is some(own) {
+    every at, line in own.lines() {
+      if is_left_alone(at, fix.changes) { result.has(line) }
+    }
+  }
+
   if fix.page is some(page) { Untouched(page.lines(), fix.changes) } else { Untouched([], []) }
 }
 

@@ -119,6 +119,21 @@ pub spec fn makes_change(one: Edit, change: Change) -> Bool {
   reword.is_same_correction(mistaken, corrected, one.removed, one.added)
 }
 
+// Whether the best match is for the corrected wording, and isn't text that the writer left alone.
+pub spec fn shows_fix(
+  change: Change,
+  untouched: Untouched,
+  page: [Text],
+  readings: [Reading],
+) -> Bool {
+  any reading in readings {
+    reading.is_corrected
+      and stands_out(reading, readings)
+      and reading.at.start <= reading.at.end <= page.size
+      and not untouched.is_in_match(change, page[reading.at.start..reading.at.end])
+  }
+}
+
 // Returns the readings of the best place, with the likelier first, or none if no place is clearly
 // the best.
 fn best_place(readings: [Reading]) -> List<Reading>? {
@@ -225,7 +240,11 @@ fn decide(change: Change, untouched: Untouched, page: [Text], found: Readings) -
     is_at_best_match(one, found.places) and meets_every_best_match(one, found.all)
   }
 
-  claim if result is :clear(one) { makes_change(one, change) }
+  claim if result is :clear(one) {
+    makes_change(one, change) and not untouched.is_in_match(change, one.removed)
+  }
+
+  claim if result is :already_fixed { shows_fix(change, untouched, page, found.places) }
 
   readings = found.places
   if readings.is_empty() { return :conflict(:not_found, []) }

@@ -17,18 +17,46 @@ fn phrase_of(lines: [Text]) -> Text {
 
 // Returns a phrase for each line that isn't blank.
 fn line_phrases(lines: [Text]) -> List<Text> {
+  claim every line in lines { line.is_blank() or result.has(phrase_of([line])) }
+  claim every phrase in result {
+    any line in lines { not line.is_blank() and phrase_of([line]) == phrase }
+  }
+
   lines.filter(line => not line.is_blank()).map(line => phrase_of([line]))
 }
 
 // `kept` is the phrase of the unchanged lines. It runs straight on where a passage was, as a
 // version that lacks the passage would. `before` and `after` are the phrases of the whole page.
-pub type Untouched { kept: Text, kept_lines: Set<Text>, before: Text, after: Text }
+pub type Untouched {
+  lines: ProofOnly<List<Text>>,
+  kept: Text,
+  kept_lines: Set<Text>,
+  before: Text,
+  after: Text,
+}
+  claim @kept == phrase_of(@lines)
+  claim every line in @lines { line.is_blank() or @kept_lines.has(phrase_of([line])) }
+
+// Whether the writer left this line alone.
+pub spec fn Untouched.has(self, line: Text) -> Bool { @lines.has(line) }
+
+pub spec fn is_left_alone(at: Int, fix: [Change]) -> Bool {
+  every change in fix {
+    at < change.start or at >= change.start + change.mistaken.passage.lines.size
+  }
+}
 
 // `page` is the one that the writer made these changes to.
 pub fn Untouched.new(page: [Text], fix: [Change]) -> Untouched {
+  // It has each line of the page that's outside all of the fix's passages.
+  claim every at, line in page {
+    if is_left_alone(at, fix) { result.has(line) }
+  }
+
   made = fix.map(change => change.original_edit())
   kept = edits.apply(page, made.map(one => Edit { ..one, added: [] }))
   Untouched {
+    lines: proof_only(kept),
     kept: phrase_of(kept),
     kept_lines: Set.of(line_phrases(kept)),
     before: phrase_of(page),
@@ -43,9 +71,40 @@ fn Untouched.has_overlapping(self, found: Str, mistaken: Str, corrected: Str) ->
   @before.contains(found) and @after.contains(found)
 }
 
+// Whether one of these lines has just the words of `wanted`.
+spec fn has_words_of(lines: [Text], wanted: Text) -> Bool {
+  any line in lines {
+    not line.is_blank() and phrase_of([line]) == phrase_of([wanted])
+  }
+}
+
+// Whether the matched lines have other words than the passage, both before and after the fix.
+spec fn is_reworded(change: Change, matched: [Text]) -> Bool {
+  phrase_of(matched) != phrase_of(change.mistaken.passage.lines)
+    and phrase_of(matched) != phrase_of(change.corrected.passage.lines)
+}
+
+// Whether taking these lines for the passage would take `line` for a rewording of one of its own.
+pub spec fn stands_in(line: Text, change: Change, matched: [Text]) -> Bool {
+  not line.is_blank()
+    and is_reworded(change, matched)
+    and has_words_of(matched, line)
+    and not has_words_of(change.mistaken.passage.lines, line)
+    and not has_words_of(change.corrected.passage.lines, line)
+}
+
 // Whether the lines that were matched for this change are untouched text, or include a line of it.
 // Words that are also the passage's own, before or after the fix, don't count.
 pub fn Untouched.is_in_match(self, change: Change, matched: [Text]) -> Bool {
+  claim every line: Text {
+    if @has(line) and stands_in(line, change, matched) { result }
+  }
+
+  // Untouched text is known wherever its lines break.
+  claim if is_reworded(change, matched) and phrase_of(@lines).contains(phrase_of(matched)) {
+    result
+  }
+
   (mistaken, corrected) = (change.mistaken.passage.lines, change.corrected.passage.lines)
   (found, own) = (phrase_of(matched), [phrase_of(mistaken), phrase_of(corrected)])
   if own.has(found) { return false }
@@ -53,12 +112,26 @@ pub fn Untouched.is_in_match(self, change: Change, matched: [Text]) -> Bool {
 
   own_lines = Set.of(line_phrases(mistaken) + line_phrases(corrected))
   other_lines = line_phrases(matched).filter(line => not own_lines.has(line))
+  prove every line: Text {
+    if has_words_of(matched, line) { line_phrases(matched).has(phrase_of([line])) }
+  }
+
+  prove every line: Text {
+    if own_lines.has(phrase_of([line])) {
+      has_words_of(mistaken, line) or has_words_of(corrected, line)
+    }
+  }
+
+  prove every line: Text {
+    if stands_in(line, change, matched) { other_lines.has(phrase_of([line])) }
+  }
+
+  if other_lines.any(line => @kept_lines.has(line)) { return true }
+  prove every line in @lines { not stands_in(line, change, matched) }
 
   // Rewrapping a passage can leave a few words on a line of their own, which any page might have.
   // So if the passage is there word for word, only a whole line counts.
-  if own.any(phrase => phrase != phrase_of([]) and found.contains(phrase)) {
-    return other_lines.any(line => @kept_lines.has(line))
-  }
+  if own.any(phrase => phrase != phrase_of([]) and found.contains(phrase)) { return false }
 
   other_lines.any(line => @kept.contains(line)) or @has_overlapping(found, own[0], own[1])
 }
