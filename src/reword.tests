@@ -89,3 +89,37 @@ test "a correction isn't shared between the number and its neighbor" {
   expect merged("Get 3.1.2 now", "Get 1.2.4 now", "Get 3.1.2 1.2 now") is none
   expect merged("Get 1.2.3 now", "Get 3.1.2 now", "Get 1.2 or 1.2.3 now") is none
 }
+
+// These share many of their parts, so a diff often pairs the parts of different ones.
+table Word | text: Str {
+  one      | "1"
+  short    | "1.2"
+  next     | "1.3"
+  long     | "1.2.3"
+  older    | "5.2.3"
+  rotated  | "3.1.2"
+  grouped  | "1,2"
+  joining  | "or"
+}
+
+type Words = List<Word> where it.size <= 4
+
+fn sentence(drawn: [Word]) -> Text { "Get {drawn.map(word => word.text).join(" ")} now" }
+
+// The claims share the code's idea of a number. This test goes by spaces instead.
+test "a number that the writer never saw is kept whole" (
+  before: Words,
+  after: Words,
+  at: u8,
+  replaces: Bool,
+) {
+  unseen = Word.all.filter(word => not before.has(word) and not after.has(word))
+  for other in unseen.filter(word => word is not :one | :joining) {
+    place = at % (before.size + 1)
+    rest = if replaces and place < before.size { place + 1 } else { place }
+    target = sentence(before[..place] + [other] + before[rest..])
+    if merged(sentence(before), sentence(after), target) is some(text) {
+      expect text.words().has(other.text)
+    }
+  }
+}
