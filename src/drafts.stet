@@ -7,6 +7,12 @@ import ./state { Page, State }
 
 // Returns the version that this draft is for.
 pub fn version_of(state: State, fix_id: Str, draft_id: Str) -> Text {
+  claim if succeeds {
+    state.targets.row((fix_id, result)) is some(target)
+      and target.to_draft() is some(draft)
+      and draft.id == draft_id
+  }
+
   for row in state.targets.all().under(fix_id) {
     if row.value().to_draft()?.id == some(draft_id) { return row.key().1 }
   }
@@ -77,6 +83,14 @@ pub fn reject(edit state: State, fix_id: Str, version: Str) {
 
 // Passes over a draft that's accepted or published already.
 pub fn accept(edit state: State, fix_id: Str, draft_ids: [Text]) {
+  // Only a draft that's named is accepted, and nothing else changes about any fix.
+  claim every key: (Text, Text) {
+    state.targets.row(key) == (old state).targets.row(key)
+      or (key.0 == fix_id
+        and state.targets.row(key) is some(:accepted(named))
+        and draft_ids.has(named.id))
+  }
+
   before = copy state
   for draft_id in draft_ids {
     version = version_of(before, fix_id, draft_id)
