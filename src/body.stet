@@ -57,6 +57,7 @@ pub fn Body.lines(self) -> List<Text> {
 
   var found = List<Text>(), start = 0
   while @text[start..].find('\n') is some(size) {
+    // The lines so far are the text so far, and the text ends with a line break.
     invariant joined(found) == @text[..start]
 
     found.push(@text[start..start + size])

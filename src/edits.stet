@@ -98,8 +98,6 @@ pub fn new_places(items: [Text], edits: [Edit]) -> List<Int?> {
       is_untouched(index, edits[..at]) and moved_to(index, edits[..at]) == index + shift
     }
 
-    invariant every index, place in places { place == place_of(index, edits[..at]) }
-
     for index in places.size..one.start { places.push(index + shift) }
     places.grow_by(one.removed.size, none)
     shift += one.added.size - one.removed.size
@@ -123,10 +121,7 @@ proof fn later_edits_only_add(items: [Text], edits: [Edit], count: Int) {
   require fit(edits, items), 0 <= count <= edits.size
   claim edited_part(items, edits[..count]).is_prefix_of(edited_part(items, edits))
 
-  if count < edits.size {
-    prove edits[..edits.size - 1][..count] == edits[..count]
-    later_edits_only_add(items, edits[..edits.size - 1], count)
-  }
+  if count < edits.size { later_edits_only_add(items, edits[..edits.size - 1], count) }
 }
 
 pub proof fn added_lines_are_there(items: [Text], edits: [Edit], at: Int) {
@@ -138,11 +133,6 @@ pub proof fn added_lines_are_there(items: [Text], edits: [Edit], at: Int) {
 
   size_of_edited_part(items, edits[..at])
   later_edits_only_add(items, edits, at + 1)
-  prove edits[..at + 1][..at] == edits[..at]
-  prove edited_part(items, edits[..at + 1])
-    == edited_part(items, edits[..at])
-      + items[resume_at(edits[..at])..edits[at].start]
-      + edits[at].added
 }
 
 // Returns the edits that take these back, once they've been applied.
@@ -163,7 +153,6 @@ pub fn between(before: [Text], after: [Text]) -> List<Edit> {
   // The edits are what lies between the items that the diff pairs up.
   var found = List<Edit>(), old_at: Size = 0, new_at: Size = 0
   for change in diff.items(before, after) {
-    invariant old_at <= before.size and new_at <= after.size
     invariant fit(found, before) and resume_at(found) <= old_at
     invariant edited_part(before, found) + before[resume_at(found)..old_at] == after[..new_at]
 

@@ -108,7 +108,6 @@ pub fn lost_by(made: [Edit], tokens: [Text]) -> List<List<Text>> {
   for last in 0..tokens.size {
     invariant 0 <= start <= last and not continues_number(tokens, start)
     invariant every at in start + 1..=last { continues_number(tokens, at) }
-    invariant every each in found { is_lost(each, made, tokens) }
     invariant every from in 0..tokens.size {
       every to in 0..=last {
         if is_number(tokens, from, to) {

@@ -90,8 +90,5 @@ pub fn hidden_draft_changes_no_reply(
     prove identical(before, after)
   }
 
-  prove if get is :preview(_, _) { identical(before, after) }
-  prove if get is :corrections(_, _) { identical(before, after) }
-
   proof_only(identical(before, after))
 }

@@ -131,7 +131,6 @@ pub proof fn other_fixes_are_ignored(a: State, b: State, id: Str, fix: Fix) {
   }
 
   same_members_sorted(a.targets.keys_in(:under(id)), b.targets.keys_in(:under(id)), (x, y) => x < y)
-  prove targets_of(a, id) == targets_of(b, id)
 }
 
 // A fix with each version's status, and none of its text.
