@@ -150,9 +150,29 @@ fn Surroundings.measure_gap(self, page: Haystack, start: Int, end: Int) -> Match
   if found.agreed > 0 { Match { ..found, misses: found.misses + 1, is_solid: false } } else { none }
 }
 
+fn Passage.bags(self) -> List<Bag> { @lines.map(line => Bag(line)) }
+
+fn Passage.stream(self) -> List<u64> { @lines.flat_map(line => words.of_line(line)) }
+
+// Returns how well the page's lines from `start` on agree with these.
+fn Haystack.agreement(self, bags: [Bag], start: Int) -> Int {
+  var total = 0
+  for at, bag in bags { total += words.agreement(bag, @bags[start + at]) }
+  total
+}
+
 // Returns each place where most of the passage's words are, line for line.
 fn search_by_line(passage: Passage, page: Haystack) -> List<Match> {
-  bags = passage.lines.map(line => Bag(line))
+  // No such place is passed over, however many others there are.
+  claim if passage.bags().any(bag => bag.size() > 0) {
+    every at in 0..=page.bags.size - passage.lines.size {
+      if page.agreement(passage.bags(), at) > 0 {
+        any one in result { one.start == at and one.end == at + passage.lines.size }
+      }
+    }
+  }
+
+  bags = passage.bags()
   size = bags.sum(bag => bag.size())
   around = Surroundings {
     above: Side(passage.above, -1, page),
@@ -167,8 +187,7 @@ fn search_by_line(passage: Passage, page: Haystack) -> List<Match> {
       continue
     }
 
-    var own = 0
-    for at, bag in bags { own += words.agreement(bag, page.bags[start + at]) }
+    own = page.agreement(bags, start)
     if own > 0 { found.push(around.measure(page, start, end, own, size)) }
   }
 
@@ -178,7 +197,16 @@ fn search_by_line(passage: Passage, page: Haystack) -> List<Match> {
 // Returns each place that has the passage word for word, wherever its lines break. The lines around
 // such a place will have been wrapped anew too, so they're compared as one run of words.
 fn search_by_word(passage: Passage, page: Haystack) -> List<Match> {
-  wanted = passage.lines.flat_map(line => words.of_line(line))
+  // No copy of a passage of six words or more is passed over.
+  claim if passage.stream().size >= 6 {
+    every at in 0..=page.stream.size - passage.stream().size {
+      if page.stream[at..at + passage.stream().size] == passage.stream() {
+        any one in result { one.first_word == some(at) }
+      }
+    }
+  }
+
+  wanted = passage.stream()
   if wanted.size < distinctive { return [] }
   above = passage.above.flat_map(line => words.of_line(line).reversed())
   below = passage.below.flat_map(line => words.of_line(line))
@@ -213,6 +241,9 @@ fn Haystack.run_of(self, wanted: [u64], from: Int, step: Int) -> Int {
 pub data Matches { by_line: List<Match>, by_word: List<Match> }
 
 pub fn find_all(passage: Passage, page: Haystack) -> Matches {
+  claim result.by_line == search_by_line(passage, page)
+  claim result.by_word == search_by_word(passage, page)
+
   Matches { by_line: search_by_line(passage, page), by_word: search_by_word(passage, page) }
 }
 

@@ -291,6 +291,18 @@ fn as_readings(change: Change, mistaken: [Match], corrected: [Match]) -> List<Re
 
 // Returns every place in the page that has the passage, with the mistake or without it.
 pub fn readings_of(change: Change, haystack: Haystack) -> Readings {
+  // `all` drops nothing but a gap that has just one of its neighbors, where the fix removes lines.
+  spec wrong = passages.find_all(change.mistaken.passage, haystack)
+  spec right = passages.find_all(change.corrected.passage, haystack)
+  claim every at in wrong.by_line + wrong.by_word {
+    result.all.has(Reading { at, is_corrected: false })
+  }
+
+  claim every at in right.by_line + right.by_word {
+    result.all.has(Reading { at, is_corrected: true })
+      or (change.corrected.passage.is_gap() and not at.is_solid)
+  }
+
   mistaken = passages.find_all(change.mistaken.passage, haystack)
   corrected = passages.find_all(change.corrected.passage, haystack)
   Readings {
