@@ -240,6 +240,8 @@ fn Haystack.run_of(self, wanted: [u64], from: Int, step: Int) -> Int {
 // All that the two searches found. One place is often in both lists, with different scores.
 pub data Matches { by_line: List<Match>, by_word: List<Match> }
 
+pub fn Matches.size(self) -> Int { @by_line.size + @by_word.size }
+
 pub fn find_all(passage: Passage, page: Haystack) -> Matches {
   claim result.by_line == search_by_line(passage, page)
   claim result.by_word == search_by_word(passage, page)

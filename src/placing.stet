@@ -280,13 +280,20 @@ fn decide(change: Change, untouched: Untouched, page: [Text], found: Readings) -
   conflict(:text_differs, change, page, readings)
 }
 
-fn as_readings(change: Change, mistaken: [Match], corrected: [Match]) -> List<Reading> {
-  // A gap with one neighbor is a place where lines might go. It's no sign that any were removed.
-  is_gap = change.corrected.passage.is_gap()
-  mistaken.map(at => Reading { at, is_corrected: false })
-    + corrected
-      .filter(at => at.is_solid or not is_gap)
-      .map(at => Reading { at, is_corrected: true })
+fn add_mistaken(edit readings: List<Reading>, matches: [Match]) {
+  claim readings == old readings + matches.map(at => Reading { at, is_corrected: false })
+
+  for at in matches { readings.push(Reading { at, is_corrected: false }) }
+}
+
+// A gap with one neighbor is a place where lines might go. It's no sign that any were removed.
+fn add_corrected(edit readings: List<Reading>, matches: [Match], is_gap: Bool) {
+  spec kept = matches.filter(at => at.is_solid or not is_gap)
+  claim readings == old readings + kept.map(at => Reading { at, is_corrected: true })
+
+  for at in matches {
+    if at.is_solid or not is_gap { readings.push(Reading { at, is_corrected: true }) }
+  }
 }
 
 // Returns every place in the page that has the passage, with the mistake or without it.
@@ -305,14 +312,18 @@ pub fn readings_of(change: Change, haystack: Haystack) -> Readings {
 
   mistaken = passages.find_all(change.mistaken.passage, haystack)
   corrected = passages.find_all(change.corrected.passage, haystack)
-  Readings {
-    all: as_readings(
-      change,
-      mistaken.by_line + mistaken.by_word,
-      corrected.by_line + corrected.by_word,
-    ),
-    places: as_readings(change, mistaken.places(haystack), corrected.places(haystack)),
-  }
+  is_gap = change.corrected.passage.is_gap()
+  var all = List<Reading>(), places = List<Reading>()
+  all.reserve(mistaken.size() + corrected.size())
+  add_mistaken(edit all, mistaken.by_line)
+  add_mistaken(edit all, mistaken.by_word)
+  add_corrected(edit all, corrected.by_line, is_gap)
+  add_corrected(edit all, corrected.by_word, is_gap)
+
+  places.reserve(all.size)
+  add_mistaken(edit places, mistaken.places(haystack))
+  add_corrected(edit places, corrected.places(haystack), is_gap)
+  Readings { all, places }
 }
 
 pub fn place(change: Change, untouched: Untouched, page: [Text], haystack: Haystack) -> Finding {
