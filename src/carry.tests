@@ -213,3 +213,14 @@ test "nor does a sentence that shares a line with the corrected one" {
     expect carry_between(lines(pages[0]), lines(pages[1]), lines(target)) is :conflict(_)
   }
 }
+
+// A page with these lines in the middle of it.
+fn framed(middle: Str) -> Text {
+  "# Upgrade|Fetch the archive from the site.|{middle}|Reboot when it ends.|Check the log for errors."
+}
+
+test "a correction at the end of a passage isn't made at the end of a longer line" {
+  before = framed("For a slow link set the read timeout to 30|and leave the write timeout to 30")
+  after = before.replace("read timeout to 30", "read timeout to 60")
+  expect carried(before, after, before.replace("30|and", "30 and")) == "text_differs"
+}
