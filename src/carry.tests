@@ -224,3 +224,34 @@ test "a correction at the end of a passage isn't made at the end of a longer lin
   after = before.replace("read timeout to 30", "read timeout to 60")
   expect carried(before, after, before.replace("30|and", "30 and")) == "text_differs"
 }
+
+fn words_in(page: [Text]) -> Text { page.join(" ").words().list().join(" ") }
+
+// Carries a fix to one paragraph into that paragraph as it's wrapped at each width, both with the
+// mistake and without it. A conflict is allowed, but any other answer has to be the right one.
+fn expect_right_at_any_width(mistaken: Str, corrected: Str) {
+  (before, after) = (lines(framed(mistaken)), lines(framed(corrected)))
+  for paragraph in [mistaken, corrected] {
+    for width in 2..=paragraph.replace("|", " ").words().count() {
+      target = lines(framed(wrapped(paragraph.replace("|", " "), width).trim_suffix("|")))
+      match carry_between(before, after, target) {
+        :draft(needed) => expect words_in(edits.apply(target, needed)) == words_in(after)
+        :already_fixed => expect words_in(target) == words_in(after)
+        :conflict(_) => expect target != before and target != after
+      }
+    }
+  }
+}
+
+const timeouts =
+  "set the read timeout of a link to 30 then set the write timeout to 30 and at last "
+    + "set the idle timeout for each host to 30"
+
+test "a word is corrected where the writer corrected it, however the lines break" {
+  paragraph = wrapped(timeouts, each(6..=10)).trim_suffix("|")
+  for at in 0..paragraph.size {
+    if at == 0 or paragraph[at - 1] is ' ' | '|' {
+      expect_right_at_any_width(paragraph, "{paragraph[..at]}1{paragraph[at..]}")
+    }
+  }
+}
