@@ -42,12 +42,15 @@ None.
 - The writer's own page gets exactly their edits, even where it repeats itself, unless it has changed
   since.
 - In a reworded passage, only the words that the writer changed are replaced, and only if the nearest
-  word on each side is the same.
+  word on each side is the same. If the matched lines have that run of words more often than the
+  writer's did, or less, it's `text_differs`.
 - Words that are joined by an ASCII dot, comma, colon or hyphen with a digit on each side make one
   number, and so do full-width digits in a row. Where the writer changed any part of one, a draft
   needs that whole number, and `already_fixed` the whole corrected one. Any other is `text_differs`,
   with no `insert`. A number that the writer didn't change counts as separate words. Each of the
   version's other numbers has to stay whole and in its place, or that's `text_differs` too.
+- A change at either end of a passage, or a whole line that's added or removed, is `uncertain` if the
+  version's line breaks there at some other point in the writer's text.
 - Lines that the writer added are placed only where both of their neighbors are side by side.
 - A match is uncertain if it's no better than another place in the writer's own page.
 - The best match is also uncertain if the text that the fix left alone has its words in a row,

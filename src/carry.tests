@@ -255,3 +255,9 @@ test "a word is corrected where the writer corrected it, however the lines break
     }
   }
 }
+
+test "a line isn't added in the middle of a sentence that's wrapped differently" {
+  before = framed("Stop the server on each host.|Then copy the new files over the old.")
+  after = before.replace("host.|", "host.|Back up first.|")
+  expect carried(before, after, before.replace("host.|Then ", "host. Then|")) == "uncertain"
+}

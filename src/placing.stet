@@ -1,6 +1,7 @@
 // Deciding where one change belongs in a page, or that a person has to.
 import json { Json }
 import ./changes { Change, Wording }
+import ./edges
 import ./edits { Edit }
 import ./passages { Haystack, Match }
 import ./reword
@@ -177,8 +178,11 @@ fn beats_lookalike(found: Match, wording: Wording) -> Bool {
   if wording.lookalike_misses is some(rival) { beats(found.misses, rival) } else { true }
 }
 
-fn is_convincing(found: Match, wording: Wording) -> Bool {
-  found.is_solid and beats_lookalike(found, wording)
+fn is_convincing(found: Match, page: [Text], wording: Wording, opposite: Wording) -> Bool {
+  matched = passages.cut(page, found.start, found.end)
+  found.is_solid
+    and beats_lookalike(found, wording)
+    and not edges.are_misleading(wording.passage, opposite.passage, matched)
 }
 
 // Returns the matched lines as the fix would leave them, or none if it can't be made there.
@@ -258,7 +262,7 @@ fn decide(change: Change, untouched: Untouched, page: [Text], found: Readings) -
 
     if reading.is_corrected {
       if not has_fix(change, page, at) { continue }
-      if not is_convincing(at, change.corrected) {
+      if not is_convincing(at, page, change.corrected, change.mistaken) {
         return conflict(:uncertain, change, page, readings)
       }
 
@@ -270,7 +274,7 @@ fn decide(change: Change, untouched: Untouched, page: [Text], found: Readings) -
     }
 
     added = corrected_lines(change, page, at) else continue
-    if not is_convincing(at, change.mistaken) {
+    if not is_convincing(at, page, change.mistaken, change.corrected) {
       return conflict(:uncertain, change, page, readings)
     }
 

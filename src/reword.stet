@@ -72,6 +72,35 @@ fn Needle.only_place(self, passage: Tokens) -> Int? {
   only
 }
 
+// Whether the first words of these tokens are `wanted`.
+fn starts_with_words(tokens: [Text], wanted: [Text]) -> Bool {
+  var seen = 0
+  for token in tokens {
+    if seen == wanted.size { break }
+    if token == wanted[seen] { seen += 1 } else if is_word(token) { break }
+  }
+
+  seen == wanted.size
+}
+
+// Returns how many places have the needle's words, whatever the marks and line breaks there.
+fn Needle.count_by_words(self, passage: Tokens) -> Int {
+  wanted = @tokens.filter(token => is_word(token))
+  first = wanted.first() else return 0
+  starts = passage.positions.get(first) else return 0
+  starts.count(at => starts_with_words(passage.all[at..], wanted))
+}
+
+// Returns whether the change has no word before it in the passage, and whether it has none after.
+pub fn changed_ends(before: [Text], after: [Text]) -> (Bool, Bool) {
+  original = tokens_of(before)
+  made = edits.between(original, tokens_of(after))
+  (
+    made.first() is some(first) and Needle(original, first).at_start,
+    made.last() is some(last) and Needle(original, last).at_end,
+  )
+}
+
 // Whether `moved` removes and adds just the tokens that the writer's edits do, and keeps every
 // number whole, unless it's the very number that they corrected.
 spec fn are_same_edits(original: [Text], made: [Edit], drifted: [Text], moved: [Edit]) -> Bool {
@@ -126,6 +155,10 @@ pub fn merge(before: [Text], after: [Text], target: [Text]) -> List<Text>? {
 
     needle = Needle(original.all, change)
     _ = try needle.only_place(original)
+
+    // The target may begin or end elsewhere in the text than the passage did. So if it has these
+    // words more often or less, the ones at its edge needn't be the writer's.
+    if needle.count_by_words(drifted) != needle.count_by_words(original) { return none }
     moved.push(Edit { ..change, start: (try needle.only_place(drifted)) + needle.removed_from })
   }
 

@@ -38,6 +38,9 @@ test "a change isn't made if its words or their neighbors differ" {
 test "a change that could be in two places in the passage isn't made" {
   expect merged("Use teh tool", "Use the tool", "Use teh tool, or Use teh tool") is none
   expect merged("a teh b, a teh b", "a teh b, a the b", "a teh b") is none
+  expect merged("Set it to 30.", "Set it to 60.", "Set it to 30, and that to 30.") is none
+  expect merged("Set it to 30, and that to 30", "Set it to 30, and that to 60", "Set it to 30")
+    is none
 }
 
 test "a change of white space alone is made only where that space is the same" {
