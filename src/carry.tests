@@ -261,3 +261,11 @@ test "a line isn't added in the middle of a sentence that's wrapped differently"
   after = before.replace("host.|", "host.|Back up first.|")
   expect carried(before, after, before.replace("host.|Then ", "host. Then|")) == "uncertain"
 }
+
+test "a word that's added or removed is seen on the other side of a line break" {
+  without = framed("When the upgrade has finished you must|restart the server from the console.")
+  with_not = without.replace("must|", "must not|")
+  target = without.replace("must|restart", each("must|not restart", "must|not stop"))
+  expect carried(without, with_not, target) == "uncertain"
+  expect carried(with_not, without, target) == "uncertain"
+}
