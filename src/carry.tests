@@ -269,3 +269,25 @@ test "a word that's added or removed is seen on the other side of a line break" 
   expect carried(without, with_not, target) == "uncertain"
   expect carried(with_not, without, target) == "uncertain"
 }
+
+test "words are added or removed just once, however the lines break" {
+  set_time_limit(120s)
+  short = wrapped(
+    "when the upgrade has finished you must restart the server from a console and then wait for it",
+    each(6, 7),
+  ).trim_suffix("|")
+
+  for at in 0..short.size {
+    if short[at] is not ' ' | '|' { continue }
+    previous = short[..at].replace("|", " ").words().last() else panic("a word comes first")
+    for extra in ["not", "on most hosts", previous] {
+      for long in [
+        "{short[..at]} {extra}{short[at..]}",
+        "{short[..=at]}{extra} {short[at + 1..]}",
+      ] {
+        expect_right_at_any_width(short, long)
+        expect_right_at_any_width(long, short)
+      }
+    }
+  }
+}
