@@ -51,6 +51,8 @@ None.
   version's other numbers has to stay whole and in its place, or that's `text_differs` too.
 - A change at either end of a passage, or a whole line that's added or removed, is `uncertain` if the
   version's line breaks there at some other point in the writer's text.
+- A match is `uncertain` too if the words that run across either of its edges read more like the
+  other wording: the corrected one for a draft, or the mistaken one for `already_fixed`.
 - Lines that the writer added are placed only where both of their neighbors are side by side.
 - A match is uncertain if it's no better than another place in the writer's own page.
 - The best match is also uncertain if the text that the fix left alone has its words in a row,

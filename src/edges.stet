@@ -44,14 +44,17 @@ fn Stream.best_likeness(self, found: Stream, edge: Int) -> Int {
 }
 
 // `matched` was found for the passage's `wording`, and the fix turns that into `opposite` or back.
-// A change at either end of the passage is placed by that edge of the match. Returns whether such
-// an edge is really at some other point in the writer's text.
+// An edge misleads if the words across it are more like `opposite`. So does one that's at some other
+// point in the writer's text, if it's what places a change at that end of the passage.
 pub fn are_misleading(wording: Passage, opposite: Passage, matched: Passage) -> Bool {
-  (own, found) = (Stream(wording), Stream(matched))
+  (own, other, found) = (Stream(wording), Stream(opposite), Stream(matched))
   (changes_start, changes_end) = reword.changed_ends(wording.lines, opposite.lines)
-  [(changes_start, own.start, found.start), (changes_end, own.end, found.end)].any(
-    ((is_changed, at, edge)) => {
-      is_changed and own.best_likeness(found, edge) > own.likeness(at, found, edge)
-    }
-  )
+  ends = [(changes_start, own.start, found.start), (changes_end, own.end, found.end)]
+  for (is_changed, at, edge) in ends {
+    best = own.best_likeness(found, edge)
+    if other.best_likeness(found, edge) > best { return true }
+    if is_changed and best > own.likeness(at, found, edge) { return true }
+  }
+
+  false
 }
