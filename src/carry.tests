@@ -291,3 +291,15 @@ test "words are added or removed just once, however the lines break" {
     }
   }
 }
+
+const firewall = "Disable the firewall before you start the installer."
+
+test "a deleted line that has moved and been indented isn't gone" {
+  (before, after) = (framed("Log in.|{firewall}"), framed("Log in."))
+  expect carried(before, after, "{after}|  {firewall}") == "ambiguous"
+}
+
+test "an added line that's there already, one line further on, isn't added again" {
+  (before, after) = (framed("Log in.|Open a shell."), framed("Log in.|{firewall}|Open a shell."))
+  expect carried(before, after, framed("Log in.|Open a shell.|{firewall}")) == "uncertain"
+}
