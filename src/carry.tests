@@ -303,3 +303,29 @@ test "an added line that's there already, one line further on, isn't added again
   (before, after) = (framed("Log in.|Open a shell."), framed("Log in.|{firewall}|Open a shell."))
   expect carried(before, after, framed("Log in.|Open a shell.|{firewall}")) == "uncertain"
 }
+
+test "a line that's added or deleted is seen nearby, however it's laid out" {
+  line = each(firewall, "Back up first.")
+  steps: List<Text> = [
+    "Fetch the archive from the site and unpack it in a folder of its own.",
+    "Log in as root on the first of the hosts that you want to upgrade.",
+    "Reboot when it ends and look through the log for any error or warning.",
+  ]
+
+  ours = each(0..=3)
+  with_line = steps[..ours] + [line] + steps[ours..]
+  for theirs in 0..=3 {
+    (above, below) = (steps[..theirs].join("|"), steps[theirs..].join("|"))
+    for laid_out in ["|{line}|", "|  - {line}|", "|{wrapped(line, 2)}", " {line}|", "|{line} "] {
+      target = lines("{above}{laid_out}{below}".trim_chars("|"))
+      expect carry_between(with_line, steps, target) is not :already_fixed
+      expect carry_between(steps, with_line, target) is not :draft(_)
+    }
+  }
+}
+
+test "a deleted line is seen at any distance, even if it's reworded" {
+  (before, after) = (framed("Log in.|{firewall}"), framed("Log in."))
+  moved = each(firewall, "- {firewall}", wrapped(firewall, 4), firewall.replace("start", "run"))
+  expect carried(before, after, "{after}|{"And so on.|".repeat(each(0..6))}{moved}") == "ambiguous"
+}
