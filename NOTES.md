@@ -54,6 +54,9 @@ None.
 - A match is `uncertain` too if the words that run across either of its edges read more like the
   other wording: the corrected one for a draft, or the mistaken one for `already_fixed`.
 - Lines that the writer added are placed only where both of their neighbors are side by side.
+  They're `uncertain` if the page has their words in a row anywhere, and the writer's didn't.
+- Lines that the writer deleted are `ambiguous`, and not `already_fixed`, while the page has their
+  words in a row, or lines like them, unless the writer's page keeps those too.
 - A match is uncertain if it's no better than another place in the writer's own page.
 - The best match is also uncertain if the text that the fix left alone has its words in a row,
   wherever the lines break. Marks and spacing don't count, and capitals do. In a match of several

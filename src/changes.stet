@@ -14,6 +14,14 @@ pub fn Change.original_edit(self) -> Edit {
   Edit { start: @start, removed: @mistaken.passage.lines, added: @corrected.passage.lines }
 }
 
+pub fn Change.is_insertion(self) -> Bool {
+  @mistaken.passage.is_gap() and not @corrected.passage.is_gap()
+}
+
+pub fn Change.is_deletion(self) -> Bool {
+  @corrected.passage.is_gap() and not @mistaken.passage.is_gap()
+}
+
 // The lines that a change takes up in the writer's page, before or after the fix.
 type Site { lines: [Text], page: read Haystack, start: Int, end: Int }
 

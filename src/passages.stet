@@ -154,6 +154,17 @@ fn Passage.bags(self) -> List<Bag> { @lines.map(line => Bag(line)) }
 
 fn Passage.stream(self) -> List<u64> { @lines.flat_map(line => words.of_line(line)) }
 
+// Whether the passage has words, and the page has them in a row, however few they are.
+pub fn Haystack.has_words_of(self, passage: Passage) -> Bool {
+  wanted = passage.stream()
+  first = wanted.first() else return false
+  for at in 0..=@stream.size - wanted.size {
+    if @stream[at] == first and @stream[at..at + wanted.size] == wanted { return true }
+  }
+
+  false
+}
+
 // Returns how well the page's lines from `start` on agree with these.
 fn Haystack.agreement(self, bags: [Bag], start: Int) -> Int {
   var total = 0

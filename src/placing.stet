@@ -203,9 +203,16 @@ fn has_fix(change: Change, page: [Text], at: Match) -> Bool {
   ) is not none
 }
 
+// Lines that the writer deleted are a mistake in any wording, though only theirs can be removed.
+fn has_mistake(change: Change, untouched: Untouched, page: [Text], at: Match) -> Bool {
+  if change.is_deletion() { return not untouched.is_in_match(change, page[at.start..at.end]) }
+  corrected_lines(change, page, at) is not none
+}
+
 // A line that the writer deleted may have moved, and left the same gap as if it were gone.
 fn has_mistake_elsewhere(
   change: Change,
+  untouched: Untouched,
   page: [Text],
   readings: [Reading],
   fixed: Reading,
@@ -215,7 +222,7 @@ fn has_mistake_elsewhere(
       and not are_one_place(other, fixed)
       and (other.at.is_solid or not change.mistaken.passage.is_gap())
       and beats_lookalike(other.at, change.mistaken)
-      and corrected_lines(change, page, other.at) is not none
+      and has_mistake(change, untouched, page, other.at)
   })
 }
 
@@ -266,7 +273,7 @@ fn decide(change: Change, untouched: Untouched, page: [Text], found: Readings) -
         return conflict(:uncertain, change, page, readings)
       }
 
-      if has_mistake_elsewhere(change, page, readings, reading) {
+      if has_mistake_elsewhere(change, untouched, page, readings, reading) {
         return conflict(:ambiguous, change, page, readings)
       }
 
@@ -330,6 +337,21 @@ pub fn readings_of(change: Change, haystack: Haystack) -> Readings {
   Readings { all, places }
 }
 
+// Whether the page has this wording somewhere, and the writer's page has no other copy to explain it.
+fn has_stray(wording: Wording, untouched: Untouched, haystack: Haystack) -> Bool {
+  haystack.has_words_of(wording.passage) and not untouched.always_has(wording.passage.lines)
+}
+
 pub fn place(change: Change, untouched: Untouched, page: [Text], haystack: Haystack) -> Finding {
-  decide(change, untouched, page, readings_of(change, haystack))
+  found = readings_of(change, haystack)
+  finding = decide(change, untouched, page, found)
+
+  // A gap shows only that some lines aren't in that place. The page may have them in another.
+  match finding {
+    :clear(_) if change.is_insertion() and has_stray(change.corrected, untouched, haystack) =>
+      conflict(:uncertain, change, page, found.places)
+    :already_fixed if change.is_deletion() and has_stray(change.mistaken, untouched, haystack) =>
+      conflict(:ambiguous, change, page, found.places)
+    else => finding
+  }
 }

@@ -64,6 +64,12 @@ pub fn Untouched.new(page: [Text], fix: [Change]) -> Untouched {
   }
 }
 
+// Whether the writer's page has these lines' words in a row, both before the fix and after it.
+pub fn Untouched.always_has(self, lines: [Text]) -> Bool {
+  phrase = phrase_of(lines)
+  @before.contains(phrase) and @after.contains(phrase)
+}
+
 // A sentence that's left alone may begin or end on a corrected line. Its words are then in the page
 // both before and after the fix, though that tells nothing if the fix changes only marks.
 fn Untouched.has_overlapping(self, found: Str, mistaken: Str, corrected: Str) -> Bool {
