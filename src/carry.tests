@@ -329,3 +329,9 @@ test "a deleted line is seen at any distance, even if it's reworded" {
   moved = each(firewall, "- {firewall}", wrapped(firewall, 4), firewall.replace("start", "run"))
   expect carried(before, after, "{after}|{"And so on.|".repeat(each(0..6))}{moved}") == "ambiguous"
 }
+
+test "a line that still has the mistake isn't fixed by its next sentence" {
+  before = framed("You must delete the old data folder.")
+  target = before.replace("folder.", "folder. You must not delete logs.").replace("site", "web")
+  expect carried(before, before.replace("must", "must not"), target) == "uncertain"
+}
