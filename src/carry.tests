@@ -335,3 +335,31 @@ test "a line that still has the mistake isn't fixed by its next sentence" {
   target = before.replace("folder.", "folder. You must not delete logs.").replace("site", "web")
   expect carried(before, before.replace("must", "must not"), target) == "uncertain"
 }
+
+test "words like the other wording, on the passage's line, never stand in for the passage" {
+  (first, second) = each(("30", "60"), ("must", "must not"), ("up and down", "down and up"))
+  sentence = each(
+    "# is what each of the hosts in a large cluster is set to",
+    "each of the hosts in a large cluster has # as its usual setting",
+    "each of the hosts in a large cluster is set to #",
+  )
+
+  for (wrong, mended) in [(first, second), (second, first)] {
+    (before, after) = (sentence.replace("#", wrong), sentence.replace("#", mended))
+    for (passage, other) in [(before, after), (after, before)] {
+      all = other.words().list()
+      for start in 0..all.size {
+        piece = all[start..].first_items(5).join(" ")
+        for line in ["{passage} so {piece}", "{piece} so {passage}"] {
+          target = lines(framed(line))
+          match carry_between(lines(framed(before)), lines(framed(after)), target) {
+            :draft(needed) => expect passage == before
+              and edits.apply(target, needed) == lines(framed(line.replace(before, after)))
+            :already_fixed => expect passage == after
+            :conflict(_) => {}
+          }
+        }
+      }
+    }
+  }
+}
