@@ -52,7 +52,8 @@ None.
 - A change at either end of a passage, or a whole line that's added or removed, is `uncertain` if the
   version's line breaks there at some other point in the writer's text.
 - A match is `uncertain` too if the words that run across either of its edges read more like the
-  other wording: the corrected one for a draft, or the mistaken one for `already_fixed`.
+  other wording: the corrected one for a draft, or the mistaken one for `already_fixed`. So is one
+  whose lines also have the other wording's changed words, between the same neighbors.
 - Lines that the writer added are placed only where both of their neighbors are side by side.
   They're `uncertain` if the page has their words in a row anywhere, and the writer's didn't.
 - Lines that the writer deleted are `ambiguous`, and not `already_fixed`, while the page has their

@@ -183,6 +183,7 @@ fn is_convincing(found: Match, page: [Text], wording: Wording, opposite: Wording
   found.is_solid
     and beats_lookalike(found, wording)
     and not edges.are_misleading(wording.passage, opposite.passage, matched)
+    and not reword.reads_both_ways(wording.passage.lines, opposite.passage.lines, matched.lines)
 }
 
 // Returns the matched lines as the fix would leave them, or none if it can't be made there.

@@ -101,6 +101,16 @@ pub fn changed_ends(before: [Text], after: [Text]) -> (Bool, Bool) {
   )
 }
 
+// Whether `target`, which is taken for `before`, also has some of what the change would make it say.
+pub fn reads_both_ways(before: [Text], after: [Text], target: [Text]) -> Bool {
+  if target == before { return false }
+  (original, changed, drifted) = (Tokens(before), tokens_of(after), Tokens(target))
+  edits.undoing(edits.between(original.all, changed)).any(change => {
+    needle = Needle(changed, change)
+    needle.count_by_words(drifted) > needle.count_by_words(original)
+  })
+}
+
 // Whether `moved` removes and adds just the tokens that the writer's edits do, and keeps every
 // number whole, unless it's the very number that they corrected.
 spec fn are_same_edits(original: [Text], made: [Edit], drifted: [Text], moved: [Edit]) -> Bool {
