@@ -173,3 +173,12 @@ test "a version that has the whole number is corrected in its own words, or is a
     expect statuses(carry_again(ada, fix)) == "5 published, 5.1 already_fixed, 6 draft"
   })
 }
+
+test "a version isn't shown as already fixed once its mistake is back" {
+  with_manual(() => {
+    (ada, fix) = (admin(), submit_typo_fix(admin()))
+    _ = scenes.revise_page(ada, "3", "install.md", mistaken)
+    expect statuses(ada.get("/fixes/{fix.text_at("id")}")).contains("3 stale")
+    expect statuses(carry_again(ada, fix)).contains("3 draft")
+  })
+}

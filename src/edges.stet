@@ -44,8 +44,8 @@ fn Stream.best_likeness(self, found: Stream, edge: Int) -> Int {
 }
 
 // `matched` was found for the passage's `wording`, and the fix turns that into `opposite` or back.
-// An edge misleads if the words across it are more like `opposite`. So does one that's at some other
-// point in the writer's text, if it's what places a change at that end of the passage.
+// An edge misleads if the words across it are more like `opposite`. So does one that's at some
+// other point in the writer's text, if it's what places a change at that end of the passage.
 pub fn are_misleading(wording: Passage, opposite: Passage, matched: Passage) -> Bool {
   (own, other, found) = (Stream(wording), Stream(opposite), Stream(matched))
   (changes_start, changes_end) = reword.changed_ends(wording.lines, opposite.lines)

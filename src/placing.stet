@@ -206,7 +206,10 @@ fn has_fix(change: Change, page: [Text], at: Match) -> Bool {
 
 // Lines that the writer deleted are a mistake in any wording, though only theirs can be removed.
 fn has_mistake(change: Change, untouched: Untouched, page: [Text], at: Match) -> Bool {
-  if change.is_deletion() { return not untouched.is_in_match(change, page[at.start..at.end]) }
+  if change.is_deletion() {
+    return not untouched.is_in_match(change, page[at.start..at.end])
+  }
+
   corrected_lines(change, page, at) is not none
 }
 
@@ -338,7 +341,8 @@ pub fn readings_of(change: Change, haystack: Haystack) -> Readings {
   Readings { all, places }
 }
 
-// Whether the page has this wording somewhere, and the writer's page has no other copy to explain it.
+// Whether the page has this wording somewhere, and the writer's page has no other copy to explain
+// it.
 fn has_stray(wording: Wording, untouched: Untouched, haystack: Haystack) -> Bool {
   haystack.has_words_of(wording.passage) and not untouched.always_has(wording.passage.lines)
 }

@@ -101,7 +101,8 @@ pub fn changed_ends(before: [Text], after: [Text]) -> (Bool, Bool) {
   )
 }
 
-// Whether `target`, which is taken for `before`, also has some of what the change would make it say.
+// Whether `target`, which is taken for `before`, also has some of what the change would make it
+// say.
 pub fn reads_both_ways(before: [Text], after: [Text], target: [Text]) -> Bool {
   if target == before { return false }
   (original, changed, drifted) = (Tokens(before), tokens_of(after), Tokens(target))
