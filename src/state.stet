@@ -160,7 +160,7 @@ fn is_current(state: State, version: Str, basis: Basis) -> Bool {
   state.pages.read((version, basis.page_id), page => page.body.revision == basis.revision) == true
 }
 
-fn still_stands(state: State, version: Str, target: Target) -> Bool {
+pub fn still_stands(state: State, version: Str, target: Target) -> Bool {
   match target {
     :no_page => false
     :already_fixed(basis) | :conflict(basis, _) => is_current(state, version, basis)

@@ -3,7 +3,7 @@ import json { Json }
 import ./edits { Edit }
 import ./placing { Candidate, Finding, Reason }
 import ./records { Basis, Fix, Target }
-import ./state { State }
+import ./state { State, still_stands }
 
 pub type LineNumber = Int where 1 <= it <= 1_000_000
 
@@ -60,6 +60,10 @@ fn unless_stale(state: State, version: Str, basis: Basis, status: Status) -> Sta
 }
 
 fn status_of(state: State, version: Str, target: Target) -> Status {
+  // A fix looks out of date just where carrying it again would look at the version anew.
+  claim (result is :stale | :no_page)
+    == (not state.is_retired(version) and not still_stands(state, version, target))
+
   if target is not :published(_) and state.is_retired(version) { return :retired }
   match target {
     :no_page => :no_page
