@@ -67,7 +67,7 @@ fn status_of(state: State, version: Str, target: Target) -> Status {
   if target is not :published(_) and state.is_retired(version) { return :retired }
   match target {
     :no_page => :no_page
-    :already_fixed(_) => :already_fixed
+    :already_fixed(basis) => unless_stale(state, version, basis, :already_fixed)
     :conflict(basis, _) => unless_stale(state, version, basis, :conflict)
     :draft(draft) => unless_stale(state, version, draft.basis, :draft)
     :accepted(draft) => unless_stale(state, version, draft.basis, :accepted)
