@@ -363,3 +363,10 @@ test "words like the other wording, on the passage's line, never stand in for th
     }
   }
 }
+
+test "a line's last word is corrected though a neighbor that ends the same way is missing" {
+  (passage, neighbor) = ("The read timeout for each host is 30", "|A worker's retry limit is 30")
+  mended = passage.replace("30", "60")
+  expect carried(framed(passage + neighbor), framed(mended + neighbor), framed(passage))
+    == framed(mended)
+}

@@ -21,9 +21,12 @@ fn Stream.new(passage: Passage) -> Stream {
   }
 }
 
-// Returns how many words in a row are the same around `at` as around the `edge` of `found`, or 0
-// unless there are some on both sides.
-fn Stream.likeness(self, at: Int, found: Stream, edge: Int) -> Int {
+// How many words in a row two streams share before a point in each, and after it.
+type Run { back: Int, ahead: Int }
+
+fn Run.size(self) -> Int { @back + @ahead }
+
+fn Stream.run_at(self, at: Int, found: Stream, edge: Int) -> Run {
   var back = 0, ahead = 0
   while back < min(reach, min(at, edge)) and @all[at - back - 1] == found.all[edge - back - 1] {
     back += 1
@@ -34,12 +37,17 @@ fn Stream.likeness(self, at: Int, found: Stream, edge: Int) -> Int {
     ahead += 1
   }
 
-  if back > 0 and ahead > 0 { back + ahead } else { 0 }
+  Run { back, ahead }
 }
 
-fn Stream.best_likeness(self, found: Stream, edge: Int) -> Int {
+// Returns the size of the longest run of these words that crosses the `edge` of `found`.
+fn Stream.longest_across(self, found: Stream, edge: Int) -> Int {
   var best = 0
-  for at in 0..@all.size { best = max(best, @likeness(at, found, edge)) }
+  for at in 0..@all.size {
+    run = @run_at(at, found, edge)
+    if run.back > 0 and run.ahead > 0 { best = max(best, run.size()) }
+  }
+
   best
 }
 
@@ -51,9 +59,9 @@ pub fn are_misleading(wording: Passage, opposite: Passage, matched: Passage) -> 
   (changes_start, changes_end) = reword.changed_ends(wording.lines, opposite.lines)
   ends = [(changes_start, own.start, found.start), (changes_end, own.end, found.end)]
   for (is_changed, at, edge) in ends {
-    best = own.best_likeness(found, edge)
-    if other.best_likeness(found, edge) > best { return true }
-    if is_changed and best > own.likeness(at, found, edge) { return true }
+    best = own.longest_across(found, edge)
+    if other.longest_across(found, edge) > best { return true }
+    if is_changed and best > own.run_at(at, found, edge).size() { return true }
   }
 
   false
