@@ -1,7 +1,21 @@
 # Notes
 
 ## Open questions
-None.
+1. Should more marks join a number? Only a dot, comma, colon or hyphen does. So correcting 15/03/2026
+   to 15/03/2027 also drafts a change to 01/03/2026, and correcting 1 000 000 to 2 000 000 one to
+   1 000. With slashes, spaces and apostrophes as joiners, those would be conflicts.
+2. When a fix moves a line, should a version that never had the line get it? It gets a draft that adds
+   it, since a move is a deletion and an addition. It could be a conflict.
+3. Should a reworded match be marked for closer reading? "The public server listens on port 80" is
+   matched with "The admin server…" if the writer's page has no such line. And a reworded mistake
+   can be left behind by `already_fixed`, as when another copy of the passage is right.
+4. Should an editor be able to link two pages that exist? Now they have to delete one and add it with
+   `same_as`. Without that, a page that's deleted and added again is linked to whichever page last had
+   its path, and fixes from its renamed copies get `no_page`.
+5. Should a lone CR end a line? It stays in its line, so a page with only those is one long line.
+6. Should a writer's fixes have a quota in bytes? Each keeps its page for good, so 100,000 fixes of the
+   largest page are 25 GB. Conflicts keep whole lines, so a fix of 50 passages that all match one
+   240 KB line in five versions is refused with 413, for want of memory.
 
 ## Rules that must always hold
 1. When a passage has two equally good matches, a person decides. The service never picks one.
@@ -34,7 +48,8 @@ None.
 - Six versions is the team's size today, and not a limit.
 - Anyone may join, and is a reader until the admin gives them a role. An admin can't change an
   admin's role.
-- A page is saved as whole lines that end with LF, whatever line endings it was sent with.
+- A page is saved as whole lines that end with LF, whether it was sent with LF or CR LF. A byte
+  order mark at the start of the text that's sent is dropped.
 - A version's name, and each part of a path, is ASCII letters, digits, dots, dashes and underscores.
 - A page that's added is taken to be the one that last had its path in any version, unless `same_as`
   says otherwise or this version has that page already.
