@@ -216,7 +216,8 @@ test "nor does a sentence that shares a line with the corrected one" {
 
 // A page with these lines in the middle of it.
 fn framed(middle: Str) -> Text {
-  "# Upgrade|Fetch the archive from the site.|{middle}|Reboot when it ends.|Check the log for errors."
+  "# Upgrade|Fetch the archive from the site.|{middle}|"
+    + "Reboot when it ends.|Check the log for errors."
 }
 
 test "a correction at the end of a passage isn't made at the end of a longer line" {
