@@ -6,16 +6,6 @@
    1 000. With slashes, spaces and apostrophes as joiners, those would be conflicts.
 2. When a fix moves a line, should a version that never had the line get it? It gets a draft that adds
    it, since a move is a deletion and an addition. It could be a conflict.
-3. Should a reworded match be marked for closer reading? "The public server listens on port 80" is
-   matched with "The admin server…" if the writer's page has no such line. And a reworded mistake
-   can be left behind by `already_fixed`, as when another copy of the passage is right.
-4. Should an editor be able to link two pages that exist? Now they have to delete one and add it with
-   `same_as`. Without that, a page that's deleted and added again is linked to whichever page last had
-   its path, and fixes from its renamed copies get `no_page`.
-5. Should a lone CR end a line? It stays in its line, so a page with only those is one long line.
-6. Should a writer's fixes have a quota in bytes? Each keeps its page for good, so 100,000 fixes of the
-   largest page are 25 GB. Conflicts keep whole lines, so a fix of 50 passages that all match one
-   240 KB line in five versions is refused with 413, for want of memory.
 
 ## Rules that must always hold
 1. When a passage has two equally good matches, a person decides. The service never picks one.
@@ -43,19 +33,20 @@
 - A place may match both line for line and, ignoring line breaks, word for word. If the better of
   its two scores ties with another place's, nearly ties or beats the chosen one, it's `ambiguous`.
 - A rename is known from the service's own record of renames, or an editor's `same_as`. It's never
-  guessed from a page's text.
+  guessed from a page's text. Two pages that exist can't be linked.
 - A retired version can't come back. It stays readable, and can be copied to a new version.
 - Six versions is the team's size today, and not a limit.
 - Anyone may join, and is a reader until the admin gives them a role. An admin can't change an
   admin's role.
 - A page is saved as whole lines that end with LF, whether it was sent with LF or CR LF. A byte
-  order mark at the start of the text that's sent is dropped.
+  order mark at the start of the text that's sent is dropped. A lone CR doesn't end a line.
 - A version's name, and each part of a path, is ASCII letters, digits, dots, dashes and underscores.
 - A page that's added is taken to be the one that last had its path in any version, unless `same_as`
   says otherwise or this version has that page already.
 - A copy of a version starts with no corrections. An editor's direct revision isn't listed as one.
 - The writer's own page gets exactly their edits, even where it repeats itself, unless it has changed
   since.
+- A reworded match isn't marked, since every draft has to be read.
 - In a reworded passage, only the words that the writer changed are replaced, and only if the nearest
   word on each side is the same. If the matched lines have that run of words more often than the
   writer's did, or less, it's `text_differs`.
@@ -89,3 +80,7 @@
 - Limits: a page has 256 KiB and 10,000 lines, and a version 5,000 pages and 32 MiB. There are at most
   1,000 versions, and 20 that are supported. A fix changes at most 50 passages and 500 lines, its
   summary has 1,000 bytes, and a writer has 100,000 fixes.
+- A fix's passages are counted as the service compares the lines, which among identical lines may
+  give more than a person would count.
+- There's no quota in bytes, since the admin chooses the writers. A fix whose conflicts are too large
+  to keep may be refused with 413.
