@@ -136,6 +136,9 @@ test "a version that has another number gets a conflict, and no wording is sugge
     ("Point the client at # to begin with.", "10.0.0.1", "10.0.0.2", "172.16.0.1"),
     ("The limit is # requests a day.", "10,000", "20,000", "10,000,000"),
     ("Support ends on # for this release.", "2026-03-15", "2026-03-31", "2025-03-15"),
+    ("Support ends on # for this release.", "15/03/2026", "15/03/2027", "01/03/2026"),
+    ("Support ends on # for this release.", "15/03/2026", "15/03/2027", "01/03/2027"),
+    ("The limit is # requests a day.", "1 000", "2 000", "1 000 000"),
   )
 
   scenes.with_server(() => {
@@ -157,6 +160,18 @@ test "a version that has the whole number is corrected in its own words, or is a
       "6.2.3",
     ),
     ("The default port is #.", "The usual port is #.", "8080", "8443"),
+    (
+      "Support ends on # for this release.",
+      "Support ends on # for this edition.",
+      "15/03/2026",
+      "15/03/2027",
+    ),
+    (
+      "Open the ports 22 80 # in the firewall.",
+      "Open the ports 21 80 # in the firewall.",
+      "8080",
+      "8443",
+    ),
   )
 
   scenes.with_server(() => {
@@ -171,6 +186,25 @@ test "a version that has the whole number is corrected in its own words, or is a
 
     _ = scenes.copy_version(ada, "5", "5.1")
     expect statuses(carry_again(ada, fix)) == "5 published, 5.1 already_fixed, 6 draft"
+  })
+}
+
+test "thousands are one number, whichever space or apostrophe sets them apart" {
+  joiner = each(" ", "\u{a0}", "\u{2009}", "\u{202f}", "'", "’")
+  page = download("The limit is 1_000_000 requests a day.".replace("_", joiner))
+  smaller = download("The limit is 1_000 requests a day.".replace("_", joiner))
+  reworded = page.replace("limit", "cap")
+  scenes.with_server(() => {
+    fix = fix_among(
+      [("3", smaller), ("4", smaller.replace("1", "2")), ("5", reworded), ("6", page)],
+      page.replace("1", "2"),
+    )
+
+    expect statuses(fix) == "3 conflict, 4 conflict, 5 draft, 6 draft"
+    for nth in 0..2 { expect conflict_in(fix, nth) == ("text_differs", 3) }
+
+    accept_and_publish(admin(), fix, ["5"])
+    expect page_text("5", "page.md") == reworded.replace("1", "2")
   })
 }
 
