@@ -153,16 +153,19 @@ test "no way of wrapping one copy of a paragraph lets another win" {
   }
 }
 
-// Every number of one to three parts, each of which is 1 or 2.
+const marks: List<Text> = [".", ",", ":", "-", "/", "'", "’"]
+const spaces: List<Text> = [" ", "\u{a0}", "\u{2009}", "\u{202f}"]
+
+// Every number of one to three parts, each of which is 1 or 2, or between spaces 100 or 200.
 fn short_numbers(joiner: Str) -> List<Text> {
-  parts: List<Text> = ["1", "2"]
+  parts: List<Text> = if spaces.has(joiner) { ["100", "200"] } else { ["1", "2"] }
   pairs = parts.flat_map(first => parts.map(last => "{first}{joiner}{last}"))
   parts + pairs + pairs.flat_map(pair => parts.map(last => "{pair}{joiner}{last}"))
 }
 
 // The pairs include numbers that gain or lose parts at either end.
 test "a corrected number is carried only to that whole number" {
-  numbers = short_numbers(each(".", ",", ":", "-"))
+  numbers = short_numbers(each(marks + spaces))
   line = each(
     "# is what the tool needs on each host",
     "The tool needs (#) on each host that you own",
@@ -188,7 +191,7 @@ test "a corrected number is carried only to that whole number" {
 }
 
 test "a number that the writer didn't change may be any other" {
-  numbers = short_numbers(each(".", ",", ":", "-"))
+  numbers = short_numbers(each(marks + spaces))
   for ours in numbers {
     for theirs in numbers {
       expect placed(

@@ -77,6 +77,34 @@ test "the words around a changed number, and other numbers, may differ" {
   expect merged("Get 6.2.1 or 6.3.0", "Get 6.3.0", "Get 6.2.1 or 6.3.1") == "Get 6.3.1"
 }
 
+// Whether `gap` makes one number of `first` and `last`, so that changing `first` needs all of it.
+fn joins(first: Str, gap: Str, last: Str) -> Bool {
+  found = merged("Get {first}{gap}{last}", "Get 9{first}{gap}{last}", "Get {first}{gap}{last}.5")
+  if found is some(text) { expect text == "Get 9{first}{gap}{last}.5" }
+  found is none
+}
+
+test "one space joins a digit to a word of exactly three digits, in any script" {
+  (space, digit) = (each(" ", "\u{a0}", "\u{2009}", "\u{202f}"), each("0", "٠", "０"))
+  for count in 1..=5 {
+    expect joins("1", space, digit.repeat(count)) == (count == 3)
+  }
+
+  expect joins("v2026", space, digit.repeat(3)) and not joins("1st", space, digit.repeat(3))
+  for word in ["00a", "0a0", "000a", "a000"] { expect not joins("1", space, word) }
+}
+
+test "a line break never joins a number, and nor does any other gap" {
+  for gap in ["\n", " \n", "\n ", "  ", " \u{a0}", "\t", "\u{2003}", " / ", "//", "' ", "‘"] {
+    expect not joins("1", gap, "000")
+  }
+}
+
+test "a slash or an apostrophe joins only between digits" {
+  mark = each("/", "'", "’")
+  expect joins("1", mark, "2") and not joins("1", mark, "s") and not joins("s", mark, "2")
+}
+
 test "a byte order mark at the start of the passage is kept" {
   expect merge(["Run teh tool"], ["Run the tool"], ["\u{feff}Run teh tool"])
     == some(["\u{feff}Run the tool"])
@@ -109,7 +137,8 @@ type Words = List<Word> where it.size <= 4
 
 fn sentence(drawn: [Word]) -> Text { "Get {drawn.map(word => word.text).join(" ")} now" }
 
-// The claims share the code's idea of a number. This test goes by spaces instead.
+// The claims share the code's idea of a number. This test goes by spaces instead. Each joiner takes
+// the dot's place in turn, and a space needs two more digits to do so.
 test "a number that the writer never saw is kept whole" (
   before: Words,
   after: Words,
@@ -121,8 +150,11 @@ test "a number that the writer never saw is kept whole" (
     place = at % (before.size + 1)
     rest = if replaces and place < before.size { place + 1 } else { place }
     target = sentence(before[..place] + [other] + before[rest..])
-    if merged(sentence(before), sentence(after), target) is some(text) {
-      expect text.words().has(other.text)
+    for joiner in [".", "/", "'", "’", " 00", "\u{a0}00", "\u{2009}00", "\u{202f}00"] {
+      texts = [sentence(before), sentence(after), target].map(text => text.replace(".", joiner))
+      if merged(texts[0], texts[1], texts[2]) is some(text) {
+        expect text.replace(joiner, ".").words().has(other.text)
+      }
     }
   }
 }
