@@ -1,10 +1,7 @@
 # Notes
 
 ## Open questions
-1. Should more marks join a number? Only a dot, comma, colon or hyphen does. So correcting 15/03/2026
-   to 15/03/2027 also drafts a change to 01/03/2026, and correcting 1 000 000 to 2 000 000 one to
-   1 000. With slashes, spaces and apostrophes as joiners, those would be conflicts.
-2. When a fix moves a line, should a version that never had the line get it? It gets a draft that adds
+1. When a fix moves a line, should a version that never had the line get it? It gets a draft that adds
    it, since a move is a deletion and an addition. It could be a conflict.
 
 ## Rules that must always hold
@@ -17,7 +14,8 @@
 7. A version's list of corrections has each fix that was published there, once, and no others.
 8. A line that the writer could see in their own page, and left alone, is never taken for a rewording
    of a line that they corrected.
-9. Carrying a fix never changes part of a number that differs from the one that the writer corrected.
+9. Carrying a fix never changes part of a number that differs from the one that the writer corrected,
+   whichever of the marks below joins it.
 10. Publishing saves each draft's page with just that draft's edits made, and changes no other page.
 11. Only an editor changes what readers see.
 12. A fix and its drafts are private from everyone but its writer and the editors, and nobody else
@@ -50,11 +48,15 @@
 - In a reworded passage, only the words that the writer changed are replaced, and only if the nearest
   word on each side is the same. If the matched lines have that run of words more often than the
   writer's did, or less, it's `text_differs`.
-- Words that are joined by an ASCII dot, comma, colon or hyphen with a digit on each side make one
-  number, and so do full-width digits in a row. Where the writer changed any part of one, a draft
-  needs that whole number, and `already_fixed` the whole corrected one. Any other is `text_differs`,
-  with no `insert`. A number that the writer didn't change counts as separate words. Each of the
-  version's other numbers has to stay whole and in its place, or that's `text_differs` too.
+- Words make one number if they're joined by an ASCII dot, comma, colon, hyphen or slash, or by an
+  apostrophe (' or ’), with a digit on each side. So do full-width digits in a row.
+- One space (ordinary, U+00A0, U+2009 or U+202F) joins too, if it has a digit before it and a word of
+  exactly three digits after it. Three full-width digits count as such a word. So "1 000" and
+  "80 443" are one number each, and "80 8080" is two. A line break never joins.
+- Where the writer changed any part of a number, a draft needs that whole number, with the same
+  joiners, and `already_fixed` the whole corrected one. Any other is `text_differs`, with no `insert`.
+  A number that the writer didn't change counts as separate words. Each of the version's other
+  numbers has to stay whole and in its place, or that's `text_differs` too.
 - A change at either end of a passage, or a whole line that's added or removed, is `uncertain` if the
   version's line breaks there at some other point in the writer's text.
 - A match is `uncertain` too if the words that run across either of its edges read more like the

@@ -1,4 +1,4 @@
-// Numbers that take up several tokens, such as v6.2.1, 10,000, 09:30:00 or 2026-03-15.
+// Numbers that take up several tokens, such as v6.2.1, 10,000, 1 000, 09:30:00 or 15/03/2026.
 import unicode
 import ./edits { Edit }
 
@@ -6,12 +6,26 @@ fn starts_with_digit(token: Str) -> Bool { token.chars.first() is some(c) and un
 
 fn ends_with_digit(token: Str) -> Bool { token.chars.last() is some(c) and unicode.is_digit(c) }
 
-// Whether the token at this index is a joiner with a digit on each side.
+// Whether the tokens begin with a word of just three digits. Full-width ones take a token each.
+fn starts_with_three_digits(tokens: [Text]) -> Bool {
+  var word = ""
+  for token in tokens {
+    if not starts_with_digit(token) { break }
+    word.add(token)
+  }
+
+  word.char_count() == 3 and word.chars.all(c => unicode.is_digit(c))
+}
+
+// Whether the token at this index joins the digits on each side of it. A run of white space is one
+// token, so two spaces don't join.
 fn joins_digits(tokens: [Text], at: Int) -> Bool {
-  0 < at < tokens.size - 1
-    and tokens[at] is "." | "," | ":" | "-"
-    and ends_with_digit(tokens[at - 1])
-    and starts_with_digit(tokens[at + 1])
+  if not (0 < at < tokens.size - 1 and ends_with_digit(tokens[at - 1])) { return false }
+  match tokens[at] {
+    "." | "," | ":" | "-" | "/" | "'" | "’" => starts_with_digit(tokens[at + 1])
+    " " | "\u{a0}" | "\u{2009}" | "\u{202f}" => starts_with_three_digits(tokens[at + 1..])
+    else => false
+  }
 }
 
 // Whether the token at this index is part of the same number as the one before it. Digits can be
