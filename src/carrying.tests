@@ -216,3 +216,61 @@ test "a version isn't shown as already fixed once its mistake is back" {
     expect statuses(carry_again(ada, fix)).contains("3 draft")
   })
 }
+
+const back_up = "Back up the search index.\n"
+
+// The steps of an upgrade, with these lines in an early place and a late one.
+fn upgrade(early: Str, late: Str) -> Text {
+  "# Upgrade\nTell your users about the downtime.\nStop the server on every node.\n{early}"
+    + "Install the new package.\nRun the migration tool.\n{late}Start the server again.\n"
+}
+
+test "a moved line is added to a version that never had it only if a person chooses that" {
+  moved = each("", "- ") + back_up
+  scenes.with_server(() => {
+    fix = fix_among([("5", upgrade("", "")), ("6", upgrade("", back_up))], upgrade(moved, ""))
+    expect statuses(fix) == "5 conflict, 6 draft"
+    expect conflict_in(fix, 0) == ("uncertain", 4)
+    expect fix.text_at("versions.0.passages.1.status") == "already_fixed"
+
+    candidate = fix.json_at("versions.0.passages.0.candidates.0")
+    expect candidate == "\{\"line\":4,\"remove\":[],\"insert\":[\"{moved.trim()}\"]\}"
+    resolved = scenes.resolve(admin(), fix, "5", "page.md", "[{candidate}]")
+    accept_and_publish(admin(), resolved, ["5"])
+    expect page_text("5", "page.md") == upgrade(moved, "")
+  })
+}
+
+test "a version that has a moved line ends up with it in just the new place" {
+  longer = upgrade("", back_up).replace("Upgrade\n", "Upgrade\nRead this first.\n")
+  scenes.with_server(() => {
+    fix = fix_among(
+      [
+        ("3", longer),
+        ("4", upgrade(back_up, "")),
+        ("5", upgrade(back_up, back_up)),
+        ("6", upgrade("", back_up)),
+      ],
+      upgrade(back_up, ""),
+    )
+
+    addition = `{"line":5,"remove":[],"insert":["Back up the search index."]}`
+    removal = `{"line":7,"remove":["Back up the search index."],"insert":[]}`
+    expect statuses(fix) == "3 draft, 4 already_fixed, 5 draft, 6 draft"
+    expect fix.json_at("versions.0.edits") == "[{addition},{removal}]"
+    expect fix.json_at("versions.2.edits") == "[{removal}]"
+  })
+}
+
+test "a new line is added to a version that lacks another which the fix deletes" {
+  scenes.with_server(() => {
+    fix = fix_among(
+      [("5", upgrade("", "")), ("6", upgrade("", back_up))],
+      upgrade("Check the free disk space.\n", ""),
+    )
+
+    expect statuses(fix) == "5 draft, 6 draft"
+    expect fix.json_at("versions.0.edits")
+      == `[{"line":4,"remove":[],"insert":["Check the free disk space."]}]`
+  })
+}
