@@ -371,3 +371,63 @@ test "a line's last word is corrected though a neighbor that ends the same way i
   expect carried(framed(passage + neighbor), framed(mended + neighbor), framed(passage))
     == framed(mended)
 }
+
+const upgrade_steps: List<Text> = [
+  "# Upgrade",
+  "Stop the server on every node.",
+  "Back up the main database.",
+  "Back up the search index.",
+  "Install the new package.",
+  "Run the migration tool.",
+  "Start the server on every node.",
+]
+
+// Returns the steps with one taken out at `from`, and `line` put in at `to`.
+fn with_move(from: Int, to: Int, line: Str) -> List<Text> {
+  rest = upgrade_steps[..from] + upgrade_steps[from + 1..]
+  rest[..to] + [copy line] + rest[to..]
+}
+
+// Puts this many blank lines between the steps.
+fn spaced(steps: [Text], blanks: Int) -> List<Text> { lines(steps.join("|".repeat(blanks + 1))) }
+
+test "no move of a line adds it to a version that lacks it" {
+  (from, blanks) = (each(0..upgrade_steps.size), each(0..=2))
+  step = upgrade_steps[from]
+  before = spaced(upgrade_steps, blanks)
+  target = spaced(upgrade_steps.filter(other => other != step), blanks)
+  for to in 0..upgrade_steps.size {
+    for line in [step, "  - {step}", "**{step.replace(" ", "  ")}**"] {
+      after = spaced(with_move(from, to, line), blanks)
+      if carry_between(before, after, target) is :draft(needed) {
+        expect edits.apply(target, needed).all(kept => target.has(kept))
+      }
+    }
+  }
+}
+
+test "a line is moved if another passage adds just its words, in their order" {
+  (page, steps) = (framed("Log in.|Open a shell.|Back up first."), "Log in.|Open a shell.")
+  for line in ["Back up first.", "> Back-up, first!", "Check the disk.|Back up first."] {
+    expect carried(page, framed("{line}|{steps}"), framed(steps)) == "uncertain, already fixed"
+  }
+
+  for line in ["Back first up.", "back up first.", "Back up.", "Back up first of all."] {
+    expect carried(page, framed("{line}|{steps}"), framed(steps)) == framed("{line}|{steps}")
+  }
+}
+
+test "a line without words never counts as moved" {
+  (line, steps) = (each("", "---", "```"), "Log in.|Open a shell.")
+  after = framed("{line}|{steps}")
+  expect carried(framed("{steps}|{line}"), after, framed(steps)) == after
+}
+
+test "only the passage that adds a moved line is doubted, and only if its removal is already made" {
+  (steps, line) = ("Log in.|Open a shell.", "Back up the search index.")
+  before = "{install}|{framed("{steps}|{line}")}"
+  after = "{right(install)}|{framed("{line}|{steps}")}"
+  expect carried(before, after, "{install}|{framed(steps)}") == "clear, uncertain, already fixed"
+  expect carried(before, after, framed(steps)) == "not_found, uncertain, already fixed"
+  expect carried(before, after, before.replace("search", "word")) == "clear, clear, text_differs"
+}
