@@ -1,8 +1,7 @@
 # Notes
 
 ## Open questions
-1. When a fix moves a line, should a version that never had the line get it? It gets a draft that adds
-   it, since a move is a deletion and an addition. It could be a conflict.
+None.
 
 ## Rules that must always hold
 1. When a passage has two equally good matches, a person decides. The service never picks one.
@@ -20,6 +19,8 @@
 11. Only an editor changes what readers see.
 12. A fix and its drafts are private from everyone but its writer and the editors, and nobody else
     acts on them.
+13. When a fix only moves a line, a version that doesn't have the line never gets a draft that adds
+    it, unless a person makes that draft.
 
 ## Other rules
 - The fix's writer or an editor accepts a draft. Only an editor publishes, and may publish their own
@@ -66,6 +67,11 @@
   They're `uncertain` if the page has their words in a row anywhere, and the writer's didn't.
 - Lines that the writer deleted are `ambiguous`, and not `already_fixed`, while the page has their
   words in a row, or lines like them, unless the writer's page keeps those too.
+- A fix moves a line when one passage removes it and another adds a line with the same words in the
+  same order. Marks and spacing don't count, and capitals and underscores do. A line without words is
+  never moved. A passage removes each line that it replaces, even if it changes only marks.
+- If any passage that removes a moved line is already fixed, a clear one that adds it is `uncertain`
+  instead. Its one candidate is the edit that would have been drafted.
 - A match is uncertain if it's no better than another place in the writer's own page.
 - The best match is also uncertain if the text that the fix left alone has its words in a row,
   wherever the lines break. Marks and spacing don't count, and capitals do. In a match of several
@@ -77,6 +83,8 @@
   candidates for each.
 - Any change to a page's text makes its drafts stale, and a rename doesn't. Carrying again replaces a
   stale draft, even one made by hand, with one that has a new id and has to be accepted again.
+- Every match goes by today's rules, even for an older fix. A saved result stays as it is until its
+  page changes.
 - Carrying again never undoes a rejection. A draft by hand does.
 - Readers see a correction's summary and edits, and not who wrote it.
 - Limits: a page has 256 KiB and 10,000 lines, and a version 5,000 pages and 32 MiB. There are at most

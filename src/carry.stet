@@ -1,6 +1,7 @@
 // Carrying a whole fix into one page. Either every change is placed, or none is.
 import ./changes { Change }
 import ./edits { Edit }
+import ./moves
 import ./passages { Haystack }
 import ./placing { Candidate, Finding, Reason }
 import ./untouched { Untouched }
@@ -24,12 +25,7 @@ fn clear_edits(findings: [Finding]) -> List<Edit> {
 
 // Leaves the clear findings for a person too.
 fn doubted(findings: [Finding], reason: Reason) -> List<Finding> {
-  findings.map(finding => match finding {
-    :clear(one) => Finding.conflict(reason, [
-      Candidate { start: one.start, lines: one.removed, suggested: one.added },
-    ])
-    :already_fixed | :conflict(_, _) => finding
-  })
+  findings.map(finding => finding.doubted(reason))
 }
 
 fn outcome_of(findings: [Finding], page: [Text]) -> Outcome {
@@ -75,7 +71,7 @@ pub fn carry(fix: [Change], untouched: Untouched, page: [Text]) -> Outcome {
     }
   }
 
-  findings = findings_in(fix, untouched, page)
+  findings = moves.doubt_additions(fix, findings_in(fix, untouched, page))
   outcome = outcome_of(findings, page)
   :draft(needed) = outcome else return outcome
 

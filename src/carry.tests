@@ -399,9 +399,7 @@ test "no move of a line adds it to a version that lacks it" {
   for to in 0..upgrade_steps.size {
     for line in [step, "  - {step}", "**{step.replace(" ", "  ")}**"] {
       after = spaced(with_move(from, to, line), blanks)
-      if carry_between(before, after, target) is :draft(needed) {
-        expect edits.apply(target, needed).all(kept => target.has(kept))
-      }
+      expect carry_between(before, after, target) is not :draft(_)
     }
   }
 }

@@ -28,6 +28,12 @@ pub data Candidate { start: Size, lines: List<Text>, suggested: List<Text>? }
 
 pub type Finding = clear(Edit) | already_fixed | conflict(Reason, List<Candidate>)
 
+// Leaves a clear finding for a person, with its edit as the one candidate.
+pub fn Finding.doubted(self, reason: Reason) -> Finding {
+  :clear(one) = self else return self
+  :conflict(reason, [Candidate { start: one.start, lines: one.removed, suggested: one.added }])
+}
+
 // A match for the mistaken wording or for the corrected one.
 pub data Reading { at: Match, is_corrected: Bool }
 

@@ -2,18 +2,7 @@
 // isn't a rewording of a corrected passage, however well it matches one.
 import ./changes { Change }
 import ./edits { Edit }
-import ./words
-
-// Returns the words of these lines, in order, with a line break on each side of every word. So one
-// phrase contains another only if it has those whole words in a row.
-fn phrase_of(lines: [Text]) -> Text {
-  var phrase = "\n"
-  for line in lines {
-    for word in words.spelled_out(line) { phrase.add("{word}\n") }
-  }
-
-  phrase
-}
+import ./words { phrase_of }
 
 // Returns a phrase for each line that isn't blank.
 fn line_phrases(lines: [Text]) -> List<Text> {

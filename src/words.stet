@@ -39,11 +39,24 @@ fn hash(word: Str) -> u64 {
   sum
 }
 
+pub fn has_words(line: Str) -> Bool { tokens(line).any(token => kind(token) is :word) }
+
 // Returns a line's words. Marks are left out, or all the rows of a table would be alike. But a line
 // of nothing else, such as a code fence, counts as one word.
 pub fn spelled_out(line: Str) -> List<Str> {
   found = tokens(line).filter(token => kind(token) is :word)
   if found.is_empty() and not line.is_blank() { [line.trim()] } else { found }
+}
+
+// Returns the words of these lines, in order, with a line break on each side of every word. So one
+// phrase contains another only if it has those whole words in a row.
+pub fn phrase_of(lines: [Text]) -> Text {
+  var phrase = "\n"
+  for line in lines {
+    for word in spelled_out(line) { phrase.add("{word}\n") }
+  }
+
+  phrase
 }
 
 // Returns the hashes of a line's words.

@@ -1,0 +1,30 @@
+// Lines that a fix moves: one of its passages removes a line, and another adds one with the same
+// words. Each passage is placed by itself, so this looks at the two together.
+import ./changes { Change }
+import ./placing { Finding }
+import ./words { has_words, phrase_of }
+
+// Returns a phrase for each line that has words.
+fn phrases(lines: [Text]) -> List<Text> {
+  lines.filter(line => has_words(line)).map(line => phrase_of([line]))
+}
+
+fn removed_by(change: Change) -> List<Text> { phrases(change.mistaken.passage.lines) }
+
+fn added_by(change: Change) -> List<Text> { phrases(change.corrected.passage.lines) }
+
+// A page that doesn't have a moved line in its old place may never have had it, so a person decides
+// whether to add it in the new one.
+pub fn doubt_additions(fix: [Change], findings: [Finding]) -> List<Finding> {
+  require findings.size == fix.size
+
+  var gone = Set<Text>()
+  for at, change in fix {
+    if findings[at] is :already_fixed { gone.extend(removed_by(change)) }
+  }
+
+  List.filled_by(fix.size, at => {
+    is_moved = added_by(fix[at]).any(line => gone.has(line))
+    if is_moved { findings[at].doubted(:uncertain) } else { findings[at] }
+  })
+}
