@@ -429,3 +429,11 @@ test "only the passage that adds a moved line is doubted, and only if its remova
   expect carried(before, after, framed(steps)) == "not_found, uncertain, already fixed"
   expect carried(before, after, before.replace("search", "word")) == "clear, clear, text_differs"
 }
+
+test "a moved line isn't added to a version that has a similar one in its old place" {
+  (moved, other) = ("Back up the search index.", "Back up the main database.")
+  (before, after) = (framed("{moved}|||{other}"), framed("{other}|||{moved}"))
+  expect carried(before, after, framed("Rebuild the search index.|||{other}"))
+    == "uncertain, uncertain"
+  expect carried(before, after, "Preface|{before}") == "Preface|{after}"
+}
