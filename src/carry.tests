@@ -437,3 +437,23 @@ test "a moved line isn't added to a version that has a similar one in its old pl
     == "uncertain, uncertain"
   expect carried(before, after, "Preface|{before}") == "Preface|{after}"
 }
+
+test "no move of a line adds it to a version where one of its words differs" {
+  (from, blanks) = (each(0..upgrade_steps.size), each(0..=2))
+  step = upgrade_steps[from]
+  for word in step.trim_prefix("# ").words() {
+    target = spaced(with_move(from, from, step.replace(word, "other")), blanks)
+    for to in 0..upgrade_steps.size {
+      after = spaced(with_move(from, to, step), blanks)
+      outcome = carry_between(spaced(upgrade_steps, blanks), after, target)
+      expect not (outcome is :draft(needed) and edits.apply(target, needed).has(step))
+    }
+  }
+}
+
+test "a value that's corrected to another line's old one is carried into a reworded version" {
+  page = framed("The read limit is 30 a day.|Log in.|Open a shell.|The read limit is 10 a day.")
+  target = page.replace("read limit is 30", "usual limit is 30")
+  expect carried(page, page.replace("30", "60").replace("10", "30"), target)
+    == target.replace("30", "60").replace("10", "30")
+}
