@@ -81,6 +81,7 @@ pub fn carry(fix: [Change], untouched: Untouched, page: [Text]) -> Outcome {
     return :conflict(doubted(findings, :repeats))
   }
 
+  if moves.adds_missing_line(fix, page, edited) { return :conflict(doubted(findings, :uncertain)) }
   outcome
 }
 

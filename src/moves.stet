@@ -28,3 +28,12 @@ pub fn doubt_additions(fix: [Change], findings: [Finding]) -> List<Finding> {
     if is_moved { findings[at].doubted(:uncertain) } else { findings[at] }
   })
 }
+
+// Whether the fix adds only lines that it moves, and `edited` has one that `page` didn't. Two lines
+// that change places can be compared as two rewordings, and each of those may match another line.
+pub fn adds_missing_line(fix: [Change], page: [Text], edited: [Text]) -> Bool {
+  (removed, added) = (Set.of(fix.flat_map(removed_by)), fix.flat_map(added_by))
+  if not added.all(line => removed.has(line)) { return false }
+  (had, has) = (phrase_of(page), phrase_of(edited))
+  added.any(line => not had.contains(line) and has.contains(line))
+}
