@@ -457,3 +457,12 @@ test "a value that's corrected to another line's old one is carried into a rewor
   expect carried(page, page.replace("30", "60").replace("10", "30"), target)
     == target.replace("30", "60").replace("10", "30")
 }
+
+test "a moved line isn't removed from its new place" {
+  line = "Back up the search index."
+  top = "# Upgrade|Tell your users about the downtime.|Stop the server on every node.|"
+    + "Install the new package."
+  (migrate, last) = ("Run the migration tool.", "Start the server again.")
+  (before, after) = ("{top}|{migrate}|{line}|{last}", "{line}|{top}|{migrate}|{last}")
+  expect carried(before, after, "{line}|{top}|{last}") == "already fixed, uncertain"
+}
