@@ -466,3 +466,21 @@ test "a moved line isn't removed from its new place" {
   (before, after) = ("{top}|{migrate}|{line}|{last}", "{line}|{top}|{migrate}|{last}")
   expect carried(before, after, "{line}|{top}|{last}") == "already fixed, uncertain"
 }
+
+test "a move neither loses a line nor doubles one, whichever other the version lacks" {
+  (from, to) = (each(0..upgrade_steps.size), each(0..upgrade_steps.size))
+  for first in 0..upgrade_steps.size {
+    before = upgrade_steps[first..] + upgrade_steps[..first]
+    var after = copy before
+    moved = after.remove(from)
+    after.insert(to, moved)
+    for missing in before {
+      for steps in [before, after] {
+        target = steps.filter(step => step != missing)
+        if carry_between(before, after, target) is :draft(needed) {
+          expect edits.apply(target, needed).sorted() == target.sorted()
+        }
+      }
+    }
+  }
+}
