@@ -73,7 +73,8 @@ None.
 - If any passage that removes a moved line is already fixed, a clear one that adds it is `uncertain`
   instead. Its one candidate is the edit that would have been drafted.
 - If a fix adds only lines that it moves, and its draft would add one whose words the page doesn't
-  have in a row, all of its clear passages are `uncertain`.
+  have in a row, all of its clear passages are `uncertain`. So they are if a draft would remove the
+  last copy of a moved line whose addition is already fixed.
 - A match is uncertain if it's no better than another place in the writer's own page.
 - The best match is also uncertain if the text that the fix left alone has its words in a row,
   wherever the lines break. Marks and spacing don't count, and capitals do. In a match of several

@@ -81,7 +81,10 @@ pub fn carry(fix: [Change], untouched: Untouched, page: [Text]) -> Outcome {
     return :conflict(doubted(findings, :repeats))
   }
 
-  if moves.adds_missing_line(fix, page, edited) { return :conflict(doubted(findings, :uncertain)) }
+  if moves.adds_missing_line(fix, page, edited) or moves.loses_line(fix, findings, page, edited) {
+    return :conflict(doubted(findings, :uncertain))
+  }
+
   outcome
 }
 

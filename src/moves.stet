@@ -13,16 +13,19 @@ fn removed_by(change: Change) -> List<Text> { phrases(change.mistaken.passage.li
 
 fn added_by(change: Change) -> List<Text> { phrases(change.corrected.passage.lines) }
 
+fn already_made(fix: [Change], findings: [Finding]) -> List<Change> {
+  var found = List<Change>()
+  for at, change in fix {
+    if findings[at] is :already_fixed { found.push(change) }
+  }
+
+  found
+}
+
 // A page that doesn't have a moved line in its old place may never have had it, so a person decides
 // whether to add it in the new one.
 pub fn doubt_additions(fix: [Change], findings: [Finding]) -> List<Finding> {
-  require findings.size == fix.size
-
-  var gone = Set<Text>()
-  for at, change in fix {
-    if findings[at] is :already_fixed { gone.extend(removed_by(change)) }
-  }
-
+  gone = Set.of(already_made(fix, findings).flat_map(removed_by))
   List.filled_by(fix.size, at => {
     is_moved = added_by(fix[at]).any(line => gone.has(line))
     if is_moved { findings[at].doubted(:uncertain) } else { findings[at] }
@@ -36,4 +39,14 @@ pub fn adds_missing_line(fix: [Change], page: [Text], edited: [Text]) -> Bool {
   if not added.all(line => removed.has(line)) { return false }
   (had, has) = (phrase_of(page), phrase_of(edited))
   added.any(line => not had.contains(line) and has.contains(line))
+}
+
+// Whether `edited` has lost a moved line that was found to be in its new place already. One copy
+// has then matched both the old place and the new.
+pub fn loses_line(fix: [Change], findings: [Finding], page: [Text], edited: [Text]) -> Bool {
+  removed = Set.of(fix.flat_map(removed_by))
+  arrived = already_made(fix, findings).flat_map(added_by).filter(line => removed.has(line))
+  if arrived.is_empty() { return false }
+  (had, has) = (Set.of(phrases(page)), Set.of(phrases(edited)))
+  arrived.any(line => had.has(line) and not has.has(line))
 }
