@@ -71,9 +71,41 @@ pub fn carry(fix: [Change], untouched: Untouched, page: [Text]) -> Outcome {
     }
   }
 
+  // A person decides whether to add a moved line that isn't in its old place, and is offered the
+  // edit that does so.
+  spec placed = findings_in(fix, untouched, page)
+  claim every at, change in fix {
+    if placed[at] is :clear(one) and moves.adds_line_that_is_gone(change, fix, placed) {
+      result is :conflict(shown)
+        and shown.get(at) is some(:conflict(:uncertain, [first, ..]))
+        and first == Candidate { start: one.start, lines: one.removed, suggested: one.added }
+    }
+  }
+
+  // A fix that only moves lines never gives one to a page that doesn't have it.
+  claim if result is :draft(made) and moves.adds_only_moved_lines(fix) {
+    not moves.gains_line(fix, page, edits.apply(page, made))
+  }
+
   findings = moves.doubt_additions(fix, findings_in(fix, untouched, page))
   outcome = outcome_of(findings, page)
   :draft(needed) = outcome else return outcome
+
+  // A draft means that no addition was doubted.
+  prove every at in 0..fix.size { findings[at] is not :conflict(_, _) }
+  prove every at in 0..fix.size { findings[at] == placed[at] }
+  prove every one in needed {
+    any at in 0..fix.size { placed[at] == :clear(one) }
+  }
+
+  prove every at, change in fix {
+    if placed[at] is :clear(one) {
+      placing.is_at_best_match(one, readings_in(change, page).places)
+        and placing.meets_every_best_match(one, readings_in(change, page).all)
+        and placing.makes_change(one, change)
+        and not untouched.is_in_match(change, one.removed)
+    }
+  }
 
   // If the fix would apply again to its own result, there's no telling that it isn't there already.
   edited = edits.apply(page, needed)

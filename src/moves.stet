@@ -4,16 +4,90 @@ import ./changes { Change }
 import ./placing { Finding }
 import ./words { has_words, phrase_of }
 
+// Whether one of these lines has just the words of `wanted`, in order, and it has some.
+spec fn has_line(lines: [Text], wanted: Text) -> Bool {
+  has_words(wanted)
+    and any line in lines { has_words(line) and phrase_of([line]) == phrase_of([wanted]) }
+}
+
+spec fn is_removed(line: Text, fix: [Change]) -> Bool {
+  any change in fix { has_line(change.mistaken.passage.lines, line) }
+}
+
+// Whether a passage that removes this line is already fixed.
+spec fn is_gone(line: Text, fix: [Change], findings: [Finding]) -> Bool {
+  any at, change in fix {
+    findings.get(at) is some(:already_fixed) and has_line(change.mistaken.passage.lines, line)
+  }
+}
+
+pub spec fn adds_line_that_is_gone(change: Change, fix: [Change], findings: [Finding]) -> Bool {
+  any line in change.corrected.passage.lines { is_gone(line, fix, findings) }
+}
+
+pub spec fn adds_only_moved_lines(fix: [Change]) -> Bool {
+  opaque
+  every change in fix {
+    every line in change.corrected.passage.lines { not has_words(line) or is_removed(line, fix) }
+  }
+}
+
+// Whether the page has this line's words in a row, wherever its own lines break.
+spec fn says(page: [Text], line: Text) -> Bool { phrase_of(page).contains(phrase_of([line])) }
+
+// Whether `edited` has one of the fix's lines that `page` doesn't.
+pub spec fn gains_line(fix: [Change], page: [Text], edited: [Text]) -> Bool {
+  opaque
+  any change in fix {
+    any line in change.corrected.passage.lines {
+      has_words(line) and not says(page, line) and says(edited, line)
+    }
+  }
+}
+
 // Returns a phrase for each line that has words.
 fn phrases(lines: [Text]) -> List<Text> {
+  claim every line in lines { not has_words(line) or result.has(phrase_of([line])) }
+  claim every phrase in result {
+    any line in lines { has_words(line) and phrase_of([line]) == phrase }
+  }
+
   lines.filter(line => has_words(line)).map(line => phrase_of([line]))
 }
 
-fn removed_by(change: Change) -> List<Text> { phrases(change.mistaken.passage.lines) }
+fn removed_by(fix: [Change]) -> List<Text> {
+  claim every line: Text {
+    if has_words(line) { result.has(phrase_of([line])) == is_removed(line, fix) }
+  }
 
-fn added_by(change: Change) -> List<Text> { phrases(change.corrected.passage.lines) }
+  phrases(fix.flat_map(change => change.mistaken.passage.lines))
+}
+
+fn added_by(fix: [Change]) -> List<Text> {
+  claim every change in fix {
+    every line in change.corrected.passage.lines {
+      not has_words(line) or result.has(phrase_of([line]))
+    }
+  }
+
+  claim every phrase in result {
+    any change in fix {
+      any line in change.corrected.passage.lines { has_words(line) and phrase_of([line]) == phrase }
+    }
+  }
+
+  phrases(fix.flat_map(change => change.corrected.passage.lines))
+}
 
 fn already_made(fix: [Change], findings: [Finding]) -> List<Change> {
+  claim every at, change in fix {
+    if findings.get(at) is some(:already_fixed) { result.has(change) }
+  }
+
+  claim every change in result {
+    any at, other in fix { other == change and findings.get(at) is some(:already_fixed) }
+  }
+
   var found = List<Change>()
   for at, change in fix {
     if findings[at] is :already_fixed { found.push(change) }
@@ -25,27 +99,66 @@ fn already_made(fix: [Change], findings: [Finding]) -> List<Change> {
 // A page that doesn't have a moved line in its old place may never have had it, so a person decides
 // whether to add it in the new one.
 pub fn doubt_additions(fix: [Change], findings: [Finding]) -> List<Finding> {
-  gone = Set.of(already_made(fix, findings).flat_map(removed_by))
-  List.filled_by(fix.size, at => {
-    is_moved = added_by(fix[at]).any(line => gone.has(line))
-    if is_moved { findings[at].doubted(:uncertain) } else { findings[at] }
-  })
+  claim result.size == fix.size
+  claim every at, change in fix {
+    result[at]
+      == if adds_line_that_is_gone(change, fix, findings) {
+        findings[at].doubted(:uncertain)
+      } else {
+        findings[at]
+      }
+  }
+
+  gone = Set.of(removed_by(already_made(fix, findings)))
+  prove every line: Text {
+    (has_words(line) and gone.has(phrase_of([line]))) == is_gone(line, fix, findings)
+  }
+
+  var found = List<Finding>()
+  for at, change in fix {
+    invariant found.size == at
+    invariant every i in 0..at {
+      found[i]
+        == if adds_line_that_is_gone(fix[i], fix, findings) {
+          findings[i].doubted(:uncertain)
+        } else {
+          findings[i]
+        }
+    }
+
+    added = change.corrected.passage.lines
+    is_moved = added.any(line => has_words(line) and gone.has(phrase_of([line])))
+    prove is_moved == adds_line_that_is_gone(change, fix, findings)
+    found.push(if is_moved { findings[at].doubted(:uncertain) } else { findings[at] })
+  }
+
+  found
 }
 
 // Whether the fix adds only lines that it moves, and `edited` has one that `page` didn't. Two lines
 // that change places can be compared as two rewordings, and each of those may match another line.
 pub fn adds_missing_line(fix: [Change], page: [Text], edited: [Text]) -> Bool {
-  (removed, added) = (Set.of(fix.flat_map(removed_by)), fix.flat_map(added_by))
+  claim if adds_only_moved_lines(fix) and gains_line(fix, page, edited) { result }
+
+  (removed, added) = (Set.of(removed_by(fix)), added_by(fix))
   if not added.all(line => removed.has(line)) { return false }
   (had, has) = (phrase_of(page), phrase_of(edited))
+  prove every change in fix {
+    every line in change.corrected.passage.lines {
+      if has_words(line) and not says(page, line) and says(edited, line) {
+        added.any(phrase => not had.contains(phrase) and has.contains(phrase))
+      }
+    }
+  }
+
   added.any(line => not had.contains(line) and has.contains(line))
 }
 
 // Whether `edited` has lost a moved line that was found to be in its new place already. One copy
 // has then matched both the old place and the new.
 pub fn loses_line(fix: [Change], findings: [Finding], page: [Text], edited: [Text]) -> Bool {
-  removed = Set.of(fix.flat_map(removed_by))
-  arrived = already_made(fix, findings).flat_map(added_by).filter(line => removed.has(line))
+  removed = Set.of(removed_by(fix))
+  arrived = added_by(already_made(fix, findings)).filter(line => removed.has(line))
   if arrived.is_empty() { return false }
   (had, has) = (Set.of(phrases(page)), Set.of(phrases(edited)))
   arrived.any(line => had.has(line) and not has.has(line))

@@ -6,15 +6,18 @@ fn starts_with_digit(token: Str) -> Bool { token.chars.first() is some(c) and un
 
 fn ends_with_digit(token: Str) -> Bool { token.chars.last() is some(c) and unicode.is_digit(c) }
 
+fn is_digits(token: Str, count: Int) -> Bool {
+  token.char_count() == count and token.chars.all(c => unicode.is_digit(c))
+}
+
 // Whether the tokens begin with a word of just three digits. Full-width ones take a token each.
 fn starts_with_three_digits(tokens: [Text]) -> Bool {
-  var word = ""
-  for token in tokens {
-    if not starts_with_digit(token) { break }
-    word.add(token)
+  count = tokens.find_where(token => not starts_with_digit(token)) else tokens.size
+  match tokens[..count] {
+    [word] => is_digits(word, 3)
+    [a, b, c] => is_digits(a, 1) and is_digits(b, 1) and is_digits(c, 1)
+    else => false
   }
-
-  word.char_count() == 3 and word.chars.all(c => unicode.is_digit(c))
 }
 
 // Whether the token at this index joins the digits on each side of it. A run of white space is one

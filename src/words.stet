@@ -39,7 +39,7 @@ fn hash(word: Str) -> u64 {
   sum
 }
 
-pub fn has_words(line: Str) -> Bool { tokens(line).any(token => kind(token) is :word) }
+pub fn has_words(line: Str) -> Bool { line.chars.any(c => kind_of_char(c) is :word) }
 
 // Returns a line's words. Marks are left out, or all the rows of a table would be alike. But a line
 // of nothing else, such as a code fence, counts as one word.
