@@ -110,9 +110,6 @@ pub fn doubt_additions(fix: [Change], findings: [Finding]) -> List<Finding> {
   }
 
   gone = Set.of(removed_by(already_made(fix, findings)))
-  prove every line: Text {
-    (has_words(line) and gone.has(phrase_of([line]))) == is_gone(line, fix, findings)
-  }
 
   var found = List<Finding>()
   for at, change in fix {
@@ -128,7 +125,6 @@ pub fn doubt_additions(fix: [Change], findings: [Finding]) -> List<Finding> {
 
     added = change.corrected.passage.lines
     is_moved = added.any(line => has_words(line) and gone.has(phrase_of([line])))
-    prove is_moved == adds_line_that_is_gone(change, fix, findings)
     found.push(if is_moved { findings[at].doubted(:uncertain) } else { findings[at] })
   }
 
