@@ -87,6 +87,9 @@ pub fn carry(fix: [Change], untouched: Untouched, page: [Text]) -> Outcome {
     not moves.gains_line(fix, page, edits.apply(page, made))
   }
 
+  // The rules about moves only ever take a draft away.
+  claim if result is :draft(_) { outcome_of(placed, page) is :draft(_) }
+
   findings = moves.doubt_additions(fix, findings_in(fix, untouched, page))
   outcome = outcome_of(findings, page)
   :draft(needed) = outcome else return outcome
@@ -94,6 +97,7 @@ pub fn carry(fix: [Change], untouched: Untouched, page: [Text]) -> Outcome {
   // A draft means that no addition was doubted.
   prove every at in 0..fix.size { findings[at] is not :conflict(_, _) }
   prove every at in 0..fix.size { findings[at] == placed[at] }
+  prove findings == placed
   prove every one in needed {
     any at in 0..fix.size { placed[at] == :clear(one) }
   }
