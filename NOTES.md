@@ -1,7 +1,13 @@
 # Notes
 
 ## Open questions
-None.
+1. Should the check behind rule 13 also cover a fix that changes other words too? Two similar lines
+   that change places may be compared as two rewordings. If that's all the fix does, a version that
+   lacks one of them gets a conflict. If it also corrects a typo, a similar line there can still get
+   a draft that adds the missing one. Checking every fix would make a few right drafts conflicts.
+2. Is a conflict acceptable for a version that already has a move? If the line moved from or to an
+   end of the page, or among similar lines, such a version may get one instead of `already_fixed`.
+   Its one copy can't always be told from a line that still has to be removed.
 
 ## Rules that must always hold
 1. When a passage has two equally good matches, a person decides. The service never picks one.
