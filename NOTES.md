@@ -1,21 +1,12 @@
 # Notes
 
-## Open questions
-1. Should the check behind rule 13 also cover a fix that changes other words too? Two similar lines
-   that change places may be compared as two rewordings. If that's all the fix does, a version that
-   lacks one of them gets a conflict. If it also corrects a typo, a similar line there can still get
-   a draft that adds the missing one. Checking every fix would make a few right drafts conflicts.
-2. Is a conflict acceptable for a version that already has a move? If the line moved from or to an
-   end of the page, or among similar lines, such a version may get one instead of `already_fixed`.
-   Its one copy can't always be told from a line that still has to be removed.
-
 ## Rules that must always hold
 1. When a passage has two equally good matches, a person decides. The service never picks one.
 2. Carrying a fix changes no text outside the matched passage.
 3. Carrying a fix twice changes nothing further.
 4. A retired version is never edited.
 5. Readers see nothing of a fix until an editor publishes a draft that was accepted.
-6. Publishing a draft never overwrites a change that was made after the draft was prepared.
+6. Publishing a draft never overwrites or undoes a change that was made after the draft was prepared.
 7. A version's list of corrections has each fix that was published there, once, and no others.
 8. A line that the writer could see in their own page, and left alone, is never taken for a rewording
    of a line that they corrected.
@@ -27,6 +18,10 @@
     acts on them.
 13. When a fix only moves a line, a version that doesn't have the line never gets a draft that adds
     it, unless a person makes that draft.
+14. However many changes a draft follows, it makes the same edits to the very lines that it was made
+    for, and never to another copy of them.
+15. Nothing in a queue tells a writer of anyone else's fix.
+16. A waiting draft never causes a change to its page to be refused.
 
 ## Other rules
 - The fix's writer or an editor accepts a draft. Only an editor publishes, and may publish their own
@@ -90,10 +85,24 @@
   its page is carried without that rule. A tie or a near tie is `ambiguous` all the same.
 - A version gets a draft only if every passage is clear or already fixed. A conflict lists at most ten
   candidates for each.
-- Any change to a page's text makes its drafts stale, and a rename doesn't. Carrying again replaces a
-  stale draft, even one made by hand, with one that has a new id and has to be accepted again.
-- Every match goes by today's rules, even for an older fix. A saved result stays as it is until its
-  page changes.
+- A page changes when a draft is published on it, or an editor revises it. The change is that draft's
+  edits, or the lines that differ as the service compares them. A rename isn't a change.
+- An edit's stretch is the lines that it removes, with the line before and the line after. The page's
+  start and end each count as a line.
+- An unpublished draft that isn't stale follows a change if the change removes no line of its
+  stretches and adds none inside one, the page has each stretch as many times as before, and the
+  change adds no line with words that the draft adds too. Lines are compared exactly. Otherwise the
+  whole draft goes stale.
+- A draft that follows keeps its id, its status and the text of its edits, and gets the new page's
+  line numbers and revision. Its correction has the line numbers at which it was published.
+- A stale draft follows nothing, and stands again if its page returns to its revision. Conflicts and
+  `already_fixed` go stale with any change, and everything does when its page is deleted.
+- Carrying again replaces a stale draft, even one made by hand, with one that has a new id and has to
+  be accepted again.
+- Every match goes by today's rules, even for an older fix. A saved result isn't matched again until
+  it's stale.
+- A version's queue lists the fixes that are `draft`, `accepted`, `conflict` or `stale` there, oldest
+  first, but not an `already_fixed` that went stale. A retired version's is empty.
 - Carrying again never undoes a rejection. A draft by hand does.
 - Readers see a correction's summary and edits, and not who wrote it.
 - Limits: a page has 256 KiB and 10,000 lines, and a version 5,000 pages and 32 MiB. There are at most
