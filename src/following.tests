@@ -1,0 +1,155 @@
+import sim
+import ./samples { lines }
+
+fn replacing(start: Size, removed: Str, added: Str) -> Edit {
+  Edit { start, removed: lines(removed), added: lines(added) }
+}
+
+fn inserting(start: Size, added: Str) -> Edit { Edit { start, removed: [], added: lines(added) } }
+
+fn followed(page: [Text], change: [Edit], draft: [Edit]) -> List<Edit>? {
+  after = edits.apply(page, change)
+  Shift(page, change, after).follow(draft)
+}
+
+// Returns where the edit starts once the page is revised, or none if it goes stale.
+fn start_after(before: Str, one: Edit, after: Str) -> Size? {
+  page = lines(before)
+  (try followed(page, edits.between(page, lines(after)), [one]))[0].start
+}
+
+test "an edit follows a change that leaves its stretch whole" {
+  one = replacing(2, "c", "C")
+  for (after, start) in [("x|y|a|b|c|d|e", 4), ("b|c|d", 1), ("a|x|b|c|d|y|e", 3)] {
+    expect start_after("a|b|c|d|e", one, after) == start
+  }
+
+  for after in ["a|B|c|d|e", "a|b|d|e", "a|b|c|d |e", "a|b||c|d|e", "a|b|c|x|d|e"] {
+    expect start_after("a|b|c|d|e", one, after) is none
+  }
+}
+
+test "the page's start and end each count as a line" {
+  expect start_after("a|b|c", replacing(0, "a", "A"), "x|a|b|c") is none
+  expect start_after("a|b|c", inserting(3, "d"), "a|b|c|x") is none
+  expect start_after("a|b|c", replacing(0, "a", "A"), "a|b|c|a|b") == 0
+  expect start_after("a|b|c", inserting(3, "d"), "c|a|b|c") == 4
+  expect followed([], [inserting(0, "a")], [inserting(0, "b")]) is none
+}
+
+test "an edit goes stale if its stretch gains a copy or loses one" {
+  one = replacing(1, "b", "B")
+  expect start_after("a|b|c|x", one, "a|b|c|x|a|b|c") is none
+  expect start_after("a|b|c|x|a|b|c", one, "a|b|c|x|a|b") is none
+  expect start_after("a|b|c|x|a|b|y|c", one, "a|b|c|x|a|b|c") is none
+  expect start_after("a|b|c|x|a|b|c", one, "y|a|b|c|x|a|b|c|b") == 2
+}
+
+test "an edit goes stale if the change adds one of its lines, unless that has no words" {
+  one = inserting(1, "New||---")
+  expect start_after("a|b|c", one, "a|b|c|New") is none
+  expect start_after("a|b|c", one, "a|b|c|new||---") == 1
+}
+
+// The rest compares `follow` with a model that's written from the ticket's words. In the model each
+// line has a number of its own, so that copies can be told apart. A line that's added gets none.
+data Line { text: Text, number: Int? }
+
+fn numbered(page: [Text]) -> List<Line> {
+  texts: List<Text> = ["<start>"] + page + ["<end>"]
+  List.filled_by(texts.size, at => Line { text: texts[at], number: at })
+}
+
+fn with_edits(page: [Line], made: [Edit]) -> List<Line> {
+  var found = copy page
+  for one in made.reversed() {
+    added = one.added.map(text => Line { text, number: none })
+    found = found[..one.start + 1] + added + found[one.end() + 1..]
+  }
+
+  found
+}
+
+fn places_of<T: Equal>(run: [T], page: [T]) -> List<Int> {
+  List.filled_by(page.size, at => at).filter(at => page[at..].first_items(run.size) == run)
+}
+
+fn copies(run: [Line], page: [Line]) -> Int {
+  places_of(run.map(line => line.text), page.map(line => line.text)).size
+}
+
+fn model(page: [Text], change: [Edit], draft: [Edit]) -> List<Edit>? {
+  before = numbered(page)
+  after = with_edits(before, change)
+  var moved = List<Edit>()
+  for one in draft {
+    stretch = before[one.start..one.end() + 2]
+    start = try places_of(stretch, after).first()
+    if copies(stretch, before) != copies(stretch, after) { return none }
+    for line in one.added {
+      if line != "-" and after.has(Line { text: line, number: none }) { return none }
+    }
+
+    moved.push(Edit { ..one, start })
+  }
+
+  moved
+}
+
+// Every edit that removes up to two lines of the page, and adds one or none.
+fn small_edits(page: [Text]) -> List<Edit> {
+  additions: List<List<Text>> = [[], ["a"], ["-"]]
+  var found = List<Edit>()
+  for start in 0..=page.size {
+    for end in start..=min(start + 2, page.size) {
+      for added in additions {
+        found.push(Edit { start, removed: copy page[start..end], added })
+      }
+    }
+  }
+
+  found
+}
+
+test "every small edit follows every other as the model says" {
+  set_time_limit(120s)
+  page = lines(each("a", "a|a|a|a|a", "a|-|a|-|a|-", "-|a|b|-|a|c|b", "a|b|c|x|a|b|c"))
+  for change in small_edits(page) {
+    for one in small_edits(page) {
+      expect followed(page, [change], [one]) == model(page, [change], [one])
+    }
+  }
+}
+
+fn random_lines(count: Int) -> List<Text> {
+  texts = lines("a|a|b|-|c|d")
+  List.filled_by(count, _ => texts[Sim.below(texts.size)])
+}
+
+// The edits may touch, or change nothing, as those of a draft by hand may.
+fn random_edits(page: [Text]) -> List<Edit> {
+  var found = List<Edit>(), start = Sim.below(12)
+  while start <= page.size and found.size < 3 {
+    removed = page[start..].first_items(Sim.below(3))
+    found.push(Edit { start, removed: copy removed, added: random_lines(Sim.below(3)) })
+    start += removed.size + Sim.below(20)
+  }
+
+  found
+}
+
+test "through many changes, a draft edits the very lines that it was made for" (_seed: u8) {
+  var page = random_lines(Sim.below(30))
+  var draft = random_edits(page), tracked = numbered(page)
+  stretches = draft.map(one => copy tracked[one.start..one.end() + 2])
+  for _ in 0..20 {
+    change = random_edits(page)
+    moved = followed(page, change, draft)
+    expect moved == model(page, change, draft)
+
+    draft = moved else continue
+    (page, tracked) = (edits.apply(page, change), with_edits(tracked, change))
+    expect edits.fit(draft, page)
+    expect draft.map(one => copy tracked[one.start..one.end() + 2]) == stretches
+  }
+}
