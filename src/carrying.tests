@@ -31,7 +31,7 @@ test "a stale draft is prepared again, keeps the newer edit, and has to be accep
   with_manual(() => {
     (ada, fix) = (admin(), submit_typo_fix(admin()))
     _ = scenes.accept(ada, fix, ["6"])
-    other = scenes.submit(ada, "6", "install.md", "Draft\n{mistaken}")
+    other = scenes.submit(ada, "6", "install.md", mistaken.replace("ends", "stops"))
     accept_and_publish(ada, other, ["6"])
 
     again = carry_again(ada, fix)
@@ -39,7 +39,8 @@ test "a stale draft is prepared again, keeps the newer edit, and has to be accep
     expect scenes.publish(ada, fix, ["6"]).text_at("error") == "no_draft"
     expect scenes.publish(ada, again, ["6"]).text_at("error") == "not_accepted"
     accept_and_publish(ada, again, ["6"])
-    expect page_text("6", "install.md") == "Draft\n{corrected}" and corrections("6") == 2
+    expect page_text("6", "install.md") == corrected.replace("ends", "stops")
+      and corrections("6") == 2
   })
 }
 

@@ -1,9 +1,10 @@
-// What people do with a fix's drafts.
+// What people do with a fix's drafts, and how the drafts follow their page.
 import error
-import ./body
+import ./body { Body }
 import ./edits { Edit }
-import ./records { Basis, Correction, Draft, Fix }
-import ./state { Page, State }
+import ./following { Shift }
+import ./records { Basis, Correction, Draft, Fix, Target }
+import ./state { Page, State, follows_page }
 
 // Returns the version that this draft is for.
 pub fn version_of(state: State, fix_id: Str, draft_id: Str) -> Text {
@@ -100,6 +101,30 @@ pub fn accept(edit state: State, fix_id: Str, draft_ids: [Text]) {
   }
 }
 
+// Returns none if the draft goes stale.
+fn followed(draft: Draft, shift: Shift, revision: Str) -> Draft? {
+  Draft { ..draft, basis: Basis { ..draft.basis, revision }, edits: try shift.follow(draft.edits) }
+}
+
+// Call this once `change` has turned a page from `was` into `now`. A draft that can't follow is
+// left as it is, which makes it stale.
+pub fn follow(edit state: State, version: Str, page_id: Str, was: Body, change: [Edit], now: Body) {
+  waiting = state.targets.all_with_key(it => it.waiting, (version, page_id, was.revision)).keys()
+  if waiting.is_empty() or now.revision == was.revision { return }
+
+  (old_lines, new_lines) = (was.lines(), now.lines())
+  shift = Shift(old_lines, change, new_lines)
+  for key in waiting {
+    moved: Target = match state.targets.get(key) {
+      some(:draft(draft)) => :draft(followed(draft, shift, now.revision) else continue)
+      some(:accepted(draft)) => :accepted(followed(draft, shift, now.revision) else continue)
+      else => panic("only an unpublished draft waits")
+    }
+
+    state.targets.put(key, moved)
+  }
+}
+
 spec fn is_left_alone(before: State, after: State, fix_id: Str, version: Str) -> Bool {
   after.targets.row((fix_id, version)) == before.targets.row((fix_id, version)) and every id: Text {
     after.pages.row((version, id)) == before.pages.row((version, id))
@@ -119,6 +144,15 @@ spec fn is_newly_published(before: State, after: State, fix_id: Str, version: St
     }
 }
 
+// Whether this is a draft that has kept its status, and gone with its page to a new revision.
+spec fn has_followed(before: State, after: State, key: (Text, Text)) -> Bool {
+  match (before.targets.row(key), after.targets.row(key)) {
+    (some(:draft(was)), some(:draft(now))) | (some(:accepted(was)), some(:accepted(now))) =>
+      follows_page(before, after, key.1, was, now)
+    else => false
+  }
+}
+
 // Publishes the fix's draft in each of these versions, unless that's been done. Each draft is
 // checked against the State as it was before any of them.
 pub fn publish(edit state: State, fix_id: Str, fix: Fix, versions: Set<Text>, now: Moment) {
@@ -133,14 +167,19 @@ pub fn publish(edit state: State, fix_id: Str, fix: Fix, versions: Set<Text>, no
     }
   }
 
+  // Another fix's row changes only if its draft follows a page that this one is published on.
   claim every key: (Text, Text) {
-    key.0 == fix_id or state.targets.row(key) == (old state).targets.row(key)
+    key.0 == fix_id
+      or state.targets.row(key) == (old state).targets.row(key)
+      or (versions.has(key.1) and has_followed(old state, state, key))
   }
 
   before = copy state
   for version in versions {
     invariant every key: (Text, Text) {
-      key.0 == fix_id or state.targets.row(key) == before.targets.row(key)
+      key.0 == fix_id
+        or state.targets.row(key) == before.targets.row(key)
+        or (versions.has(key.1) and not _rest.has(key.1) and has_followed(before, state, key))
     }
 
     invariant every name: Text {
@@ -171,5 +210,8 @@ pub fn publish(edit state: State, fix_id: Str, fix: Fix, versions: Set<Text>, no
       edits: draft.edits,
       published_at: now,
     })
+
+    was = before.unchanged_page(version, draft.basis) else panic("that page was just edited")
+    follow(edit state, version, draft.basis.page_id, was.body, draft.edits, page.body)
   }
 }

@@ -6,8 +6,8 @@ import server/request_search
 import server/scenarios { Reply, TestClient, anonymous }
 import server/two_worlds
 import ./scenes {
-  admin, corrected, corrections, member, mistaken, page_text, submit_typo_fix, with_manual,
-  with_server,
+  admin, corrected, corrections, guide, member, mistaken, page_text, submit_typo_fix, with_a,
+  with_b, with_c, with_manual, with_server,
 }
 
 with scenarios
@@ -34,6 +34,44 @@ test "of two fixes published to one page at once, one waits, and neither is lost
     scenes.accept_and_publish(ada, scenes.carry_again(ada, loser), ["6"])
     expect page_text("6", "install.md") == corrected.replace("ends", "stops")
       and corrections("6") == 2
+  })
+}
+
+test "fixes that are far apart can be published to one page at once, and accepted meanwhile" {
+  set_time_limit(120s)
+  scenes.with_guide(guide, () => {
+    ada = admin()
+    all = [with_a(guide), with_b(guide), with_c(guide)].map(text => scenes.fix_guide(ada, text))
+    for fix in all[..2] { _ = scenes.accept(ada, fix, ["5"]) }
+    replies = simulate(only: [], () => tasks.map_index(3, i => {
+      if i < 2 { scenes.publish(ada, all[i], ["5"]) } else { scenes.accept(ada, all[i], ["5"]) }
+    }))
+
+    expect replies.all(reply => reply.status() == 200)
+    expect scenes.publish(ada, all[2], ["5"]).status() == 200
+    expect page_text("5", "guide.md") == with_a(with_b(with_c(guide)))
+  })
+}
+
+test "a revision that races with a publication is either followed or refused" {
+  set_time_limit(120s)
+  scenes.with_guide(guide, () => {
+    ada = admin()
+    b = scenes.accept(ada, scenes.fix_guide(ada, with_b(guide)), ["5"])
+    revised = json.object()
+      .put("revision", scenes.read_page("5", "guide.md").text_at("revision"))
+      .put("text", "One\n{guide}")
+      .finish()
+
+    replies = simulate(only: [], () => tasks.map_index(2, i => {
+      if i == 0 { return scenes.publish(ada, b, ["5"]) }
+      ada.put("/versions/5/pages/guide.md", revised)
+    }))
+
+    expect replies[0].status() == 200
+    if replies[1].status() != 200 { expect replies[1].text_at("error") == "page_changed" }
+    top = if replies[1].status() == 200 { "One\n" } else { "" }
+    expect page_text("5", "guide.md") == "{top}{with_b(guide)}"
   })
 }
 
@@ -83,6 +121,7 @@ test "whatever fails, a publication is whole, is kept once acknowledged, and can
   with_manual(() => {
     (ada, fix) = (admin(), submit_typo_fix(admin()))
     _ = scenes.accept(ada, fix, ["5", "6"])
+    waiting = scenes.submit(ada, "6", "install.md", mistaken.replace("# Install", "# Setup"))
     reply = simulate(() => scenes.publish(ada, fix, ["5", "6"]))
 
     is_saved = reply.end is :status(200) or corrections("5") > 0
@@ -95,6 +134,9 @@ test "whatever fails, a publication is whole, is kept once acknowledged, and can
     for version in ["5", "6"] {
       expect (page_text(version, "install.md"), corrections(version)) == (corrected, 1)
     }
+
+    // The other draft has followed, or it would be stale.
+    expect scenes.accept(ada, waiting, ["5", "6"]).status() == 200
   })
 }
 

@@ -25,8 +25,20 @@ pub data Fix {
 }
 
 // A draft that's prepared again gets a new id, so nobody acts on one that they haven't seen.
+// One that follows its page keeps its id, and gets the new page's revision and line numbers.
 // `is_by_hand` lets `State.rules` tell a person's decision from a second carry.
 pub data Draft { id: Text, basis: Basis, edits: List<Edit>, is_by_hand: Bool = false }
+
+// Whether the two differ in nothing but their revision and their line numbers.
+pub fn Draft.is_same_draft(self, other: Draft) -> Bool {
+  @id == other.id
+    and @is_by_hand == other.is_by_hand
+    and @basis.page_id == other.basis.page_id
+    and @edits.size == other.edits.size
+    and every at, one in @edits {
+      one.removed == other.edits[at].removed and one.added == other.edits[at].added
+    }
+}
 
 // How a fix stands in one version.
 pub type Target =

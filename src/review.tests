@@ -55,7 +55,7 @@ test "a draft isn't published over a newer edit, or in a version that has since 
     _ = scenes.accept(ada, fix, ["4", "5", "6"])
     _ = ada.delete("/versions/4/pages/setup.md")
     _ = scenes.retire(ada, "5")
-    _ = scenes.revise_page(ada, "6", "install.md", "{mistaken}Enjoy.")
+    _ = scenes.revise_page(ada, "6", "install.md", mistaken.replace("ends", "stops"))
     for (version, refusal) in [("4", "stale"), ("5", "retired"), ("6", "stale")] {
       expect scenes.publish(ada, fix, [version]).text_at("error") == refusal
     }

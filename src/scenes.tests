@@ -85,6 +85,46 @@ pub fn with_manual(scene: fn()) {
   })
 }
 
+pub const guide = """
+  # Server
+  Start teh server with the run command.
+  It reads its settings first.
+  ## Ports
+  The usual port is 8080.
+  Open it in the firewall.
+  ## Logs
+  Logs are kept for 30 dyas.
+  Old logs are removed at night.
+
+  """
+
+// Three fixes to the guide, far enough apart to follow each other.
+pub fn with_a(text: Str) -> Text {
+  text.replace("teh", "the").replace("command.\n", "command.\nYou need no special rights.\n")
+}
+
+pub fn with_b(text: Str) -> Text { text.replace("8080", "8443") }
+pub fn with_c(text: Str) -> Text { text.replace("dyas", "days") }
+
+// Starts a server whose version 6 has the guide, and whose version 5 has this text of it.
+pub fn with_guide(older: Str, scene: fn()) {
+  with_server(() => {
+    ada = admin()
+    for (version, text) in [("5", older), ("6", guide)] {
+      _ = add_version(ada, version)
+      _ = add_page(ada, version, "guide.md", text)
+    }
+
+    scene()
+  })
+}
+
+pub fn fix_guide(writer: TestClient, text: Str) -> Reply { submit(writer, "6", "guide.md", text) }
+
+pub fn revise_guide(editor: TestClient, text: Str) {
+  expect revise_page(editor, "5", "guide.md", text).status() == 200
+}
+
 pub fn fix_body(version: Str, path: Str, text: Str) -> Text {
   json.object()
     .put("version", version)

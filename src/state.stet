@@ -4,7 +4,7 @@ import error
 import server/saved_state { Tx }
 import server/store
 import ./body { Body }
-import ./records { Basis, Correction, Fix, Target }
+import ./records { Basis, Correction, Draft, Fix, Target }
 import ./roles
 
 // A version is copied in one change, so these keep that quick.
@@ -48,6 +48,18 @@ FixIndexes is store.Indexes<Text, Fix> {
   fn add_keys(edit self, _id: Text, fix: Fix) { @author.add(fix.author_id) }
 }
 
+// `waiting` has the unpublished drafts, by version, page id and revision.
+pub data TargetIndexes { waiting: store.Index<(Text, Text, Text)> }
+
+TargetIndexes is store.Indexes<(Text, Text), Target> {
+  fn add_keys(edit self, key: (Text, Text), target: Target) {
+    (_, version) = key
+    if target is :draft(draft) | :accepted(draft) {
+      @waiting.add((version, draft.basis.page_id, draft.basis.revision))
+    }
+  }
+}
+
 pub data CorrectionIndexes { number: store.Index<(Text, Int)> }
 
 CorrectionIndexes is store.Indexes<(Text, Text), Correction> {
@@ -67,7 +79,9 @@ pub type State {
   pub page_ids: store.Table<Text, Text> = store.Table(),
 
   pub fixes: store.Table<Text, Fix, store.InMemory, FixIndexes> = store.Table(),
-  pub targets: store.Table<(Text, Text), Target> = store.Table(),  // by fix and version
+
+  // By fix and version.
+  pub targets: store.Table<(Text, Text), Target, store.InMemory, TargetIndexes> = store.Table(),
 
   // By version and fix.
   pub corrections: store.Table<(Text, Text), Correction, store.InMemory, CorrectionIndexes> =
@@ -142,8 +156,9 @@ fn keeps_retired_versions(before: State, after: State) -> Bool {
 }
 
 fn accepts_only_drafts(before: State, after: State) -> Bool {
-  after.targets.all_changes(before.targets, (_, was, now) => match now {
+  after.targets.all_changes(before.targets, ((_, version), was, now) => match now {
     some(:accepted(draft)) => was == some(:draft(draft))
+      or (was is some(:accepted(earlier)) and follows_page(before, after, version, earlier, draft))
     else => true
   })
 }
@@ -160,6 +175,15 @@ fn is_current(state: State, version: Str, basis: Basis) -> Bool {
   state.pages.read((version, basis.page_id), page => page.body.revision == basis.revision) == true
 }
 
+// Whether a draft that wasn't stale has gone with its page to a new revision, and is still the same
+// draft. `drafts.follow` has the claim about its line numbers.
+pub fn follows_page(before: State, after: State, version: Str, was: Draft, now: Draft) -> Bool {
+  is_current(before, version, was.basis)
+    and is_current(after, version, now.basis)
+    and now.basis.revision != was.basis.revision
+    and now.is_same_draft(was)
+}
+
 pub fn still_stands(state: State, version: Str, target: Target) -> Bool {
   match target {
     :no_page => false
@@ -172,7 +196,12 @@ pub fn still_stands(state: State, version: Str, target: Target) -> Bool {
 fn keeps_what_stands(before: State, after: State) -> Bool {
   after.targets.all_changes(before.targets, ((_, version), was, now) => {
     earlier = was else return true
-    not still_stands(before, version, earlier) or (now is some(later) and later.is_decision())
+    if not still_stands(before, version, earlier) { return true }
+    later = now else return false
+    later.is_decision()
+      or (earlier is :draft(first)
+        and later is :draft(second)
+        and follows_page(before, after, version, first, second))
   })
 }
 

@@ -130,6 +130,43 @@ test "a draft is accepted just as it was saved" {
   }
 }
 
+// Revises the page, and gives this fix a draft in place of the one that it has.
+fn broken_by_following(fix: Str, draft: Draft) -> Text {
+  broken_rule(:editor, state => {
+    state.pages.put(("new", "p"), page("top\nteh\nend"))
+    state.targets.put((fix, "new"), if fix == "draft" { :draft(draft) } else { :accepted(draft) })
+  })
+}
+
+test "a draft that follows its page changes only in its revision and its line numbers" {
+  (fix, rule) = each(
+    ("draft", "only a person replaces a rejection, or what was found for an unchanged page"),
+    ("accepted", "a draft is accepted just as it was saved"),
+  )
+
+  one = Edit { ..typo_fix, start: 1 }
+  moved = Draft { ..draft_for("top\nteh\nend"), edits: [one] }
+  expect broken_by_following(fix, moved) == ""
+  for altered in [
+    Draft { ..moved, id: "again" },
+    Draft { ..moved, basis: draft_for("other").basis },
+    Draft { ..moved, edits: [] },
+    Draft { ..moved, edits: [Edit { ..one, removed: ["top"] }] },
+    Draft { ..moved, edits: [Edit { ..one, added: ["a"] }] },
+  ] {
+    expect broken_by_following(fix, altered) == rule
+  }
+}
+
+test "an accepted draft doesn't move unless it stood, and its page has changed" {
+  rule = "a draft is accepted just as it was saved"
+  expect broken_by_following("stale", draft_for("top\nteh\nend")) == rule
+
+  moved = Draft { ..draft_for("teh\nend"), edits: [Edit { ..typo_fix, start: 1 }] }
+  expect broken_rule(:editor, state => state.targets.put(("accepted", "new"), :accepted(moved)))
+    == rule
+}
+
 test "only an accepted draft is published, and that's final" {
   rule = "only an accepted draft is published, and that's final"
   expect broken_rule(:editor, state => publish(edit state, "new", "accepted")) == ""

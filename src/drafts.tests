@@ -1,0 +1,210 @@
+// How drafts follow their page. Fixes are written in version 6, and the drafts are version 5's.
+import server/scenarios { Reply, TestClient, anonymous, kill, start }
+import ./scenes {
+  accept_and_publish, admin, carry_again, fix_guide, guide, page_text, revise_guide, with_a, with_b,
+  with_c, with_guide,
+}
+
+with scenarios
+
+fn shown(editor: TestClient, fix: Reply) -> Reply { editor.get("/fixes/{fix.text_at("id")}") }
+
+// Returns the status, and unless that's stale, the line of each edit, as in "accepted at 5, 9".
+fn standing(editor: TestClient, fix: Reply) -> Text {
+  now = shown(editor, fix)
+  status = now.text_at("versions.0.status")
+  if status == "stale" { return status }
+  expect now.text_at("versions.0.draft") == fix.text_at("versions.0.draft")
+  expect now.text_at("versions.0.revision") == scenes.read_page("5", "guide.md").text_at("revision")
+  lines = List.filled_by(
+    now.int_at("versions.0.edits.size"),
+    at => now.text_at("versions.0.edits.{at}.line"),
+  )
+
+  "{status} at {lines.join(", ")}"
+}
+
+fn accepted(editor: TestClient, text: Str) -> Reply {
+  scenes.accept(editor, fix_guide(editor, text), ["5"])
+}
+
+fn publish_in_5(editor: TestClient, fix: Reply) {
+  expect scenes.publish(editor, fix, ["5"]).status() == 200
+}
+
+// Returns the text with a line added before the one that begins with `next`.
+fn adding(text: Str, line: Str, next: Str) -> Text { text.replace(next, "{line}\n{next}") }
+
+test "drafts follow a publication, and are published by the ids that they had" {
+  with_guide(guide, () => {
+    ada = admin()
+    (a, b, c) =
+      (accepted(ada, with_a(guide)), accepted(ada, with_b(guide)), accepted(ada, with_c(guide)))
+    publish_in_5(ada, a)
+    expect standing(ada, b) == "accepted at 6" and standing(ada, c) == "accepted at 9"
+    expect shown(ada, b).json_at("versions.1") == b.json_at("versions.1")
+
+    followed = [shown(ada, b).body, shown(ada, c).body]
+    expect [carry_again(ada, b).body, carry_again(ada, c).body] == followed
+    kill()
+    start([])
+    expect [shown(ada, b).body, shown(ada, c).body] == followed
+
+    publish_in_5(ada, b)
+    publish_in_5(ada, c)
+    expect page_text("5", "guide.md") == with_a(with_b(with_c(guide)))
+    listed = anonymous().get("/versions/5/corrections")
+    expect List.filled_by(3, at => listed.int_at("corrections.{at}.edits.0.line")) == [9, 6, 2]
+  })
+}
+
+test "publishing in any order gives the same page, in each version" {
+  order = each([0, 1, 2], [0, 2, 1], [1, 0, 2], [1, 2, 0], [2, 0, 1], [2, 1, 0])
+  with_guide("Old\n{guide}", () => {
+    ada = admin()
+    fixes = [with_a(guide), with_b(guide), with_c(guide)].map(text => fix_guide(ada, text))
+    for at in order { accept_and_publish(ada, fixes[at], ["5", "6"]) }
+    expect page_text("6", "guide.md") == with_a(with_b(with_c(guide)))
+    expect page_text("5", "guide.md") == "Old\n{page_text("6", "guide.md")}"
+  })
+}
+
+test "a draft by hand follows a revision, and a conflict doesn't" {
+  older = guide.replace("8080", "80")
+  with_guide(older, () => {
+    ada = admin()
+    (left, b) = (fix_guide(ada, with_b(guide)), fix_guide(ada, with_b(guide)))
+    expect scenes.statuses(left) == "5 conflict, 6 draft"
+    made = `[{"line":5,"remove":["The usual port is 80."],"insert":["The usual port is 443."]}]`
+    resolved = scenes.resolve(ada, b, "5", "guide.md", made)
+
+    revise_guide(ada, "One\nTwo\n{older}")
+    expect standing(ada, resolved) == "draft at 7" and standing(ada, left) == "stale"
+    expect ada.get("/fixes/{b.text_at("id")}/versions/5/preview").text_at("text")
+      == "One\nTwo\n{older.replace("80", "443")}"
+  })
+}
+
+test "a draft follows a revision that's just outside its stretch" {
+  (revised, line) = each(
+    (guide.replace("It reads", "It loads"), 5),
+    (guide.replace("## Logs", "## Logging"), 5),
+    (adding(guide, "Then it listens.", "## Ports"), 6),
+    (guide, 5),
+  )
+
+  with_guide(guide, () => {
+    ada = admin()
+    b = accepted(ada, with_b(guide))
+    revise_guide(ada, revised)
+    expect standing(ada, b) == "accepted at {line}"
+  })
+}
+
+test "a revision inside its stretch makes a draft stale, until the old text is back" {
+  revised = each(
+    guide.replace("## Ports", "## Network"),
+    guide.replace("usual", "default"),
+    guide.replace("Open it", "Allow it"),
+    adding(guide, "It can be changed.", "Open it"),
+  )
+
+  with_guide(guide, () => {
+    ada = admin()
+    b = accepted(ada, with_b(guide))
+    revise_guide(ada, revised)
+    refusal = scenes.publish(ada, b, ["5"])
+    expect standing(ada, b) == "stale"
+    expect refusal.status() == 409 and refusal.text_at("error") == "stale"
+
+    // It follows nothing while it's stale, even if its stretch is whole again.
+    revise_guide(ada, "One\n{guide}")
+    expect standing(ada, b) == "stale"
+    revise_guide(ada, guide)
+    expect standing(ada, b) == "accepted at 5"
+  })
+}
+
+test "each edit of a draft moves by itself, and one that can't makes it all stale" {
+  (revised, wanted) = each(
+    (adding(guide, "Restart it then.", "## Logs"), "draft at 5, 9"),
+    (guide.replace("at night", "each week"), "stale"),
+  )
+
+  with_guide(guide, () => {
+    ada = admin()
+    both = fix_guide(ada, with_b(with_c(guide)))
+    revise_guide(ada, revised)
+    expect standing(ada, both) == wanted
+  })
+}
+
+const ports = "## Ports\nThe usual port is 8080.\nOpen it in the firewall.\n"
+
+test "a new copy of its stretch makes a draft stale" {
+  with_guide(guide, () => {
+    ada = admin()
+    (b, c) = (fix_guide(ada, with_b(guide)), fix_guide(ada, with_c(guide)))
+    revise_guide(ada, guide + ports)
+    expect standing(ada, b) == "stale" and standing(ada, c) == "draft at 8"
+  })
+}
+
+test "a draft stays with the copy that it was made for" {
+  with_guide(guide + ports, () => {
+    ada = admin()
+    made = `[{"line":11,"remove":["The usual port is 8080."],"insert":["The usual port is 8443."]}]`
+    b = scenes.resolve(ada, fix_guide(ada, with_b(guide)), "5", "guide.md", made)
+    publish_in_5(ada, accepted(ada, with_a(guide)))
+    expect standing(ada, b) == "draft at 12"
+
+    accept_and_publish(ada, b, ["5"])
+    expect page_text("5", "guide.md") == with_a(guide) + with_b(ports)
+  })
+}
+
+test "a draft that adds a line follows, until a change adds that line too" {
+  restart = "Restart after each change."
+  with_guide(guide, () => {
+    ada = admin()
+    (d, same) = (fix_guide(ada, adding(guide, restart, "## Logs")), fix_guide(ada, with_a(guide)))
+    expect standing(ada, d) == "draft at 7"
+
+    publish_in_5(ada, accepted(ada, with_a(guide)))
+    expect standing(ada, d) == "draft at 8" and standing(ada, same) == "stale"
+    expect carry_again(ada, same).text_at("versions.0.status") == "already_fixed"
+
+    revise_guide(ada, with_a(guide) + restart)
+    expect standing(ada, d) == "stale"
+  })
+}
+
+test "a draft follows only its own page, under any name, and is stale once that's deleted" {
+  with_guide(guide, () => {
+    ada = admin()
+    b = fix_guide(ada, with_b(guide))
+    _ = scenes.add_page(ada, "5", "twin.md", guide)
+    _ = scenes.revise_page(ada, "5", "twin.md", "One\n{guide}")
+    _ = scenes.revise_page(ada, "6", "guide.md", "One\n{guide}")
+    expect standing(ada, b) == "draft at 5"
+
+    _ = scenes.rename_page(ada, "5", "guide.md", "other.md")
+    _ = scenes.revise_page(ada, "5", "other.md", "One\n{guide}")
+    _ = scenes.rename_page(ada, "5", "other.md", "guide.md")
+    expect standing(ada, b) == "draft at 6"
+
+    _ = ada.delete("/versions/5/pages/guide.md")
+    expect standing(ada, b) == "stale"
+  })
+}
+
+test "a change isn't refused for leaving too little room for a waiting draft" {
+  set_time_limit(120s)
+  with_guide(guide, () => {
+    ada = admin()
+    a = accepted(ada, with_a(guide))
+    revise_guide(ada, guide + "\n".repeat(9_991))
+    expect standing(ada, a) == "accepted at 2"
+    expect scenes.publish(ada, a, ["5"]).text_at("error") == "page_too_large"
+  })
+}
