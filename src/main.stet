@@ -14,6 +14,7 @@ import ./corrections
 import ./fixes
 import ./pages
 import ./privacy
+import ./queues
 import ./review
 import ./roles
 import ./state { database }
@@ -25,6 +26,7 @@ fn add_routes(edit router: http.Router<Text>) {
   pages.add_routes(edit router)
   fixes.add_routes(edit router)
   review.add_routes(edit router)
+  queues.add_routes(edit router)
   corrections.add_routes(edit router)
   router.health("/healthz", () => true)
 }

@@ -170,6 +170,7 @@ fn set_up_writer(name: Str) -> Customer {
   )
   _ = scenes.accept(writer, scenes.carry_again(writer, fix), [first])
   _ = writer.get("/fixes/{fix.text_at("id")}/versions/{first}/preview")
+  _ = writer.get("/versions/{first}/queue")
   Customer {
     people: [writer],
     staff: [admin(), editor],
@@ -180,9 +181,12 @@ fn set_up_writer(name: Str) -> Customer {
 test "each route keeps one writer's fixes from another" {
   set_time_limit(5m)
 
-  // The versions and what's published in them belong to everyone.
+  // The versions and what's published in them belong to everyone, but their queues don't.
   access_test.run(with_server, set_up_writer, [
-    :shared("GET /versions/*"),
+    :shared("GET /versions"),
+    :shared("GET /versions/:version/pages/*"),
+    :shared("GET /versions/:version/corrections"),
+    :shared_input("GET /versions/:version/queue", "version"),
     :shared_input("/fixes/*", "version"),
   ])
 }
@@ -233,5 +237,15 @@ test "neither a reader nor another writer can tell that a fix is on its way" {
     // Nor can they tell from what an editor's deletion of that page leaves behind.
     expect admin().delete("/versions/5/pages/install.md").status() == 204
     worlds.also_get(["/fixes?limit=1", "/fixes?from={hidden.text_at("id")}"])
+    for version in 2..=6 {
+      queries = [
+        "",
+        "?limit=1",
+        "?status=stale",
+        "?status=accepted",
+        "?from={hidden.text_at("id")}",
+      ]
+      worlds.also_get(queries.map(query => "/versions/{version}/queue{query}"))
+    }
   })
 }

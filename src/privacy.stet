@@ -13,8 +13,9 @@ import ./state { State }
 import ./versions { VersionList }
 import ./views { FixView }
 
-// The GET routes that read the State. Add a case for each new one. GET /fixes isn't here, since a
-// proof can't tell which rows are on a page of a table that has changed. It has its own claim.
+// The GET routes that read the State. Add a case for each new one. GET /fixes and the queues aren't
+// here, since a proof can't tell which rows are on a page of a table that has changed. Each has its
+// own claim.
 pub type Get =
   | versions
   | pages(version: Text, paging: Paging)

@@ -48,8 +48,10 @@ FixIndexes is store.Indexes<Text, Fix> {
   fn add_keys(edit self, _id: Text, fix: Fix) { @author.add(fix.author_id) }
 }
 
-// `waiting` has the unpublished drafts, by version, page id and revision.
-pub data TargetIndexes { waiting: store.Index<(Text, Text, Text)> }
+pub data TargetIndexes {
+  waiting: store.Index<(Text, Text, Text)>,  // unpublished drafts, by version, page id and revision
+  queued: store.Index<Text>,                 // those and the conflicts, by version
+}
 
 TargetIndexes is store.Indexes<(Text, Text), Target> {
   fn add_keys(edit self, key: (Text, Text), target: Target) {
@@ -57,6 +59,8 @@ TargetIndexes is store.Indexes<(Text, Text), Target> {
     if target is :draft(draft) | :accepted(draft) {
       @waiting.add((version, draft.basis.page_id, draft.basis.revision))
     }
+
+    if target is :draft(_) | :accepted(_) | :conflict(_, _) { @queued.add(version) }
   }
 }
 

@@ -163,3 +163,46 @@ pub fn in_full(state: State, id: Str, fix: Fix) -> FixView {
     versions: targets_of(state, id).map(((version, target)) => of_target(state, version, target)),
   }
 }
+
+pub type QueueStatus = draft | accepted | conflict | stale
+
+pub data QueueEntry {
+  id: Text,
+  summary: Text,
+  author: Text,
+  status: QueueStatus,
+  path: Text,
+  draft: Text?,
+  edits: List<EditView>?,
+}
+
+pub QueueEntry is Json
+
+// Returns none if the fix doesn't wait for anyone in this version.
+pub fn queue_entry(state: State, version: Str, id: Str, fix: Fix) -> QueueEntry? {
+  target = try state.targets.get((id, version))
+  basis = match target {
+    :conflict(basis, _) => basis
+    :draft(draft) | :accepted(draft) => draft.basis
+    :no_page | :already_fixed(_) | :published(_) | :rejected => return none
+  }
+
+  status: QueueStatus = match status_of(state, version, target) {
+    :draft => :draft
+    :accepted => :accepted
+    :conflict => :conflict
+    :stale => :stale
+    :no_page | :already_fixed | :published | :rejected | :retired => return none
+  }
+
+  shown = if status is :stale { none } else { target.to_draft() }
+  QueueEntry {
+    id,
+    summary: fix.summary,
+    author: fix.author_name,
+    status,
+    path: state.current_path(version, basis.page_id) else basis.path,
+    draft: shown?.id,
+    edits: shown.map(draft => draft.edits.map(of_edit)),
+  }
+}

@@ -1,0 +1,123 @@
+import server/scenarios { Reply, TestClient, anonymous }
+import ./scenes {
+  admin, fix_guide, guide, member, revise_guide, with_a, with_b, with_c, with_guide,
+}
+
+with scenarios
+
+fn queue(client: TestClient, query: Str = "") -> Reply { client.get("/versions/5/queue{query}") }
+
+// Returns this field of each entry.
+fn column(listed: Reply, field: Str) -> List<Text> {
+  List.filled_by(listed.int_at("fixes.size"), at => listed.text_at("fixes.{at}.{field}"))
+}
+
+fn ids(fixes: [Reply]) -> List<Text> { fixes.map(fix => fix.text_at("id")) }
+
+fn has_more(listed: Reply) -> Bool { listed.contains(`"next"`) }
+
+// The JSON that an entry for one of Ada's fixes begins with.
+fn heading(fix: Reply, status: Str, path: Str) -> Text {
+  "\"id\":\"{fix.text_at("id")}\",\"summary\":\"Corrected a typo\",\"author\":\"ada\","
+    + "\"status\":\"{status}\",\"path\":\"{path}\""
+}
+
+test "an editor's queue has everyone's fixes, oldest first, until they're decided" {
+  with_guide(guide, () => {
+    (eve, wen, wim) = (member("eve", "editor"), member("wen", "writer"), member("wim", "writer"))
+    (a, b, c) =
+      (fix_guide(wen, with_a(guide)), fix_guide(wim, with_b(guide)), fix_guide(wen, with_c(guide)))
+    _ = scenes.accept(wen, a, ["5"])
+    expect column(queue(eve), "id") == ids([a, b, c])
+    expect column(queue(eve), "author") == ["wen", "wim", "wen"]
+    expect column(queue(eve), "status") == ["accepted", "draft", "draft"]
+    expect column(queue(eve, "?status=accepted"), "id") == ids([a])
+
+    first = queue(eve, "?limit=2")
+    rest = queue(eve, "?limit=2&from={first.text_at("next")}")
+    expect column(first, "id") == ids([a, b])
+    expect column(rest, "id") == ids([c]) and not has_more(rest)
+
+    _ = scenes.publish(eve, a, ["5"])
+    _ = scenes.reject(eve, c, "5")
+    left = queue(eve, "?limit=1")
+    expect column(left, "id") == ids([b]) and column(left, "status") == ["draft"]
+    expect column(left, "draft") == [b.text_at("versions.0.draft")]
+    expect column(left, "edits.0.line") == ["6"] and not has_more(left)
+    expect column(eve.get("/versions/6/queue"), "id") == ids([a, b, c])
+  })
+}
+
+test "a writer's queue is the same whatever others have sent" {
+  with_guide(guide, () => {
+    (wen, wim) = (member("wen", "writer"), member("wim", "writer"))
+    (a, b) = (fix_guide(wen, with_a(guide)), fix_guide(wim, with_b(guide)))
+    alone = queue(wim, "?limit=1")
+    c = fix_guide(wen, with_c(guide))
+    expect column(alone, "id") == ids([b]) and not has_more(alone)
+    expect queue(wim, "?limit=1").body == alone.body
+
+    first = queue(wen, "?limit=1")
+    expect column(first, "id") == ids([a])
+    expect column(queue(wen, "?limit=1&from={first.text_at("next")}"), "id") == ids([c])
+  })
+}
+
+test "each status can be asked for, and pages count only what's listed" {
+  role = each("writer", "editor")
+  with_guide(guide.replace("8080", "80").replace("dyas", "days"), () => {
+    wen = member("wen", role)
+    renamed = guide.replace("# Server", "# Service")
+    texts = [with_b(guide), with_c(guide), with_a(guide), renamed, with_b(guide), with_a(guide)]
+    fixes = texts.map(text => fix_guide(wen, text))
+    _ = scenes.accept(wen, fixes[3], ["5"])
+    _ = scenes.reject(wen, fixes[5], "5")
+    expect column(queue(wen), "status") == ["conflict", "draft", "accepted", "conflict"]
+    expect not has_more(queue(wen, "?limit=4"))
+    for (status, at) in [("draft", 2), ("accepted", 3)] {
+      only = queue(wen, "?status={status}&limit=1")
+      expect column(only, "id") == ids([fixes[at]]) and not has_more(only)
+    }
+
+    first = queue(wen, "?status=conflict&limit=1")
+    rest = queue(wen, "?status=conflict&limit=1&from={first.text_at("next")}")
+    expect column(first, "id") + column(rest, "id") == ids([fixes[0], fixes[4]])
+    expect column(queue(wen, "?status=stale"), "id") == []
+
+    _ = admin().delete("/versions/5/pages/guide.md")
+    expect column(queue(wen, "?status=stale"), "id") == ids([0, 2, 3, 4].map(at => fixes[at]))
+    _ = scenes.carry_again(wen, fixes[0])
+    expect column(queue(wen), "id") == ids([2, 3, 4].map(at => fixes[at]))
+  })
+}
+
+test "only a draft that stands has its id and edits, and a retired version lists nothing" {
+  older = with_c(guide)
+  with_guide(older, () => {
+    ada = admin()
+    (b, c) = (fix_guide(ada, with_b(guide)), fix_guide(ada, with_c(guide)))
+    expect scenes.statuses(c) == "5 already_fixed, 6 draft"
+    draft = "\"draft\":{b.json_at("versions.0.draft")},\"edits\":{b.json_at("versions.0.edits")}"
+    expect queue(ada).json_at("fixes") == "[\{{heading(b, "draft", "guide.md")},{draft}\}]"
+
+    revise_guide(ada, older.replace("usual", "default"))
+    _ = scenes.rename_page(ada, "5", "guide.md", "other.md")
+    expect scenes.statuses(ada.get("/fixes/{c.text_at("id")}")) == "5 stale, 6 draft"
+    expect queue(ada).json_at("fixes") == "[\{{heading(b, "stale", "other.md")}\}]"
+
+    _ = scenes.retire(ada, "5")
+    expect queue(ada).body == `{"fixes":[]}`
+  })
+}
+
+test "a queue is for writers and editors, and takes only its own statuses" {
+  with_guide(guide, () => {
+    ada = admin()
+    for query in ["status=published", "status=already_fixed", "status=", "limit=0", "limit=201"] {
+      expect queue(ada, "?{query}").status() == 400
+    }
+
+    expect ada.get("/versions/7/queue").status() == 404
+    expect queue(member("rae", "reader")).status() == 403 and queue(anonymous()).status() == 401
+  })
+}
