@@ -49,7 +49,10 @@ fn main() {
 
   // Check the settings first, since opening the data may upgrade it, and that can't be undone.
   http_config.validate(host)
-  with saved_state.Store = database.open() {
+
+  // A change to a page saves every draft that follows it, and is never refused for their size.
+  with saved_state.Store =
+      database.open(saved_state.Options { max_change_bytes: system.no_limit }) {
     members.add_admin_from_env("ADMIN_NAME", "ADMIN_PASSWORD", database, role: roles.admin_level)
     cores.each(config.core_count(port), _ => {
       http.serve(

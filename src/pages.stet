@@ -2,6 +2,7 @@
 // drift apart. None of this is listed as a correction.
 import error
 import json { Json }
+import system
 import server/http { Anyone, Created, Reply, Request, Response, Rest }
 import server/verbs { Verbs }
 import ./access { Editor }
@@ -14,6 +15,10 @@ import ./state { database, Page, PagePath, State }
 // JSON can take six bytes to write one, so this fits the largest page however it's escaped.
 pub const with_text = http.Options { max_body: 2_000_000 }
 
+// For a route that changes a page. It saves each draft that follows, and those mustn't be the cause
+// of a refusal, however many or large they are. 60 s is the most that a request can be given.
+pub const with_following = http.Options { cpu: 60s, memory: system.no_limit, time_limit: 5m }
+
 pub fn add_routes(edit router: http.Router<Text>) {
   router.read("GET /versions/:version/pages", list)
   router.read("GET /versions/:version/pages/*", show)
@@ -21,7 +26,7 @@ pub fn add_routes(edit router: http.Router<Text>) {
   router.write("POST /versions/:version/renames", rename)
   router.with(with_text, group => {
     group.write("POST /versions/:version/pages", add)
-    group.write("PUT /versions/:version/pages/*", revise)
+    group.with(with_following, inner => inner.write("PUT /versions/:version/pages/*", revise))
   })
 }
 

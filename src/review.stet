@@ -18,7 +18,7 @@ pub fn add_routes(edit router: http.Router<Text>) {
   )
   router.write("POST /fixes/:id/versions/:version/reject", reject)
   router.write("POST /fixes/:id/accept", accept)
-  router.write("POST /fixes/:id/publish", publish)
+  router.with(pages.with_following, group => group.write("POST /fixes/:id/publish", publish))
 }
 
 pub data Preview is Json { draft: Text, path: Text, text: Text }

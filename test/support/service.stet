@@ -40,8 +40,8 @@ pub fn log_in() -> web.Client {
 
 data Ignored is Json {}
 data Page is Json { revision: Text, text: Text }
-data Target is Json { draft: Text? }
-data Fix is Json { id: Text, versions: List<Target> }
+pub data Target is Json { draft: Text? }
+pub data Fix is Json { id: Text, versions: List<Target> }
 data NewVersion is Json { name: Text, copy_of: Text? }
 
 pub fn add_version(api: web.Client, name: Str, copy_of: Text? = none) {
@@ -57,18 +57,51 @@ pub fn page_text(api: web.Client, version: Str, path: Str) -> Text {
   api.get_json<Page>("/versions/{version}/pages/{path}").text
 }
 
-// Submits a fix, and accepts and publishes every draft that it gets.
-pub fn fix_everywhere(api: web.Client, version: Str, path: Str, text: Str) {
-  revision = api.get_json<Page>("/versions/{version}/pages/{path}").revision
+fn revision_of(api: web.Client, version: Str, path: Str) -> Text {
+  api.get_json<Page>("/versions/{version}/pages/{path}").revision
+}
+
+fn put(api: web.Client, path: Url, body: Str) -> web.Response {
+  api.request(path, web.Request { method: "PUT", body: :json(body) })
+}
+
+pub fn revise_page(api: web.Client, version: Str, path: Str, text: Str) {
+  revised = json.object().put("revision", revision_of(api, version, path)).put("text", text)
+  _ = put(api, "/versions/{version}/pages/{path}", revised.finish())
+}
+
+pub fn submit(api: web.Client, version: Str, path: Str, text: Str) -> Fix {
   new = json.object()
     .put("version", version)
     .put("path", path)
-    .put("revision", revision)
+    .put("revision", revision_of(api, version, path))
     .put("text", text)
     .put("summary", "Corrected a typo")
 
-  fix = api.post_json<Fix>("/fixes", new.finish())
+  api.post_json<Fix>("/fixes", new.finish())
+}
+
+pub data Edit is Json { line: Int, remove: List<Text>, insert: List<Text> }
+data Resolution is Json { path: Text, revision: Text, edits: List<Edit> }
+
+pub fn draft_by_hand(api: web.Client, fix: Fix, version: Str, path: Str, one: Edit) -> Fix {
+  made = Resolution { path, revision: revision_of(api, version, path), edits: [one] }
+  json.decode<Fix>(put(api, "/fixes/{fix.id}/versions/{version}/draft", json.encode(made)).body)
+}
+
+// Accepts and publishes every draft that the fix has.
+pub fn publish(api: web.Client, fix: Fix) {
   chosen = json.object().put("drafts", fix.versions.filter_map(target => target.draft)).finish()
   _ = api.post_json<Ignored>("/fixes/{fix.id}/accept", chosen)
   _ = api.post_json<Ignored>("/fixes/{fix.id}/publish", chosen)
+}
+
+pub fn fix_everywhere(api: web.Client, version: Str, path: Str, text: Str) {
+  publish(api, submit(api, version, path, text))
+}
+
+data Queue is Json { fixes: List<Ignored> }
+
+pub fn has_stale_fix(api: web.Client, version: Str) -> Bool {
+  not api.get_json<Queue>("/versions/{version}/queue?status=stale").fixes.is_empty()
 }
