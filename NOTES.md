@@ -93,6 +93,8 @@
   stretches and adds none inside one, the page has each stretch as many times as before, and the
   change adds no line with words that the draft adds too. Lines are compared exactly. Otherwise the
   whole draft goes stale.
+- Because of rule 13, a draft also goes stale if its fix only moves lines, and it would add one that
+  the changed page no longer has anywhere. A draft by hand is exempt.
 - A draft that follows keeps its id, its status and the text of its edits, and gets the new page's
   line numbers and revision. Its correction has the line numbers at which it was published.
 - A stale draft follows nothing, and stands again if its page returns to its revision. Conflicts and

@@ -3,6 +3,7 @@ import error
 import ./body { Body }
 import ./edits { Edit }
 import ./following { Shift }
+import ./moves
 import ./records { Basis, Correction, Draft, Fix, Target }
 import ./state { Page, State, follows_page }
 
@@ -102,8 +103,20 @@ pub fn accept(edit state: State, fix_id: Str, draft_ids: [Text]) {
 }
 
 // Returns none if the draft goes stale.
-fn followed(draft: Draft, shift: Shift, revision: Str) -> Draft? {
-  Draft { ..draft, basis: Basis { ..draft.basis, revision }, edits: try shift.follow(draft.edits) }
+fn followed(state: State, fix_id: Str, draft: Draft, shift: Shift, revision: Str) -> Draft? {
+  made = try shift.follow(draft.edits)
+
+  // The change may have removed a line that the fix only moves, from outside the draft's stretches.
+  // Only a person may put that back.
+  if not draft.is_by_hand {
+    restores_line = state.fixes.read(fix_id, fix => {
+      moves.draft_adds_missing_line(fix.changes, shift.after, made)
+    })
+
+    if restores_line == true { return none }
+  }
+
+  Draft { ..draft, basis: Basis { ..draft.basis, revision }, edits: made }
 }
 
 // Call this once `change` has turned a page from `was` into `now`. A draft that can't follow is
@@ -116,8 +129,10 @@ pub fn follow(edit state: State, version: Str, page_id: Str, was: Body, change: 
   shift = Shift(old_lines, change, new_lines)
   for key in waiting {
     moved: Target = match state.targets.get(key) {
-      some(:draft(draft)) => :draft(followed(draft, shift, now.revision) else continue)
-      some(:accepted(draft)) => :accepted(followed(draft, shift, now.revision) else continue)
+      some(:draft(draft)) =>
+        :draft(followed(state, key.0, draft, shift, now.revision) else continue)
+      some(:accepted(draft)) =>
+        :accepted(followed(state, key.0, draft, shift, now.revision) else continue)
       else => panic("only an unpublished draft waits")
     }
 

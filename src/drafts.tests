@@ -208,3 +208,40 @@ test "a change isn't refused for leaving too little room for a waiting draft" {
     expect scenes.publish(ada, a, ["5"]).text_at("error") == "page_too_large"
   })
 }
+
+const index_step = "Back up the search index."
+const database_step = "Back up the user database."
+
+fn upgrade(early: Str, late: Str, note: Str) -> Text {
+  "# Upgrade\nTell your users about the downtime.\n{early}\nStop the server on every node.\n"
+    + "Install the new package.\nRun the migration tool.\n{late}\nStart the server again.\n"
+    + "# Notes\nRead the release notes.\n{note}\nThat is all.\n"
+}
+
+// The fix swaps two similar steps. Version 5 has one of them only in its notes, far from the edits.
+test "only a draft by hand follows to a page that has lost a line which the fix moves" {
+  similar = "Now back up the user database."
+  with_guide(upgrade(index_step, similar, database_step), () => {
+    ada = admin()
+    _ = scenes.revise_page(ada, "6", "guide.md", upgrade(index_step, database_step, ""))
+    carried = fix_guide(ada, upgrade(database_step, index_step, ""))
+    other = fix_guide(ada, upgrade(database_step, index_step, ""))
+    chosen = scenes.resolve(ada, other, "5", "guide.md", other.json_at("versions.0.edits"))
+
+    revise_guide(ada, upgrade(index_step, similar, "Tip: {database_step}"))
+    expect standing(ada, carried) == "draft at 3, 7"
+    revise_guide(ada, upgrade(index_step, similar, ""))
+    expect standing(ada, carried) == "stale" and standing(ada, chosen) == "draft at 3, 7"
+    expect carry_again(ada, carried).text_at("versions.0.status") == "conflict"
+  })
+}
+
+test "a draft that moves a line follows like any other" {
+  with_guide(guide, () => {
+    ada = admin()
+    line = "It reads its settings first."
+    moved = fix_guide(ada, adding(guide.replace("{line}\n", ""), line, "## Logs"))
+    revise_guide(ada, "One\n{guide}")
+    expect standing(ada, moved) == "draft at 4, 8"
+  })
+}

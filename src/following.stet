@@ -6,8 +6,8 @@ import ./words { has_words }
 
 // What one change did to a page. It's worked out once, for all of the drafts that wait there.
 pub type Shift {
-  before: [Text],
-  new_size: Size,
+  pub readonly before: [Text],
+  pub readonly after: [Text],
   places: List<Int?>,
   added: Set<Text>,
   old_runs: Runs,
@@ -18,7 +18,7 @@ pub type Shift {
 pub fn Shift.new(before: [Text], change: [Edit], after: [Text]) -> Shift {
   Shift {
     before,
-    new_size: after.size,
+    after,
     places: edits.new_places(before, change),
     added: Set.of(change.flat_map(one => one.added).filter(line => has_words(line))),
     old_runs: Runs(before),
@@ -28,7 +28,7 @@ pub fn Shift.new(before: [Text], change: [Edit], after: [Text]) -> Shift {
 
 // Where a line is now. The page's start counts as line -1, and its end as the line after the last.
 fn Shift.place(self, at: Int) -> Int? {
-  if at == -1 { -1 } else if at == @before.size { @new_size } else { @places[at] }
+  if at == -1 { -1 } else if at == @before.size { @after.size } else { @places[at] }
 }
 
 // Returns none if the change removed a line of the edit's stretch, or added one inside it.

@@ -1,6 +1,7 @@
 // Lines that a fix moves: one of its passages removes a line, and another adds one with the same
 // words. Each passage is placed by itself, so this looks at the two together.
 import ./changes { Change }
+import ./edits { Edit }
 import ./placing { Finding }
 import ./words { has_words, phrase_of }
 
@@ -148,6 +149,12 @@ pub fn adds_missing_line(fix: [Change], page: [Text], edited: [Text]) -> Bool {
   }
 
   added.any(line => not had.contains(line) and has.contains(line))
+}
+
+// The same for a draft. Its own lines nearly always settle that, without reading the whole page.
+pub fn draft_adds_missing_line(fix: [Change], page: [Text], made: [Edit]) -> Bool {
+  adds_missing_line(fix, made.flat_map(one => one.removed), made.flat_map(one => one.added))
+    and adds_missing_line(fix, page, edits.apply(page, made))
 }
 
 // Whether `edited` has lost a moved line that was found to be in its new place already. One copy
