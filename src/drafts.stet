@@ -104,6 +104,12 @@ pub fn accept(edit state: State, fix_id: Str, draft_ids: [Text]) {
 
 // Returns none if the draft goes stale.
 fn followed(state: State, fix_id: Str, draft: Draft, shift: Shift, revision: Str) -> Draft? {
+  claim if result is some(moved) {
+    moved.is_same_draft(draft)
+      and moved.basis.revision == revision
+      and following.is_followed(shift.change, shift.before.size, draft.edits, moved.edits)
+  }
+
   made = try shift.follow(draft.edits)
 
   // The change may have removed a line that the fix only moves, from outside the draft's stretches.
@@ -119,20 +125,49 @@ fn followed(state: State, fix_id: Str, draft: Draft, shift: Shift, revision: Str
   Draft { ..draft, basis: Basis { ..draft.basis, revision }, edits: made }
 }
 
+// The two drafts, if both rows are unpublished drafts with the same status.
+spec fn waiting_pair(was: Target?, now: Target?) -> (Draft, Draft)? {
+  match (was, now) {
+    (some(:draft(first)), some(:draft(second)))
+      | (some(:accepted(first)), some(:accepted(second))) => (first, second)
+    else => none
+  }
+}
+
 // Call this once `change` has turned a page from `was` into `now`. A draft that can't follow is
 // left as it is, which makes it stale.
 pub fn follow(edit state: State, version: Str, page_id: Str, was: Body, change: [Edit], now: Body) {
+  proved require was.becomes(change, now)
+
+  // A row changes only if it's a draft that stood on that page. It keeps its id and its status, and
+  // makes the same edits to the very same lines.
+  claim every key: (Text, Text) {
+    state.targets.row(key) == (old state).targets.row(key)
+      or (waiting_pair((old state).targets.row(key), state.targets.row(key))
+          is some((first, second))
+        and key.1 == version
+        and first.basis.page_id == page_id
+        and first.basis.revision == was.revision
+        and second.basis.revision == now.revision
+        and now.revision != was.revision
+        and second.is_same_draft(first)
+        and following.is_followed(change, was.lines().size, first.edits, second.edits))
+  }
+
+  claim identical(state, State { ..old state, targets: state.targets })
+
   waiting = state.targets.all_with_key(it => it.waiting, (version, page_id, was.revision)).keys()
   if waiting.is_empty() or now.revision == was.revision { return }
 
   (old_lines, new_lines) = (was.lines(), now.lines())
   shift = Shift(old_lines, change, new_lines)
+  before = copy state
   for key in waiting {
-    moved: Target = match state.targets.get(key) {
+    moved: Target = match before.targets.get(key) {
       some(:draft(draft)) =>
-        :draft(followed(state, key.0, draft, shift, now.revision) else continue)
+        :draft(followed(before, key.0, draft, shift, now.revision) else continue)
       some(:accepted(draft)) =>
-        :accepted(followed(state, key.0, draft, shift, now.revision) else continue)
+        :accepted(followed(before, key.0, draft, shift, now.revision) else continue)
       else => panic("only an unpublished draft waits")
     }
 
@@ -161,11 +196,8 @@ spec fn is_newly_published(before: State, after: State, fix_id: Str, version: St
 
 // Whether this is a draft that has kept its status, and gone with its page to a new revision.
 spec fn has_followed(before: State, after: State, key: (Text, Text)) -> Bool {
-  match (before.targets.row(key), after.targets.row(key)) {
-    (some(:draft(was)), some(:draft(now))) | (some(:accepted(was)), some(:accepted(now))) =>
-      follows_page(before, after, key.1, was, now)
-    else => false
-  }
+  waiting_pair(before.targets.row(key), after.targets.row(key)) is some((was, now))
+    and follows_page(before, after, key.1, was, now)
 }
 
 // Publishes the fix's draft in each of these versions, unless that's been done. Each draft is

@@ -8,17 +8,29 @@ import ./words { has_words }
 pub type Shift {
   pub readonly before: [Text],
   pub readonly after: [Text],
+  pub readonly change: [Edit],
   places: List<Int?>,
   added: Set<Text>,
   old_runs: Runs,
   new_runs: Runs,
 }
+  claim @places.size == @before.size
+  claim every at, place in @places { place == edits.place_of(at, @change) }
+  claim every line: Text { @added.has(line) == adds(@change, line) }
+
+// Whether the edits add this line, and it has words.
+spec fn adds(made: [Edit], line: Text) -> Bool {
+  has_words(line) and any one in made { one.added.has(line) }
+}
 
 // `after` is `before` with the change made.
 pub fn Shift.new(before: [Text], change: [Edit], after: [Text]) -> Shift {
+  claim result.before == before and result.change == change
+
   Shift {
     before,
     after,
+    change,
     places: edits.new_places(before, change),
     added: Set.of(change.flat_map(one => one.added).filter(line => has_words(line))),
     old_runs: Runs(before),
@@ -31,8 +43,31 @@ fn Shift.place(self, at: Int) -> Int? {
   if at == -1 { -1 } else if at == @before.size { @after.size } else { @places[at] }
 }
 
+// Whether the change keeps each line of the edit's stretch, in a page of this size, and those very
+// lines are then the stretch of an edit at `start`.
+spec fn keeps_stretch(change: [Edit], size: Int, one: Edit, start: Int) -> Bool {
+  every at in 0..size {
+    if one.start - 1 <= at <= one.start + one.removed.size {
+      edits.place_of(at, change) is some(place) and place - start == at - one.start
+    }
+  }
+}
+
+// Whether `moved` makes the same edits as `made`, to the very same lines, and adds no line that the
+// change has added.
+pub spec fn is_followed(change: [Edit], size: Int, made: [Edit], moved: [Edit]) -> Bool {
+  moved.size == made.size and every at, one in made {
+    moved[at].removed == one.removed
+      and moved[at].added == one.added
+      and keeps_stretch(change, size, one, moved[at].start)
+      and every line in one.added { not adds(change, line) }
+  }
+}
+
 // Returns none if the change removed a line of the edit's stretch, or added one inside it.
 fn Shift.new_start(self, one: Edit) -> Int? {
+  claim if result is some(new_start) { keeps_stretch(@change, @before.size, one, new_start) }
+
   start = (try @place(one.start - 1)) + 1
   for at in one.start..one.end() + 1 {
     if @place(at) != some(start + at - one.start) { return none }
@@ -51,6 +86,7 @@ fn Shift.changes_copies_of(self, one: Edit) -> Bool {
 // Returns a draft's edits as they are in the new page, or none if the draft goes stale.
 pub fn Shift.follow(self, made: [Edit]) -> List<Edit>? {
   require edits.fit(made, @before)
+  claim if result is some(found) { is_followed(@change, @before.size, made, found) }
 
   var moved = List<Edit>()
   for one in made {
