@@ -93,6 +93,9 @@
   stretches and adds none inside one, the page has each stretch as many times as before, and the
   change adds no line with words that the draft adds too. Lines are compared exactly. Otherwise the
   whole draft goes stale.
+- Because of rule 14, a draft also goes stale if its section seems to have changed places with a copy.
+  That's when the change moves a line that the page has just once, and all the lines from that one
+  through a stretch are now in a row somewhere other than where the edit would be.
 - Because of rule 13, a draft also goes stale if its fix only moves lines, and it would add one that
   the changed page no longer has anywhere. A draft by hand is exempt.
 - A draft that follows keeps its id, its status and the text of its edits, and gets the new page's

@@ -4,6 +4,9 @@ import ./edits { Edit }
 import ./runs { Runs }
 import ./words { has_words }
 
+// A line that's in the page just once, and that a change removes and adds again.
+data Move { from: Int, to: Int }
+
 // What one change did to a page. It's worked out once, for all of the drafts that wait there.
 pub type Shift {
   pub readonly before: [Text],
@@ -13,6 +16,7 @@ pub type Shift {
   added: Set<Text>,
   old_runs: Runs,
   new_runs: Runs,
+  moves: List<Move>,  // in order of `from`
 }
   claim @places.size == @before.size
   claim every at, place in @places { place == edits.place_of(at, @change) }
@@ -27,15 +31,19 @@ spec fn adds(made: [Edit], line: Text) -> Bool {
 pub fn Shift.new(before: [Text], change: [Edit], after: [Text]) -> Shift {
   claim result.before == before and result.change == change
 
-  Shift {
-    before,
-    after,
-    change,
-    places: edits.new_places(before, change),
-    added: Set.of(change.flat_map(one => one.added).filter(line => has_words(line))),
-    old_runs: Runs(before),
-    new_runs: Runs(after),
+  places = edits.new_places(before, change)
+  added = Set.of(change.flat_map(one => one.added).filter(line => has_words(line)))
+  (old_runs, new_runs) = (Runs(before), Runs(after))
+  var moves = List<Move>()
+  for from, place in places {
+    if place is none
+        and old_runs.only_place(before[from..from + 1]) is not none
+        and new_runs.only_place(before[from..from + 1]) is some(to) {
+      moves.push(Move { from, to })
+    }
   }
+
+  Shift { before, after, change, places, added, old_runs, new_runs, moves }
 }
 
 // Where a line is now. The page's start counts as line -1, and its end as the line after the last.
@@ -83,6 +91,22 @@ fn Shift.changes_copies_of(self, one: Edit) -> Bool {
   @old_runs.count(stretch) != @new_runs.count(stretch)
 }
 
+// Two similar sections that change places are compared as if just their headings had moved, which
+// would leave an edit in the wrong one. So this says whether the nearest line that moved, on either
+// side, is now with another copy of all the lines from there through the edit's stretch.
+fn Shift.takes_elsewhere(self, one: Edit, start: Int) -> Bool {
+  next = @moves.partition_point(move => move.from < one.start)
+  nearest = @moves[..next].last_items(1) + @moves[next..].first_items(1)
+  nearest.any(move => {
+    first = min(move.from, max(one.start - 1, 0))
+    end = max(move.from + 1, min(one.end() + 1, @before.size))
+    distance = move.to - move.from
+    one.start + distance != start
+      and first + distance >= 0
+      and @after[first + distance..].first_items(end - first) == @before[first..end]
+  })
+}
+
 // Returns a draft's edits as they are in the new page, or none if the draft goes stale.
 pub fn Shift.follow(self, made: [Edit]) -> List<Edit>? {
   require edits.fit(made, @before)
@@ -92,6 +116,7 @@ pub fn Shift.follow(self, made: [Edit]) -> List<Edit>? {
   for one in made {
     start = try @new_start(one)
     if @changes_copies_of(one) or one.added.any(line => @added.has(line)) { return none }
+    if @takes_elsewhere(one, start) { return none }
     moved.push(Edit { ..one, start })
   }
 

@@ -51,7 +51,24 @@ test "an edit goes stale if the change adds one of its lines, unless that has no
   expect start_after("a|b|c", one, "a|b|c|new||---") == 1
 }
 
-// The rest compares `follow` with a model that's written from the ticket's words. In the model each
+// The shortest comparison takes this for two headings that were reworded.
+test "an edit goes stale if its section changes places with one that has a copy of its stretch" {
+  (page, swapped) = ("Linux|a|b|c|Mac|a|b|c", "Mac|a|b|c|Linux|a|b|c")
+  for one in [replacing(2, "b", "B"), replacing(6, "b", "B"), inserting(8, "d")] {
+    expect start_after(page, one, swapped) is none
+  }
+
+  expect start_after("x|a|b|c|Linux|a|b|c|Mac", replacing(2, "b", "B"), "x|a|b|c|Mac|a|b|c|Linux")
+    is none
+}
+
+test "an edit follows if the headings are reworded, or a line moves and takes no copy along" {
+  for after in ["Unix|a|b|c|macOS|a|b|c", "Mac|a|b|c|Windows|a|b|c", "x|a|b|c|Mac|a|b|c|Linux"] {
+    expect start_after("Linux|a|b|c|Mac|a|b|c", replacing(2, "b", "B"), after) == 2
+  }
+}
+
+// The rest compares `follow` with a model that's written from NOTES.md's words. In the model each
 // line has a number of its own, so that copies can be told apart. A line that's added gets none.
 data Line { text: Text, number: Int? }
 
@@ -78,6 +95,19 @@ fn copies(run: [Line], page: [Line]) -> Int {
   places_of(run.map(line => line.text), page.map(line => line.text)).size
 }
 
+// Whether a line that's in each page once has moved, along with all from there through the stretch.
+fn is_taken_elsewhere(before: [Line], after: [Line], one: Edit, start: Int) -> Bool {
+  for at, line in before {
+    if after.has(line) or copies([line], before) != 1 or copies([line], after) != 1 { continue }
+    first = max(min(at, one.start), 1)
+    run = before[first..min(max(at, one.end() + 1) + 1, before.size - 1)]
+    found = places_of(run.map(it => it.text), after.map(it => it.text))
+    if found.any(place => place - start != first - one.start) { return true }
+  }
+
+  false
+}
+
 fn model(page: [Text], change: [Edit], draft: [Edit]) -> List<Edit>? {
   before = numbered(page)
   after = with_edits(before, change)
@@ -86,6 +116,7 @@ fn model(page: [Text], change: [Edit], draft: [Edit]) -> List<Edit>? {
     stretch = before[one.start..one.end() + 2]
     start = try places_of(stretch, after).first()
     if copies(stretch, before) != copies(stretch, after) { return none }
+    if is_taken_elsewhere(before, after, one, start) { return none }
     for line in one.added {
       if line != "-" and after.has(Line { text: line, number: none }) { return none }
     }

@@ -27,8 +27,15 @@ pub fn Runs.new(lines: [Text]) -> Runs {
   Runs { lines, order: List.filled_by(lines.size, at => at).sorted_by(at => ranks[at]) }
 }
 
-// Copies that overlap are all counted.
-pub fn Runs.count(self, run: [Text]) -> Int {
-  @order.partition_point(at => @lines[at..].first_items(run.size) <= run)
-    - @order.partition_point(at => @lines[at..].first_items(run.size) < run)
+// Returns each index where the run begins, in no useful order. Copies may overlap.
+fn Runs.places(self, run: [Text]) -> [Int] {
+  first = @order.partition_point(at => @lines[at..].first_items(run.size) < run)
+  @order[first..@order.partition_point(at => @lines[at..].first_items(run.size) <= run)]
+}
+
+pub fn Runs.count(self, run: [Text]) -> Int { @places(run).size }
+
+// Returns none unless the page has the run exactly once.
+pub fn Runs.only_place(self, run: [Text]) -> Int? {
+  if @places(run) is [at] { at } else { none }
 }

@@ -7,6 +7,7 @@ test "lines count only where they're whole, exact and in a row" {
     expect runs.count(lines(run)) == count
   }
 
+  expect ["b|a|b", "a|b|a", "b|b"].map(run => runs.only_place(lines(run))) == [some(1), none, none]
   expect Runs([]).count(lines("a")) == 0
 }
 
