@@ -1,5 +1,13 @@
 # Notes
 
+## Open questions
+1. Are the two exceptions to following wanted? The three conditions alone would let a draft edit the
+   other copy when two similar sections are swapped (against rule 14), or put back a moved line that
+   an editor has removed elsewhere (against rule 13). Such drafts go stale, as given below.
+2. Should a draft go stale when a change touches a passage of its fix that was already fixed? Today
+   it follows, since only its edits have stretches. So if a version has a moved line in both places,
+   and an editor removes the new copy, the draft still removes the old one.
+
 ## Rules that must always hold
 1. When a passage has two equally good matches, a person decides. The service never picks one.
 2. Carrying a fix changes no text outside the matched passage.

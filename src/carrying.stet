@@ -91,8 +91,8 @@ fn attempt(state: State, fix: Fix, untouched: Untouched, version: Str) -> (Basis
   (basis, carry.carry(fix.changes, untouched, page.body.lines()))
 }
 
-// What was found for a version stands until its page changes. Carrying never undoes a publication
-// or a rejection.
+// What was found for a version stands until it goes stale. Carrying never undoes a publication or a
+// rejection.
 fn needs_carrying(state: State, fix_id: Str, version: Str) -> Bool {
   if state.is_retired(version) { return false }
   target = state.targets.get((fix_id, version)) else return true

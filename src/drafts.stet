@@ -22,7 +22,7 @@ pub fn version_of(state: State, fix_id: Str, draft_id: Str) -> Text {
   fail error.conflict("the fix has no such draft, so it may have been replaced", code: "no_draft")
 }
 
-// Returns the draft's page as the draft would leave it. Fails if the page has changed since.
+// Returns the draft's page as the draft would leave it. Fails if the draft is stale.
 pub fn edited_page(state: State, version: Str, draft: Draft) -> Page {
   claim if succeeds {
     state.pages.row((version, draft.basis.page_id)) is some(was)
