@@ -1,12 +1,11 @@
 # Notes
 
 ## Open questions
-1. Are the two exceptions to following wanted? The three conditions alone would let a draft edit the
-   other copy when two similar sections are swapped (against rule 14), or put back a moved line that
-   an editor has removed elsewhere (against rule 13). Such drafts go stale, as given below.
-2. Should a draft go stale when a change touches a passage of its fix that was already fixed? Today
-   it follows, since only its edits have stretches. So if a version has a moved line in both places,
-   and an editor removes the new copy, the draft still removes the old one.
+1. Should a writer's mend reach corrections that are already published? The ticket on summaries asks
+   for that, but it would let a writer put any words before readers, against rule 11. So a writer's
+   mend changes the fix and later corrections, and the published ones wait until an editor sends it.
+2. Should a mend reach a retired version's correction? Rule 4 forbids it, so that one keeps its old
+   summary, whoever asks.
 
 ## Rules that must always hold
 1. When a passage has two equally good matches, a person decides. The service never picks one.
@@ -30,6 +29,8 @@
     for, and never to another copy of them.
 15. Nothing in a queue tells a writer of anyone else's fix.
 16. A waiting draft never causes a change to its page to be refused.
+17. Mending a summary changes no page, no draft, no status and no other fix.
+18. A correction keeps its number, its place in the list, its time and its edits.
 
 ## Other rules
 - The fix's writer or an editor accepts a draft. Only an editor publishes, and may publish their own
@@ -106,6 +107,9 @@
   through a stretch are now in a row somewhere other than where the edit would be.
 - Because of rule 13, a draft also goes stale if its fix only moves lines, and it would add one that
   the changed page no longer has anywhere. A draft by hand is exempt.
+- A change to a passage that was already fixed doesn't make a draft stale, unless the draft would then
+  take away the page's last copy of a line that its fix moves, and not put it back. A copy is a whole
+  line with the same words, as it is for a carry. A draft by hand is exempt.
 - A draft that follows keeps its id, its status and the text of its edits, and gets the new page's
   line numbers and revision. Its correction has the line numbers at which it was published.
 - A stale draft follows nothing, and stands again if its page returns to its revision. Conflicts and
@@ -118,6 +122,11 @@
   first, but not an `already_fixed` that went stale. A retired version's is empty.
 - Carrying again never undoes a rejection. A draft by hand does.
 - Readers see a correction's summary and edits, and not who wrote it.
+- The fix's writer or an editor may mend its summary, any number of times and whatever its statuses
+  are. Nothing else about a fix ever changes. A correction gets the summary that its fix has when it's
+  published.
+- An editor's mend also reaches the fix's corrections in every supported version, even if the fix has
+  that summary already. A writer's reaches none, and a retired version's never changes.
 - Limits: a page has 256 KiB and 10,000 lines, and a version 5,000 pages and 32 MiB. There are at most
   1,000 versions, and 20 that are supported. A fix changes at most 50 passages and 500 lines, its
   summary has 1,000 bytes, and a writer has 100,000 fixes.
