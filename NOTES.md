@@ -107,9 +107,10 @@
   through a stretch are now in a row somewhere other than where the edit would be.
 - Because of rule 13, a draft also goes stale if its fix only moves lines, and it would add one that
   the changed page no longer has anywhere. A draft by hand is exempt.
-- A change to a passage that was already fixed doesn't make a draft stale, unless the draft would then
-  take away the page's last copy of a line that its fix moves, and not put it back. A copy is a whole
-  line with the same words, as it is for a carry. A draft by hand is exempt.
+- A change to a passage that was already fixed doesn't make a draft stale. But a draft that has such a
+  passage goes stale if it would take away the changed page's last copy of a line that its fix moves,
+  and not put it back. A copy is a whole line with the same words, as it is for a carry. A draft by
+  hand is exempt. One with an edit for every passage counts as putting the line back, even reworded.
 - A draft that follows keeps its id, its status and the text of its edits, and gets the new page's
   line numbers and revision. Its correction has the line numbers at which it was published.
 - A stale draft follows nothing, and stands again if its page returns to its revision. Conflicts and

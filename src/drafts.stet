@@ -3,7 +3,7 @@ import error
 import ./body { Body }
 import ./edits { Edit }
 import ./following { Shift }
-import ./moves
+import ./moves { Copies }
 import ./records { Basis, Correction, Draft, Fix, Target }
 import ./state { Page, State, follows_page }
 
@@ -103,7 +103,14 @@ pub fn accept(edit state: State, fix_id: Str, draft_ids: [Text]) {
 }
 
 // Returns none if the draft goes stale.
-fn followed(state: State, fix_id: Str, draft: Draft, shift: Shift, revision: Str) -> Draft? {
+fn followed(
+  state: State,
+  fix_id: Str,
+  draft: Draft,
+  shift: Shift,
+  edit copies: Copies,
+  revision: Str,
+) -> Draft? {
   claim if result is some(moved) {
     moved.is_same_draft(draft)
       and moved.basis.revision == revision
@@ -112,14 +119,18 @@ fn followed(state: State, fix_id: Str, draft: Draft, shift: Shift, revision: Str
 
   made = try shift.follow(draft.edits)
 
-  // The change may have removed a line that the fix only moves, from outside the draft's stretches.
-  // Only a person may put that back.
+  // The change may have removed a line that the fix moves, from outside the draft's stretches.
+  // Only a person may put that back, or take away the last copy of a moved line.
   if not draft.is_by_hand {
-    restores_line = state.fixes.read(fix_id, fix => {
+    needs_person = state.fixes.read(fix_id, fix => {
+      // A draft with an edit for every passage puts each moved line back, in the page's own
+      // wording.
+      has_fixed_passage = made.size < fix.changes.size
       moves.draft_adds_missing_line(fix.changes, shift.after, made)
+        or (has_fixed_passage and moves.draft_loses_line(fix.changes, edit copies, made))
     })
 
-    if restores_line == true { return none }
+    if needs_person == true { return none }
   }
 
   Draft { ..draft, basis: Basis { ..draft.basis, revision }, edits: made }
@@ -161,13 +172,14 @@ pub fn follow(edit state: State, version: Str, page_id: Str, was: Body, change: 
 
   (old_lines, new_lines) = (was.lines(), now.lines())
   shift = Shift(old_lines, change, new_lines)
+  var copies = Copies(new_lines)
   before = copy state
   for key in waiting {
     moved: Target = match before.targets.get(key) {
       some(:draft(draft)) =>
-        :draft(followed(before, key.0, draft, shift, now.revision) else continue)
+        :draft(followed(before, key.0, draft, shift, edit copies, now.revision) else continue)
       some(:accepted(draft)) =>
-        :accepted(followed(before, key.0, draft, shift, now.revision) else continue)
+        :accepted(followed(before, key.0, draft, shift, edit copies, now.revision) else continue)
       else => panic("only an unpublished draft waits")
     }
 

@@ -245,3 +245,59 @@ test "a draft that moves a line follows like any other" {
     expect standing(ada, moved) == "draft at 4, 8"
   })
 }
+
+const backup = "Back up your data before you begin.\n"
+
+fn steps(early: Str, late: Str) -> Text {
+  "# Upgrade\n{early}Download the new package.\nCheck its signature.\nStop the running server.\n"
+    + "Install the package.\nStart it again.\n{late}Read the log for errors.\n"
+}
+
+// The fix moves the backup to the top. Version 5 has it in both places, so its draft only removes.
+fn with_half_a_move(scene: fn(TestClient, Reply)) {
+  with_guide(steps(backup, backup), () => {
+    ada = admin()
+    _ = scenes.revise_page(ada, "6", "guide.md", steps("", backup))
+    fix = fix_guide(ada, steps(backup, ""))
+    expect fix.json_at("versions.0.edits")
+      == `[{"line":8,"remove":["Back up your data before you begin."],"insert":[]}]`
+
+    scene(ada, fix)
+  })
+}
+
+test "a draft follows a change to an already fixed passage, while the moved line has another copy" {
+  (revised, wanted) = each(
+    (steps(backup, backup).replace("# Upgrade", "# Upgrading"), "draft at 8"),
+    (steps("- Back up your data, before you begin!\n", backup), "draft at 8"),
+    (steps("", backup) + backup, "draft at 7"),
+    (steps(backup.replace("Back", "back"), backup), "stale"),
+    (steps(backup.replace("begin", "begin to upgrade"), backup), "stale"),
+  )
+
+  with_half_a_move((ada, fix) => {
+    revise_guide(ada, revised)
+    expect standing(ada, fix) == wanted
+  })
+}
+
+test "a draft goes stale rather than take away the last copy of a moved line, unless it's by hand" {
+  is_published = each(false, true)
+  with_half_a_move((ada, fix) => {
+    other = fix_guide(ada, steps(backup, ""))
+    chosen = scenes.resolve(ada, other, "5", "guide.md", other.json_at("versions.0.edits"))
+    if is_published {
+      _ = scenes.accept(ada, fix, ["5"])
+      accept_and_publish(ada, scenes.submit(ada, "5", "guide.md", steps("", backup)), ["5"])
+    } else {
+      revise_guide(ada, steps("", backup))
+    }
+
+    expect standing(ada, fix) == "stale" and standing(ada, chosen) == "draft at 7"
+    again = carry_again(ada, fix)
+    expect standing(ada, again) == "draft at 2, 7"
+    expect again.json_at("versions.0.edits") == fix.json_at("edits")
+    accept_and_publish(ada, again, ["5"])
+    expect page_text("5", "guide.md") == steps(backup, "")
+  })
+}

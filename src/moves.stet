@@ -166,3 +166,56 @@ pub fn loses_line(fix: [Change], findings: [Finding], page: [Text], edited: [Tex
   (had, has) = (Set.of(phrases(page)), Set.of(phrases(edited)))
   arrived.any(line => had.has(line) and not has.has(line))
 }
+
+// Returns a phrase for each line that one passage removes and another adds.
+fn moved_by(fix: [Change]) -> List<Text> {
+  removed = fix.map(change => Set.of(phrases(change.mistaken.passage.lines)))
+  var found = List<Text>()
+  for to, change in fix {
+    found.append(phrases(change.corrected.passage.lines).filter(phrase => {
+      any from, gone in removed { from != to and gone.has(phrase) }
+    }))
+  }
+
+  found
+}
+
+// Returns the index of each line that has words, by its phrase.
+fn places_by_phrase(page: [Text]) -> Map<Text, List<Int>> {
+  var places = Map<Text, List<Int>>()
+  for at, line in page {
+    if has_words(line) { places.get_or_insert(phrase_of([line]), []).push(at) }
+  }
+
+  places
+}
+
+// Where a page has the copies of each line. Few drafts ask, so the page is read when the first one
+// does, and only once for all of them.
+pub type Copies { pub readonly page: [Text], places: Map<Text, List<Int>>? }
+
+pub fn Copies.new(page: [Text]) -> Copies { Copies { page, places: none } }
+
+// Whether the edits leave a line with this phrase where it is.
+fn Copies.keeps_one(edit self, phrase: Text, made: [Edit]) -> Bool {
+  if @places is none { @places = places_by_phrase(@page) }
+  @places is some(places)
+    and places.get(phrase) is some(found)
+    and found.any(at => made.all(one => at < one.start or at >= one.end()))
+}
+
+// Whether a draft takes away the page's last copy of a moved line, and doesn't put it back.
+pub fn draft_loses_line(fix: [Change], edit copies: Copies, made: [Edit]) -> Bool {
+  moved = moved_by(fix)
+  if moved.is_empty() { return false }
+
+  removed = Set.of(phrases(made.flat_map(one => one.removed)))
+  added = Set.of(phrases(made.flat_map(one => one.added)))
+  for phrase in moved {
+    if removed.has(phrase) and not added.has(phrase) and not copies.keeps_one(phrase, made) {
+      return true
+    }
+  }
+
+  false
+}
