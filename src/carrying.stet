@@ -159,7 +159,8 @@ spec fn Prepared.explains(self, version: Str, target: Target) -> Bool {
 }
 
 pub fn save(edit state: State, fix_id: Str, prepared: Prepared, new_id: fn() -> Text) {
-  require state.fixes.get(fix_id) == some(prepared.fix)
+  // Its summary may have been mended since the snapshot.
+  require state.fixes.get(fix_id) is some(saved) and saved.is_same_fix(prepared.fix)
 
   // Each version that was matched and still needs it gets its own outcome, and no other row
   // changes.

@@ -18,6 +18,7 @@ import ./queues
 import ./review
 import ./roles
 import ./state { database }
+import ./summaries
 import ./versions
 
 fn add_routes(edit router: http.Router<Text>) {
@@ -26,6 +27,7 @@ fn add_routes(edit router: http.Router<Text>) {
   pages.add_routes(edit router)
   fixes.add_routes(edit router)
   review.add_routes(edit router)
+  summaries.add_routes(edit router)
   queues.add_routes(edit router)
   corrections.add_routes(edit router)
   router.health("/healthz", () => true)

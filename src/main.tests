@@ -116,6 +116,20 @@ test "a carry that races with a revision never gets a draft published over it" {
   })
 }
 
+test "a carry that races with a mend keeps both the new summary and the new draft" {
+  with_manual(() => {
+    (ada, fix) = (admin(), submit_typo_fix(admin()))
+    _ = scenes.copy_version(ada, "6", "7")
+    replies = simulate(only: [], () => tasks.map_index(2, i => {
+      if i == 0 { scenes.carry_again(ada, fix) } else { scenes.mend(ada, fix, "Mended") }
+    }))
+
+    expect replies.all(reply => reply.status() == 200)
+    now = ada.get("/fixes/{fix.text_at("id")}")
+    expect now.text_at("summary") == "Mended" and scenes.statuses(now).ends_with("7 draft")
+  })
+}
+
 test "whatever fails, a publication is whole, is kept once acknowledged, and can be retried" {
   set_time_limit(5m)
   with_manual(() => {
@@ -160,6 +174,7 @@ fn set_up_writer(name: Str) -> Customer {
   ])
 
   fix = scenes.submit(writer, first, "a.md", "{mistaken}Ask {name} for help.")
+  _ = scenes.mend(writer, fix, "Said to ask {name}")
   _ = scenes.reject(writer, fix, second)
   _ = scenes.resolve(
     writer,
@@ -208,6 +223,7 @@ fn prepare_in_private(writer: TestClient) -> Reply {
   chosen = "[{fix.json_at("versions.0.passages.0.candidates.1")}]"
   expect scenes.resolve(writer, fix, "2", "install.md", chosen).status() == 200
   expect scenes.reject(writer, fix, "4").status() == 200
+  expect scenes.mend(writer, fix, "Mended in private").status() == 200
   scenes.accept(writer, fix, ["5", "6"])
 }
 
@@ -226,6 +242,7 @@ test "neither a reader nor another writer can tell that a fix is on its way" {
     hers = json.object().put("drafts", [hidden.text_at("versions.0.draft")]).finish()
     expect wim.post("/fixes/{own.text_at("id")}/accept", hers).text_at("error") == "no_draft"
     expect wim.post("/fixes/{hidden.text_at("id")}/accept", hers).status() == 404
+    expect scenes.mend(wim, hidden, "Mended by Wim").status() == 404
 
     // The test can't make up the arguments of these two. The page is one that has a hidden draft.
     for (name, outsider) in [("wim", wim), ("rae", rae), ("nobody", anonymous())] {

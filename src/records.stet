@@ -10,7 +10,7 @@ pub type Summary = Text
 // A page as it was when something was worked out from it.
 pub data Basis { page_id: Text, path: Text, revision: Text }
 
-// A writer's correction to one page of one version. It never changes once it's submitted.
+// A writer's correction to one page of one version. Only its summary ever changes.
 pub data Fix {
   author_id: Text,
   author_name: Text,
@@ -23,6 +23,9 @@ pub data Fix {
   // The writer's page at `basis`. It's none in fixes that were saved before this was kept.
   page: Body? = none,
 }
+
+// Whether the two differ in nothing but their summary.
+pub fn Fix.is_same_fix(self, other: Fix) -> Bool { Fix { ..self, summary: other.summary } == other }
 
 // A draft that's prepared again gets a new id, so nobody acts on one that they haven't seen.
 // One that follows its page keeps its id, and gets the new page's revision and line numbers.

@@ -194,3 +194,7 @@ pub fn resolve(writer: TestClient, fix: Reply, version: Str, path: Str, edits: S
 pub fn reject(writer: TestClient, fix: Reply, version: Str) -> Reply {
   writer.post("/fixes/{fix.text_at("id")}/versions/{version}/reject", "")
 }
+
+pub fn mend(writer: TestClient, fix: Reply, summary: Str) -> Reply {
+  writer.put("/fixes/{fix.text_at("id")}/summary", json.object().put("summary", summary).finish())
+}

@@ -159,6 +159,24 @@ fn keeps_retired_versions(before: State, after: State) -> Bool {
   pages and corrections and targets
 }
 
+fn keeps_fixes(before: State, after: State) -> Bool {
+  after.fixes.all_changes(before.fixes, (_, was, now) => {
+    earlier = was else return true
+    now is some(later) and later.is_same_fix(earlier)
+  })
+}
+
+// A status is worked out from the versions, the pages and the targets.
+fn mends_nothing_else(before: State, after: State) -> Bool {
+  after.fixes.all_changes(before.fixes, (id, was, _) => {
+    was is none
+      or (after.versions.all_changes(before.versions, (_, _, _) => false)
+        and after.pages.all_changes(before.pages, (_, _, _) => false)
+        and after.targets.all_changes(before.targets, (_, _, _) => false)
+        and after.fixes.all_changes(before.fixes, (other, _, _) => other == id))
+  })
+}
+
 fn accepts_only_drafts(before: State, after: State) -> Bool {
   after.targets.all_changes(before.targets, ((_, version), was, now) => match now {
     some(:accepted(draft)) => was == some(:draft(draft))
@@ -263,6 +281,7 @@ fn looks_the_same_to_readers(before: State, after: State) -> Bool {
 
 fn touches_only_fixes_of(user_id: Str, before: State, after: State) -> Bool {
   after.fixes.all_new_values(before.fixes, fix => fix.author_id, author => author == user_id)
+    and after.fixes.all_old_rows(before.fixes, fix => fix.author_id == user_id)
     and after.targets.all_changes(before.targets, ((id, _), _, _) => {
       after.fixes.read(id, fix => fix.author_id == user_id) == true
     })
@@ -274,7 +293,7 @@ pub State is saved_state.Stored {
   // This runs after every change, whichever route made it. If a rule is broken, nothing is saved.
   fn rules(before: State, after: State, edit tx: Tx) {
     // A new table won't compile until it's listed here. Give it a rule if it needs one.
-    State { versions, fixes, pages: _, page_ids: _, targets: _, corrections: _ } = after
+    State { versions, fixes: _, pages: _, page_ids: _, targets: _, corrections: _ } = after
 
     stays_retired = versions.all_old_rows(before.versions, version => version.is_supported())
     kept_retirement = tx.keeps_rule("a retired version stays retired", stays_retired)
@@ -284,8 +303,14 @@ pub State is saved_state.Stored {
       tx.keeps_rule("a retired version is never edited", keeps_retired_versions(before, after))
     proved require kept_retired
 
-    kept_fixes = tx.keeps_rule("a fix never changes", fixes.all_old_rows(before.fixes, _ => false))
+    kept_fixes = tx.keeps_rule("only a fix's summary changes", keeps_fixes(before, after))
     proved require kept_fixes
+
+    kept_rest = tx.keeps_rule(
+      "mending a summary changes no page, draft, status or other fix",
+      mends_nothing_else(before, after),
+    )
+    proved require kept_rest
 
     kept_order = tx.keeps_rule(
       "only an accepted draft is published, and that's final",

@@ -53,6 +53,10 @@ fn fix_by(author: Str) -> Fix {
   }
 }
 
+fn mend(edit state: State, fix: Str) {
+  expect state.fixes.update(fix, row => { row.summary = "Mended" })
+}
+
 // Each fix is named for how it stands.
 fn sample() -> State {
   var state = State {}
@@ -244,12 +248,38 @@ test "only its writer or an editor acts on a fix" {
   expect broken_rule(:writer, state => state.targets.put(("accepted", "new"), :rejected)) == rule
   expect broken_rule(:writer, state => state.fixes.put("another", fix_by("ann"))) == ""
   expect broken_rule(:writer, state => state.fixes.put("another", fix_by("bo"))) == rule
+  expect broken_rule(:writer, state => mend(edit state, "draft")) == ""
+  expect broken_rule(:writer, state => mend(edit state, "accepted")) == rule
 }
 
-test "a fix never changes" {
-  rule = "a fix never changes"
+test "only a fix's summary changes" {
+  rule = "only a fix's summary changes"
+  expect broken_rule(:admin, state => mend(edit state, "accepted")) == ""
+  for altered in [
+    Fix { ..fix_by("bo"), summary: "Mended", version: "next" },
+    Fix { ..fix_by("bo"), summary: "Mended", page: body.parse("") },
+  ] {
+    expect broken_rule(:admin, state => state.fixes.put("accepted", altered)) == rule
+  }
+
   expect broken_rule(:admin, state => state.fixes.put("accepted", fix_by("ann"))) == rule
   expect broken_rule(:admin, state => state.fixes.remove("accepted")) == rule
+}
+
+// Returns the rule that's broken if this edit is made along with a new summary.
+fn broken_by_mending_and(make_edit: fn(edit State)) -> Text {
+  broken_rule(:editor, state => {
+    mend(edit state, "accepted")
+    make_edit(edit state)
+  })
+}
+
+test "mending a summary changes no page, draft, status or other fix" {
+  rule = "mending a summary changes no page, draft, status or other fix"
+  expect broken_by_mending_and(state => state.pages.put(("new", "p"), page("the"))) == rule
+  expect broken_by_mending_and(state => state.targets.put(("accepted", "new"), :rejected)) == rule
+  expect broken_by_mending_and(state => state.versions.put("new", retired)) == rule
+  expect broken_by_mending_and(state => mend(edit state, "draft")) == rule
 }
 
 test "a version has a quota of pages and of bytes" {

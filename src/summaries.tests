@@ -1,0 +1,93 @@
+import server/scenarios { Reply, TestClient, anonymous, kill, start }
+import ./scenes { admin, member, statuses }
+
+with scenarios
+
+const page = "# Server\nStart teh server with the run command.\nIt reads its settings first.\n"
+const slip = "Corected a typo"
+const right = "Corrected a typo"
+
+fn submit(writer: TestClient, version: Str, text: Str, summary: Str) -> Reply {
+  writer.post("/fixes", scenes.fix_body(version, "server.md", text).replace(right, summary))
+}
+
+// Versions 5 and 6 have the page, and Wen has sent a fix with a slip in its summary.
+fn with_slip(scene: fn(TestClient, Reply)) {
+  scenes.with_server(() => {
+    (ada, wen) = (admin(), member("wen", "writer"))
+    for version in ["5", "6"] {
+      _ = scenes.add_version(ada, version)
+      _ = scenes.add_page(ada, version, "server.md", page)
+    }
+
+    scene(wen, submit(wen, "6", page.replace("teh", "the"), slip))
+  })
+}
+
+fn shown(fix: Reply) -> Reply { admin().get("/fixes/{fix.text_at("id")}") }
+
+fn listed(version: Str) -> Reply { anonymous().get("/versions/{version}/corrections") }
+
+fn newest_summary(version: Str) -> Text { listed(version).text_at("corrections.0.summary") }
+
+test "a mended summary is in every list, and is published with the drafts as they were accepted" {
+  with_slip((wen, fix) => {
+    accepted = scenes.accept(wen, fix, ["5", "6"])
+    _ = submit(wen, "6", page.replace("# Server", "# Service"), "Another")
+    lists = ["/fixes", "/versions/5/queue", "/versions/6/queue"]
+    before = lists.map(path => wen.get(path).body)
+    expect before.all(body => body.contains(slip))
+
+    mended = scenes.mend(wen, fix, right)
+    expect mended.status() == 200 and mended.text_at("summary") == right
+    expect mended.body == accepted.body.replace(slip, right)
+    for client in [wen, admin()] {
+      expect lists.map(path => client.get(path).body) == before.map(it => it.replace(slip, right))
+    }
+
+    expect scenes.publish(admin(), fix, ["5", "6"]).status() == 200
+    for version in ["5", "6"] {
+      expect scenes.corrections(version) == 1 and newest_summary(version) == right
+    }
+  })
+}
+
+test "mending leaves a stale draft stale, and a rejected one rejected" {
+  with_slip((wen, fix) => {
+    _ = scenes.revise_page(admin(), "5", "server.md", page.replace("Start", "Launch"))
+    _ = scenes.reject(wen, fix, "6")
+    expect statuses(scenes.mend(wen, fix, right)) == "5 stale, 6 rejected"
+    expect statuses(shown(fix)) == "5 stale, 6 rejected"
+
+    queue = wen.get("/versions/5/queue")
+    expect queue.text_at("fixes.0.status") == "stale" and queue.text_at("fixes.0.summary") == right
+  })
+}
+
+test "a mended summary has the limits of a new one" {
+  with_slip((wen, fix) => {
+    expect wen.put("/fixes/{fix.text_at("id")}/summary", `{}`).status() == 400
+    for bad in ["", "   ", "é".repeat(501)] { expect scenes.mend(wen, fix, bad).status() == 400 }
+    expect shown(fix).body == fix.body
+
+    longest = "é".repeat(500)
+    for _ in 0..2 { expect scenes.mend(wen, fix, longest).status() == 200 }
+    kill()
+    start([])
+    expect shown(fix).text_at("summary") == longest
+  })
+}
+
+test "only its writer or an editor mends a fix's summary" {
+  with_slip((_, fix) => {
+    wim = member("wim", "writer")
+    refusal = scenes.mend(wim, fix, right)
+    missing = wim.put("/fixes/nothing/summary", `{"summary":"Corrected a typo"}`)
+    expect refusal.status() == 404 and missing.status() == 404 and refusal.body == missing.body
+    expect scenes.mend(member("rae", "reader"), fix, right).status() == 403
+    expect scenes.mend(anonymous(), fix, right).status() == 401
+    expect shown(fix).body == fix.body
+
+    expect scenes.mend(member("eve", "editor"), fix, right).body == fix.body.replace(slip, right)
+  })
+}
