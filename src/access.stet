@@ -29,6 +29,9 @@ pub fn changing(tx: Tx) -> Viewer { Viewer { id: tx.user_id, role: tx.role } }
 
 pub fn Viewer.sees_all_fixes(self) -> Bool { @role >= roles.editor_level }
 
+// Only an editor changes what readers see.
+pub fn Viewer.may_change_corrections(self) -> Bool { @role >= roles.editor_level }
+
 // Another writer's fix gets 404, as if it didn't exist.
 pub fn fix(state: State, viewer: Viewer, id: Str) -> Fix {
   found = error.found(state.fixes.get(id))

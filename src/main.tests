@@ -130,6 +130,28 @@ test "a carry that races with a mend keeps both the new summary and the new draf
   })
 }
 
+fn summary_in(version: Str) -> Text {
+  anonymous().get("/versions/{version}/corrections").text_at("corrections.0.summary")
+}
+
+test "two editors' mends that race with a publication leave one summary everywhere" {
+  set_time_limit(120s)
+  with_manual(() => {
+    (ada, eve, fix) = (admin(), member("eve", "editor"), submit_typo_fix(admin()))
+    _ = scenes.accept(ada, fix, ["5", "6"])
+    _ = scenes.publish(ada, fix, ["5"])
+    replies = simulate(only: [], () => tasks.map_index(3, i => match i {
+      0 => scenes.publish(ada, fix, ["6"])
+      1 => scenes.mend(ada, fix, "Ada's")
+      else => scenes.mend(eve, fix, "Eve's")
+    }))
+
+    expect replies.all(reply => reply.status() == 200)
+    last = ada.get("/fixes/{fix.text_at("id")}").text_at("summary")
+    expect last is "Ada's" | "Eve's" and ["5", "6"].map(summary_in) == [last, last]
+  })
+}
+
 test "whatever fails, a publication is whole, is kept once acknowledged, and can be retried" {
   set_time_limit(5m)
   with_manual(() => {

@@ -173,7 +173,8 @@ fn mends_nothing_else(before: State, after: State) -> Bool {
       or (after.versions.all_changes(before.versions, (_, _, _) => false)
         and after.pages.all_changes(before.pages, (_, _, _) => false)
         and after.targets.all_changes(before.targets, (_, _, _) => false)
-        and after.fixes.all_changes(before.fixes, (other, _, _) => other == id))
+        and after.fixes.all_changes(before.fixes, (other, _, _) => other == id)
+        and after.corrections.all_changes(before.corrections, ((_, fix), _, _) => fix == id))
   })
 }
 
@@ -263,14 +264,24 @@ fn lists_what_is_published(before: State, after: State) -> Bool {
   })
 
   no_others = after.corrections.all_changes(before.corrections, ((version, fix), was, now) => {
-    was is none
-      and now is some(correction)
-      and after.targets.get((fix, version)) is some(:published(draft))
+    correction = now else return false
+    if was is some(earlier) {
+      return correction == Correction { ..earlier, summary: correction.summary }
+    }
+
+    after.targets.get((fix, version)) is some(:published(draft))
       and correction.page_id == draft.basis.page_id
       and correction.edits == draft.edits
   })
 
   all_listed and no_others
+}
+
+fn gives_the_fixs_summary(before: State, after: State) -> Bool {
+  after.corrections.all_changes(before.corrections, ((_, id), _, now) => {
+    correction = now else return true
+    after.fixes.read(id, fix => fix.summary == correction.summary) == true
+  })
 }
 
 fn looks_the_same_to_readers(before: State, after: State) -> Bool {
@@ -339,6 +350,12 @@ pub State is saved_state.Stored {
       lists_what_is_published(before, after),
     )
     proved require kept_lists
+
+    kept_summaries = tx.keeps_rule(
+      "a correction is only given its fix's summary",
+      gives_the_fixs_summary(before, after),
+    )
+    proved require kept_summaries
 
     kept_text = tx.keeps_rule(
       "publishing saves the page with just the draft's edits made",

@@ -71,13 +71,17 @@ fn sample() -> State {
 
   state.fixes.put("draft", fix_by("ann"))
   state.fixes.put("accepted", fix_by("bo"))
+  state.fixes.put("published", fix_by("ann"))
   state.targets.put(("draft", "new"), :draft(draft_for("teh\nend")))
   state.targets.put(("conflict", "new"), :conflict(draft_for("teh\nend").basis, []))
   state.targets.put(("fixed", "new"), :already_fixed(draft_for("teh\nend").basis))
   state.targets.put(("rejected", "new"), :rejected)
   state.targets.put(("stale", "new"), :accepted(draft_for("other")))
-  state.targets.put(("published", "new"), :published(draft_for("other")))
-  list_correction(edit state, "new", "published")
+  for version in ["old", "new"] {
+    state.targets.put(("published", version), :published(draft_for("other")))
+    list_correction(edit state, version, "published")
+  }
+
   state
 }
 
@@ -280,6 +284,44 @@ test "mending a summary changes no page, draft, status or other fix" {
   expect broken_by_mending_and(state => state.targets.put(("accepted", "new"), :rejected)) == rule
   expect broken_by_mending_and(state => state.versions.put("new", retired)) == rule
   expect broken_by_mending_and(state => mend(edit state, "draft")) == rule
+  expect broken_by_mending_and(state => {
+    _ = state.corrections.update(("new", "published"), it => { it.summary = "Mended" })
+  }) == rule
+}
+
+// Gives the correction that's in the sample a new summary, and makes this edit to it too.
+fn broken_by_mending_correction(role: Role, version: Str, make_edit: fn(edit Correction)) -> Text {
+  broken_rule(role, state => {
+    mend(edit state, "published")
+    expect state.corrections.update((version, "published"), correction => {
+      correction.summary = "Mended"
+      make_edit(edit correction)
+    })
+  })
+}
+
+test "only an editor mends a correction, and never in a retired version" {
+  expect broken_by_mending_correction(:editor, "new", _ => {}) == ""
+  expect broken_by_mending_correction(:writer, "new", _ => {})
+    == "only an editor changes what readers see"
+  expect broken_by_mending_correction(:admin, "old", _ => {}) == "a retired version is never edited"
+}
+
+test "a mended correction keeps its number, its time and its edits" {
+  part = each("number", "time", "edits")
+  expect broken_by_mending_correction(:editor, "new", correction => match part {
+    "number" => correction.number += 1
+    "time" => correction.published_at += 1s
+    else => correction.edits = []
+  }) == "a version lists just the fixes published in it"
+}
+
+test "a correction is only given its fix's summary" {
+  rule = "a correction is only given its fix's summary"
+  expect broken_by_mending_correction(:editor, "new", it => { it.summary = "Other" }) == rule
+  expect broken_by_publishing_and(state => {
+    _ = state.corrections.update(("new", "accepted"), it => { it.summary = "Other" })
+  }) == rule
 }
 
 test "a version has a quota of pages and of bytes" {

@@ -91,3 +91,53 @@ test "only its writer or an editor mends a fix's summary" {
     expect scenes.mend(member("eve", "editor"), fix, right).body == fix.body.replace(slip, right)
   })
 }
+
+test "an editor's mend reaches the fix's published corrections, and changes nothing else in a list" {
+  with_slip((wen, fix) => {
+    ada = admin()
+    _ = scenes.accept(wen, fix, ["5", "6"])
+    _ = scenes.publish(ada, fix, ["5"])
+    named = scenes.page_text("5", "server.md").replace("its settings", "server.toml")
+    scenes.accept_and_publish(ada, submit(wen, "5", named, "Named the file"), ["5"])
+    before = listed("5")
+    expect [0, 1].map(at => before.int_at("corrections.{at}.number")) == [2, 1]
+    expect before.text_at("corrections.1.summary") == slip
+
+    expect scenes.mend(member("eve", "editor"), fix, right).status() == 200
+    for _ in 0..2 {
+      expect listed("5").body == before.body.replace(slip, right) and scenes.corrections("6") == 0
+      expect statuses(shown(fix)) == "5 published, 6 accepted"
+      expect shown(fix).text_at("author") == "wen" and scenes.page_text("5", "server.md") == named
+      kill()
+      start([])
+    }
+
+    expect scenes.publish(ada, fix, ["6"]).status() == 200 and newest_summary("6") == right
+  })
+}
+
+test "a writer's mend doesn't reach a published correction until an editor sends it too" {
+  with_slip((wen, fix) => {
+    scenes.accept_and_publish(admin(), fix, ["5"])
+    before = listed("5").body
+    expect scenes.mend(wen, fix, right).text_at("summary") == right
+    expect listed("5").body == before
+
+    scenes.accept_and_publish(admin(), fix, ["6"])
+    expect ["5", "6"].map(newest_summary) == [slip, right]
+    expect scenes.mend(admin(), fix, right).status() == 200
+    expect ["5", "6"].map(newest_summary) == [right, right]
+  })
+}
+
+test "a retired version's correction keeps its summary, even if the fix was written there" {
+  with_slip((_, fix) => {
+    ada = admin()
+    scenes.accept_and_publish(ada, fix, ["5", "6"])
+    _ = scenes.retire(ada, "6")
+    _ = ada.delete("/versions/5/pages/server.md")
+    before = listed("6").body
+    expect scenes.mend(ada, fix, right).text_at("summary") == right
+    expect newest_summary("5") == right and listed("6").body == before
+  })
+}
