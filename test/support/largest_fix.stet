@@ -1,5 +1,5 @@
-// Sends the built server the largest fix to the longest page, and has it copy a version that holds
-// all the text it may.
+// Sends the built server the largest fix to the longest page, mends its summary, and has it copy a
+// version that holds all the text it may.
 import ./service
 
 // 10,000 lines and nearly 256 KiB. The lines are all alike, which is the most work to match. With
@@ -26,11 +26,16 @@ pub fn run(version_count: Int) {
   for number in 1..128 { service.add_page(api, "full", "{number}.md", filler) }
   service.add_version(api, "copy", copy_of: "full")
 
-  service.fix_everywhere(api, "1", "table.md", page("Version 1", "the"))
+  fix = service.submit(api, "1", "table.md", page("Version 1", "the"))
+  service.publish(api, fix)
+  longest = "é".repeat(500)
+  service.mend(api, fix, longest)
   for (version, first_line) in [("1", "Version 1"), ("2", "Version 2"), ("copy", "Full")] {
     if service.page_text(api, version, "table.md") != page(first_line, "the") {
       panic("a version doesn't have just the fix")
     }
+
+    if service.summaries(api, version) != [longest] { panic("a correction wasn't mended") }
   }
 
   service.stop(server)

@@ -105,3 +105,14 @@ data Queue is Json { fixes: List<Ignored> }
 pub fn has_stale_fix(api: web.Client, version: Str) -> Bool {
   not api.get_json<Queue>("/versions/{version}/queue?status=stale").fixes.is_empty()
 }
+
+pub fn mend(api: web.Client, fix: Fix, summary: Str) {
+  _ = put(api, "/fixes/{fix.id}/summary", json.object().put("summary", summary).finish())
+}
+
+data Correction is Json { summary: Text }
+data Corrections is Json { corrections: List<Correction> }
+
+pub fn summaries(api: web.Client, version: Str) -> List<Text> {
+  api.get_json<Corrections>("/versions/{version}/corrections").corrections.map(one => one.summary)
+}
