@@ -102,6 +102,16 @@ pub fn accept(edit state: State, fix_id: Str, draft_ids: [Text]) {
   }
 }
 
+// Whether the draft leaves this page a copy of each line that its fix moves, unless it's by hand or
+// has an edit for every passage.
+spec fn loses_no_moved_line(state: State, fix_id: Str, draft: Draft, page: [Text]) -> Bool {
+  opaque
+  fix = state.fixes.row(fix_id) else return true
+  draft.is_by_hand
+    or draft.edits.size >= fix.changes.size
+    or moves.keeps_moved_lines(fix.changes, page, draft.edits)
+}
+
 // Returns none if the draft goes stale.
 fn followed(
   state: State,
@@ -115,7 +125,10 @@ fn followed(
     moved.is_same_draft(draft)
       and moved.basis.revision == revision
       and following.is_followed(shift.change, shift.before.size, draft.edits, moved.edits)
+      and loses_no_moved_line(state, fix_id, moved, copies.page)
   }
+
+  claim copies.page == old copies.page
 
   made = try shift.follow(draft.edits)
 
@@ -165,6 +178,13 @@ pub fn follow(edit state: State, version: Str, page_id: Str, was: Body, change: 
         and following.is_followed(change, was.lines().size, first.edits, second.edits))
   }
 
+  // Nor does a draft follow to a page where it would take away a moved line's last copy.
+  claim every key: (Text, Text) {
+    state.targets.row(key) == (old state).targets.row(key)
+      or (state.targets.row(key) is some(:draft(moved) | :accepted(moved))
+        and loses_no_moved_line(old state, key.0, moved, now.lines()))
+  }
+
   claim identical(state, State { ..old state, targets: state.targets })
 
   waiting = state.targets.all_with_key(it => it.waiting, (version, page_id, was.revision)).keys()
@@ -175,6 +195,13 @@ pub fn follow(edit state: State, version: Str, page_id: Str, was: Body, change: 
   var copies = Copies(new_lines)
   before = copy state
   for key in waiting {
+    invariant copies.page == new_lines
+    invariant every other: (Text, Text) {
+      state.targets.row(other) == before.targets.row(other)
+        or (state.targets.row(other) is some(:draft(saved) | :accepted(saved))
+          and loses_no_moved_line(before, other.0, saved, new_lines))
+    }
+
     moved: Target = match before.targets.get(key) {
       some(:draft(draft)) =>
         :draft(followed(before, key.0, draft, shift, edit copies, now.revision) else continue)
