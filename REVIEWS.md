@@ -94,3 +94,104 @@ Each of these was seen. They follow README.md or NOTES.md, but could hurt someon
    "1 000" to "2 000" is drafted where "1 000 000" is wrapped after "1 000".
 8. **`already_fixed` can hide a reworded copy of the mistake**, if the version also has a right one.
    Such a fix is in no queue.
+
+## 2027-01-07, at 28db839
+
+### What was tried
+This looked where the review above didn't, and its bugs are still open. All of it went through the
+built server, and nothing panicked.
+- Which page is which, after renames, reused paths, deletions and `same_as`. Odd paths and names.
+- Markdown with blank lines and code fences: about 3,700 changes while an added paragraph waits, and
+  3,000 fixes to a fence. About 4,700 fixes published in turn, and carried again into copies.
+- A demotion, a logout, a retirement and page changes while a slow fix is being matched. Eight copies
+  of that request at once under one key, and a repeat after a demotion.
+- Data from two earlier releases, a journal that's cut short or damaged, a linked data folder, and two
+  servers on one folder.
+- Copying a version of 5,000 pages, a queue of page-sized drafts, embedded images, grid tables, and
+  the largest conflicts.
+
+### Bugs, worst first
+
+**1. An accepted paragraph is published in an unrelated section.** Version 6 has this page. A fix adds
+"You can delete this folder at any time." and a blank line at line 5, to end the Cache section. It's
+accepted.
+
+    ## Cache
+
+    The cache is kept in /var/cache.
+
+    ## Logs
+
+    Logs are kept for a week.
+
+An editor then moves the Cache section to the end, and puts a new one first: "## Database", a blank
+line, and "All of your records go to /srv/db."
+- Right: the draft is `stale`, or goes with its section. Rule 14 in NOTES.md keeps a draft with the
+  lines that it was made for. Carrying the same fix into that text gives `uncertain`.
+- Seen: it's still `accepted`, and publishing gets 200. The **Database** section then says "All of your
+  records go to /srv/db." and "You can delete this folder at any time." Cache doesn't get it.
+
+It happens too if that change is another fix that's published, or if the Cache section is dropped.
+Unlike bug 1 above, it needs no revision and no sections that are alike.
+
+**2. Linking two pages as README.md says can strand a waiting fix.** Version 5 has setup.md and version
+6 has install.md, added separately, with the same text. A fix in version 6 corrects "teh", and is
+accepted there. Version 5 is `no_page`. So an editor deletes version 6's install.md, and adds it again
+with the same path and text, and `same_as` version 5's setup.md. Then the fix is carried again.
+- Right: a draft in both versions. README.md says to delete either page "to have fixes carried between
+  them", and that `no_page` means the version has no such page.
+- Seen: both versions are `no_page`, though version 6 has install.md at the fix's very revision. The
+  accepted draft is gone, both queues are empty, and both pages keep the mistake. Carrying again
+  doesn't help. A new fix gets both drafts, and so does this one if version 5's page is the one deleted.
+
+**3. A page that's deleted and added again is taken for a different page, and misses its fixes.**
+Version 5 has install.md, and version 6 is a copy. In version 6, an editor renames it to setup.md, adds
+an install.md that says "See setup.md.", and later deletes that. A fix to version 6's setup.md gets a
+draft in version 5, as it should. Now the editor deletes version 5's install.md, and adds it again
+unchanged.
+- Right: a new fix to setup.md still gets a draft in version 5. NOTES.md says that an added page is
+  "the one that last had its path in any version", and that was version 5's own, a moment ago.
+- Seen: version 5 is `no_page`, so the fix isn't in its queue. It's the same if version 6 keeps its
+  "See setup.md." page.
+
+**4. A fix to the fence that opens a code block is drafted on the one that closes it.** Version 6 has
+this page, and a fix changes line 5 to `` ```sh ``.
+
+    ## Build
+
+    To build the program, run these commands in a shell:
+
+    ```
+    ./configure --prefix=/usr
+    make
+    make check
+    make install
+    ```
+
+    Then start the server.
+
+Version 5 has the same page, but its block opens with `` ```bash `` and has only `make install`.
+- Right: a conflict, since the line to correct differs there. The closing fence is another line, which
+  the writer could see and left alone. Rule 8 exempts a line with the passage's own words, but no owner
+  would call this match clear.
+- Seen: a `draft` that changes line 7, the closing fence, to `` ```sh ``. Once it's published the block
+  never ends, and the rest of the page is code. Of 977 generated versions that had `bash` there, 52 got
+  such a draft.
+
+### For the owner to decide
+Each of these was seen.
+1. **An old draft can undo an editor's revert.** Two fixes make the same change, and both are accepted.
+   One is published, and the other goes stale. An editor takes the change back, and the second is
+   `accepted` again. Publishing it makes the change again, as a second correction. README.md says that
+   a stale draft can stand again, but rule 6 says that publishing never undoes a later change.
+2. **Carrying again can drop a draft by hand, with nothing in its place.** In a `no_page` version, a
+   person drafts the fix on another page. That goes stale, and README.md says to carry again. The
+   version is then `no_page`, the edits are gone, and the fix leaves its queue.
+3. **Pages that are matched only by their path don't stay matched through a rename.** Two pages were
+   added separately, and one is renamed to the other's path. Fixes are then carried between them. After
+   one more rename they get `no_page`, though the service has a record of it.
+4. **A fix that's too large can get 500, where NOTES.md says 413.** It changes 50 lines of a 240 KB
+   page, which 19 other versions have as one long line. After 23 s the reply is 500, "it may have been
+   done". With five such versions it's 413. Few manuals would have such a page.
+5. **A retry doesn't always get the first reply.** If that was over 1 MiB, as for a page-sized fix in 20
+   versions, the retry gets 409 `already_done`, without the fix's id. Nothing is saved twice.
