@@ -301,3 +301,53 @@ test "a draft goes stale rather than take away the last copy of a moved line, un
     expect page_text("5", "guide.md") == steps(backup, "")
   })
 }
+
+// Accepts the fix from `page` to `fixed`, changes the page, and says how the draft stands. A stale
+// one can't be published.
+fn expect_after_change(page: Str, fixed: Str, changed: Str, wanted: Str) {
+  is_published = each(false, true)
+  with_guide(page, () => {
+    ada = admin()
+    _ = scenes.revise_page(ada, "6", "guide.md", page)
+    fix = accepted(ada, fixed)
+    if is_published {
+      publish_in_5(ada, accepted(ada, changed))
+    } else {
+      revise_guide(ada, changed)
+    }
+
+    expect standing(ada, fix) == wanted
+    expect scenes.publish(ada, fix, ["5"]).status() == if wanted == "stale" { 409 } else { 200 }
+  })
+}
+
+fn installing(system: Str, user: Str = "root") -> Text {
+  "## {system}\nUnpack the package.\nRun the installer as {user}.\nStart the server.\n"
+}
+
+test "a draft isn't published in a similar section that has taken the place of its own" {
+  page = installing("Windows") + installing("Linux")
+  (changed, wanted) = each(
+    (installing("Linux") + installing("macOS"), "stale"),
+    (installing("On Linux") + installing("On Windows"), "stale"),
+    ("# Install\n{page}", "accepted at 4"),
+  )
+
+  fixed = installing("Windows", "Administrator") + installing("Linux")
+  expect_after_change(page, fixed, changed, wanted)
+}
+
+test "a paragraph isn't added to a section that has taken the place of its own" {
+  cache = "## Cache\n\nThe cache is kept in /var/cache.\n\n"
+  records = "## Database\n\nAll of your records go to /srv/db.\n\n"
+  logs = "## Logs\n\nLogs are kept for a week.\n"
+  (changed, wanted) = each(
+    (records + logs, "stale"),
+    ("{records}{logs}\n{cache.trim()}", "stale"),
+    (cache.replace("Cache", "Caching") + logs, "accepted at 5"),
+    (cache + logs.replace("week", "month"), "accepted at 5"),
+  )
+
+  fixed = "{cache}You can delete this folder at any time.\n\n{logs}"
+  expect_after_change(cache + logs, fixed, changed, wanted)
+}
