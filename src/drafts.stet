@@ -124,7 +124,7 @@ fn followed(
   claim if result is some(moved) {
     moved.is_same_draft(draft)
       and moved.basis.revision == revision
-      and following.is_followed(shift.change, shift.before.size, draft.edits, moved.edits)
+      and following.is_followed(shift.change, shift.before, draft.edits, moved.edits)
       and loses_no_moved_line(state, fix_id, moved, copies.page)
   }
 
@@ -175,7 +175,7 @@ pub fn follow(edit state: State, version: Str, page_id: Str, was: Body, change: 
         and second.basis.revision == now.revision
         and now.revision != was.revision
         and second.is_same_draft(first)
-        and following.is_followed(change, was.lines().size, first.edits, second.edits))
+        and following.is_followed(change, was.lines(), first.edits, second.edits))
   }
 
   // Nor does a draft follow to a page where it would take away a moved line's last copy.

@@ -61,13 +61,35 @@ spec fn keeps_stretch(change: [Edit], size: Int, one: Edit, start: Int) -> Bool 
   }
 }
 
-// Whether `moved` makes the same edits as `made`, to the very same lines, and adds no line that the
-// change has added.
-pub spec fn is_followed(change: [Edit], size: Int, made: [Edit], moved: [Edit]) -> Bool {
+// Whether this line has words, and the page has it just once.
+spec fn is_landmark(page: [Text], at: Int) -> Bool {
+  page.get(at) is some(line)
+    and has_words(line)
+    and every other, text in page { other == at or text != line }
+}
+
+// Whether the change keeps each line from the nearest landmark down to line `last`, or else from
+// the page's start, and moves them all by `distance`.
+spec fn keeps_landmark(change: [Edit], page: [Text], last: Int, distance: Int) -> Bool {
+  every at in -1..=last {
+    (any nearer in at + 1..=last { is_landmark(page, nearer) })
+      or if at == -1 { distance == 0 } else { edits.place_of(at, change) == some(at + distance) }
+  }
+}
+
+// Whether `moved` makes the same edits as `made`, to the very same lines and under the same
+// landmarks, and adds no line that the change has added.
+pub spec fn is_followed(change: [Edit], page: [Text], made: [Edit], moved: [Edit]) -> Bool {
   moved.size == made.size and every at, one in made {
     moved[at].removed == one.removed
       and moved[at].added == one.added
-      and keeps_stretch(change, size, one, moved[at].start)
+      and keeps_stretch(change, page.size, one, moved[at].start)
+      and keeps_landmark(
+        change,
+        page,
+        one.start + one.removed.size - 1,
+        moved[at].start - one.start,
+      )
       and every line in one.added { not adds(change, line) }
   }
 }
@@ -110,7 +132,7 @@ fn Shift.takes_elsewhere(self, one: Edit, start: Int) -> Bool {
 // Returns a draft's edits as they are in the new page, or none if the draft goes stale.
 pub fn Shift.follow(self, made: [Edit]) -> List<Edit>? {
   require edits.fit(made, @before)
-  claim if result is some(found) { is_followed(@change, @before.size, made, found) }
+  claim if result is some(found) { is_followed(@change, @before, made, found) }
 
   var moved = List<Edit>()
   for one in made {

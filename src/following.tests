@@ -108,6 +108,12 @@ fn is_taken_elsewhere(before: [Line], after: [Line], one: Edit, start: Int) -> B
   false
 }
 
+// Returns the lines from the edit's landmark down to the edit, with those that it removes.
+fn from_landmark(page: [Line], one: Edit) -> [Line] {
+  through = page[..one.end() + 1]
+  through[through.find_last_where(line => line.text != "-" and copies([line], page) == 1) else 0..]
+}
+
 fn model(page: [Text], change: [Edit], draft: [Edit]) -> List<Edit>? {
   before = numbered(page)
   after = with_edits(before, change)
@@ -117,6 +123,7 @@ fn model(page: [Text], change: [Edit], draft: [Edit]) -> List<Edit>? {
     start = try places_of(stretch, after).first()
     if copies(stretch, before) != copies(stretch, after) { return none }
     if is_taken_elsewhere(before, after, one, start) { return none }
+    if places_of(from_landmark(before, one), after).is_empty() { return none }
     for line in one.added {
       if line != "-" and after.has(Line { text: line, number: none }) { return none }
     }
