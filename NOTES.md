@@ -26,7 +26,8 @@
 13. When a fix only moves a line, a version that doesn't have the line never gets a draft that adds
     it, unless a person makes that draft.
 14. However many changes a draft follows, it makes the same edits to the very lines that it was made
-    for, and never to another copy of them.
+    for, and never to another copy of them. Each edit stays with its landmark, with the same lines
+    between them.
 15. Nothing in a queue tells a writer of anyone else's fix.
 16. A waiting draft never causes a change to its page to be refused.
 17. Mending a summary changes no page, no draft, no status and no other fix.
@@ -102,6 +103,10 @@
   stretches and adds none inside one, the page has each stretch as many times as before, and the
   change adds no line with words that the draft adds too. Lines are compared exactly. Otherwise the
   whole draft goes stale.
+- An edit's landmark is the nearest line, among those that it removes or above them, that has words
+  and that the page has just once, or else the page's start. It's found anew at each change, in the
+  page as it was. Any draft also goes stale unless the change leaves the lines from each landmark down
+  to its edit as they were, with nothing added among them.
 - Because of rule 14, a draft also goes stale if its section seems to have changed places with a copy.
   That's when the change moves a line that the page has just once, and all the lines from that one
   through a stretch are now in a row somewhere other than where the edit would be.

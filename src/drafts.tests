@@ -311,7 +311,7 @@ fn expect_after_change(page: Str, fixed: Str, changed: Str, wanted: Str) {
     _ = scenes.revise_page(ada, "6", "guide.md", page)
     fix = accepted(ada, fixed)
     if is_published {
-      publish_in_5(ada, accepted(ada, changed))
+      accept_and_publish(ada, scenes.submit(ada, "5", "guide.md", changed), ["5"])
     } else {
       revise_guide(ada, changed)
     }

@@ -1,5 +1,7 @@
 // Whether a draft's edits follow a change to their page, and where they are then. An edit's stretch
-// is the lines that it removes, with the line before and the line after.
+// is the lines that it removes, with the line before and the line after. Its landmark is the
+// nearest line, among those that it removes or above them, that has words and that the page has
+// just once.
 import ./edits { Edit }
 import ./runs { Runs }
 import ./words { has_words }
@@ -13,6 +15,7 @@ pub type Shift {
   pub readonly after: [Text],
   pub readonly change: [Edit],
   places: List<Int?>,
+  distances: List<Int?>,
   added: Set<Text>,
   old_runs: Runs,
   new_runs: Runs,
@@ -20,11 +23,52 @@ pub type Shift {
 }
   claim @places.size == @before.size
   claim every at, place in @places { place == edits.place_of(at, @change) }
+  claim @distances.size == @before.size
+  claim every at, found in @distances {
+    if found is some(distance) { keeps_landmark(@change, @before, at, distance) }
+  }
+
   claim every line: Text { @added.has(line) == adds(@change, line) }
 
 // Whether the edits add this line, and it has words.
 spec fn adds(made: [Edit], line: Text) -> Bool {
   has_words(line) and any one in made { one.added.has(line) }
+}
+
+// Returns whether each line could be a landmark.
+fn landmarks_of(page: [Text]) -> List<Bool> {
+  claim result.size == page.size
+  claim every at in 0..page.size { not result[at] or is_landmark(page, at) }
+
+  var first = Map<Text, Int>(), repeated = Set<Text>()
+  for at, line in page {
+    invariant every done in 0..at {
+      repeated.has(page[done]) or first.get(page[done]) == some(done)
+    }
+
+    if first.has(line) { repeated.add(line) } else { first[line] = at }
+  }
+
+  page.map(line => has_words(line) and not repeated.has(line))
+}
+
+// Returns how far the change moves each line, or none unless it keeps all of the lines from that
+// one's landmark down to it, in a row.
+fn distances_of(page: [Text], change: [Edit]) -> List<Int?> {
+  claim result.size == page.size
+  claim every at, found in result {
+    if found is some(distance) { keeps_landmark(change, page, at, distance) }
+  }
+
+  landmarks = landmarks_of(page)
+  var distances = List<Int?>()
+  for at, place in edits.new_places(page, change) {
+    above: Int? = if at == 0 { 0 } else { distances[at - 1] }
+    distance = place.map(to => to - at)
+    distances.push(if landmarks[at] or distance == above { distance } else { none })
+  }
+
+  distances
 }
 
 // `after` is `before` with the change made.
@@ -43,7 +87,8 @@ pub fn Shift.new(before: [Text], change: [Edit], after: [Text]) -> Shift {
     }
   }
 
-  Shift { before, after, change, places, added, old_runs, new_runs, moves }
+  distances = distances_of(before, change)
+  Shift { before, after, change, places, distances, added, old_runs, new_runs, moves }
 }
 
 // Where a line is now. The page's start counts as line -1, and its end as the line after the last.
@@ -106,6 +151,12 @@ fn Shift.new_start(self, one: Edit) -> Int? {
   start
 }
 
+// Whether the edit is still under its landmark, with the same lines between, if it begins at
+// `start`.
+fn Shift.stays_with_landmark(self, one: Edit, start: Int) -> Bool {
+  if one.end() == 0 { start == 0 } else { @distances[one.end() - 1] == some(start - one.start) }
+}
+
 // A stretch that has the page's start or end can only be there once.
 fn Shift.changes_copies_of(self, one: Edit) -> Bool {
   if one.start == 0 or one.end() == @before.size { return false }
@@ -138,7 +189,7 @@ pub fn Shift.follow(self, made: [Edit]) -> List<Edit>? {
   for one in made {
     start = try @new_start(one)
     if @changes_copies_of(one) or one.added.any(line => @added.has(line)) { return none }
-    if @takes_elsewhere(one, start) { return none }
+    if not @stays_with_landmark(one, start) or @takes_elsewhere(one, start) { return none }
     moved.push(Edit { ..one, start })
   }
 

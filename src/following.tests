@@ -42,7 +42,7 @@ test "an edit goes stale if its stretch gains a copy or loses one" {
   expect start_after("a|b|c|x", one, "a|b|c|x|a|b|c") is none
   expect start_after("a|b|c|x|a|b|c", one, "a|b|c|x|a|b") is none
   expect start_after("a|b|c|x|a|b|y|c", one, "a|b|c|x|a|b|c") is none
-  expect start_after("a|b|c|x|a|b|c", one, "y|a|b|c|x|a|b|c|b") == 2
+  expect start_after("a|b|c|x|a|b|c", one, "a|b|c|y|x|a|b|c|b") == 1
 }
 
 test "an edit goes stale if the change adds one of its lines, unless that has no words" {
@@ -62,10 +62,26 @@ test "an edit goes stale if its section changes places with one that has a copy 
     is none
 }
 
-test "an edit follows if the headings are reworded, or a line moves and takes no copy along" {
-  for after in ["Unix|a|b|c|macOS|a|b|c", "Mac|a|b|c|Windows|a|b|c", "x|a|b|c|Mac|a|b|c|Linux"] {
-    expect start_after("Linux|a|b|c|Mac|a|b|c", replacing(2, "b", "B"), after) == 2
+test "an edit follows only if the lines from its landmark down to it are as they were" {
+  (page, one) = ("x|Linux|a|b|c|Mac|a|b|c", replacing(3, "b", "B"))
+  for after in ["y|Linux|a|b|c|macOS|a|b|c", "Mac|Linux|a|b|c|y|a|b|c"] {
+    expect start_after(page, one, after) == 3
   }
+
+  for after in [
+    "x|Unix|a|b|c|macOS|a|b|c",
+    "x|Mac|a|b|c|Windows|a|b|c",
+    "x|y|a|b|c|Mac|a|b|c|Linux",
+    "x|Linux||a|b|c|Mac|a|b|c",
+  ] {
+    expect start_after(page, one, after) is none
+  }
+}
+
+test "a landmark may be a line that the edit removes, or the page's start, but never just marks" {
+  expect start_after("x|a|b|c|a", replacing(2, "b", "B"), "y|a|b|c|a") == 2
+  expect start_after("a|b|c|a|b", replacing(1, "b", "B"), "x|a|b|c|a|b") is none
+  expect start_after("x|---|a", inserting(2, "b"), "y|---|a") is none
 }
 
 // The rest compares `follow` with a model that's written from NOTES.md's words. In the model each
