@@ -275,3 +275,30 @@ test "a new line is added to a version that lacks another which the fix deletes"
       == `[{"line":4,"remove":[],"insert":["Check the free disk space."]}]`
   })
 }
+
+const upgrading =
+  "Copy the new package into place, check its signature, and then restart the sevrer."
+
+// The paragraph under its heading, with a line break before these words.
+fn upgrade_section(second_line: Str) -> Text {
+  "## Upgrade\n{upgrading.replace(" {second_line}", "\n{second_line}")}\n"
+}
+
+test "a paragraph that a version has twice, each wrapped in its own way, is left for a person" {
+  (ours, flat) = (upgrade_section("restart"), "## Upgrade\n{upgrading}\n")
+  narrow = upgrade_section("and then")
+  scenes.with_server(() => {
+    fix = fix_among(
+      [("3", narrow + flat), ("4", flat + narrow), ("5", narrow), ("6", ours)],
+      ours.replace("sevrer", "server"),
+    )
+
+    expect statuses(fix) == "3 conflict, 4 conflict, 5 draft, 6 draft"
+    expect fix.int_at("versions.2.edits.0.line") == 3
+    for nth, wanted in [[3, 5], [2, 5]] {
+      listed = "versions.{nth}.passages.0.candidates"
+      expect conflict_in(fix, nth).0 == "ambiguous"
+      expect List.filled_by(2, at => fix.int_at("{listed}.{at}.line")).sorted() == wanted
+    }
+  })
+}
