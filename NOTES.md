@@ -9,6 +9,8 @@
 
 ## Rules that must always hold
 1. When a passage has two equally good matches, a person decides. The service never picks one.
+   However two word-for-word copies of a passage are wrapped, they're equally good if neither is
+   wrapped as the writer's is and the same lines surround both.
 2. Carrying a fix changes no text outside the matched passage.
 3. Carrying a fix twice changes nothing further.
 4. A retired version is never edited.
@@ -42,6 +44,11 @@
   word, so near ties count as equally good, and go to a person too.
 - A place may match both line for line and, ignoring line breaks, word for word. If the better of
   its two scores ties with another place's, nearly ties or beats the chosen one, it's `ambiguous`.
+- A passage of under six words is only chosen line for line. But a word-for-word copy of it counts as
+  another place, if the words around make up six or more that agree, or as many as don't.
+- A match that isn't perfect is `ambiguous` if it or the three lines on each side are wrapped unlike
+  the writer's text, and the page has its words in a row somewhere else, with the same ones around
+  them. Those are as much of the writer's text as is beside it, up to the first line that's whole.
 - A rename is known from the service's own record of renames, or an editor's `same_as`. It's never
   guessed from a page's text. Two pages that exist can't be linked.
 - A retired version can't come back. It stays readable, and can be copied to a new version.

@@ -10,12 +10,10 @@ const reach = 20
 // The words of a passage and of the lines around it. The passage's own are `start..end`.
 type Stream { all: List<u64>, start: Int, end: Int }
 
-fn words_of(lines: [Text]) -> List<u64> { lines.flat_map(line => words.of_line(line)) }
-
 fn Stream.new(passage: Passage) -> Stream {
-  (above, own) = (words_of(passage.above.reversed()), words_of(passage.lines))
+  (above, own) = (words.of_lines(passage.above.reversed()), words.of_lines(passage.lines))
   Stream {
-    all: above + own + words_of(passage.below),
+    all: above + own + words.of_lines(passage.below),
     start: above.size,
     end: above.size + own.size,
   }

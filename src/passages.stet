@@ -152,17 +152,31 @@ fn Surroundings.measure_gap(self, page: Haystack, start: Int, end: Int) -> Match
 
 fn Passage.bags(self) -> List<Bag> { @lines.map(line => Bag(line)) }
 
-fn Passage.stream(self) -> List<u64> { @lines.flat_map(line => words.of_line(line)) }
+fn Passage.stream(self) -> List<u64> { words.of_lines(@lines) }
+
+// Returns where among the page's words each run of these begins. There's no run of no words.
+pub fn Haystack.places_of(self, wanted: [u64]) -> List<Size> {
+  first = wanted.first() else return []
+  var found = List<Size>()
+  for at in 0..=@stream.size - wanted.size {
+    if @stream[at] == first and @stream[at..at + wanted.size] == wanted { found.push(at) }
+  }
+
+  found
+}
 
 // Whether the passage has words, and the page has them in a row, however few they are.
 pub fn Haystack.has_words_of(self, passage: Passage) -> Bool {
-  wanted = passage.stream()
-  first = wanted.first() else return false
-  for at in 0..=@stream.size - wanted.size {
-    if @stream[at] == first and @stream[at..at + wanted.size] == wanted { return true }
-  }
+  not @places_of(passage.stream()).is_empty()
+}
 
-  false
+pub fn Haystack.words_above(self, line: Int) -> Int { @line_of.partition_point(at => at < line) }
+
+// Returns the start and end of the lines that have `count` words, from the page's word `first` on.
+// With no words, that's the gap below the word before.
+pub fn Haystack.lines_with(self, first: Int, count: Int) -> (Size, Size) {
+  end = if first + count == 0 { 0 } else { @line_of[first + count - 1] + 1 }
+  (if count == 0 { end } else { @line_of[first] }, end)
 }
 
 // Returns how well the page's lines from `start` on agree with these.
@@ -207,9 +221,8 @@ fn search_by_line(passage: Passage, page: Haystack) -> List<Match> {
 
 // Returns each place that has the passage word for word, wherever its lines break. The lines around
 // such a place will have been wrapped anew too, so they're compared as one run of words.
-fn search_by_word(passage: Passage, page: Haystack) -> List<Match> {
-  // No copy of a passage of six words or more is passed over.
-  claim if passage.stream().size >= 6 {
+fn copies_of(passage: Passage, page: Haystack) -> List<Match> {
+  claim if passage.stream().size > 0 {
     every at in 0..=page.stream.size - passage.stream().size {
       if page.stream[at..at + passage.stream().size] == passage.stream() {
         any one in result { one.first_word == some(at) }
@@ -218,9 +231,9 @@ fn search_by_word(passage: Passage, page: Haystack) -> List<Match> {
   }
 
   wanted = passage.stream()
-  if wanted.size < distinctive { return [] }
+  if wanted.is_empty() { return [] }
   above = passage.above.flat_map(line => words.of_line(line).reversed())
-  below = passage.below.flat_map(line => words.of_line(line))
+  below = words.of_lines(passage.below)
   var found = List<Match>()
   for first in 0..=page.stream.size - wanted.size {
     last = first + wanted.size - 1
@@ -237,6 +250,26 @@ fn search_by_word(passage: Passage, page: Haystack) -> List<Match> {
   }
 
   found
+}
+
+fn search_by_word(passage: Passage, page: Haystack) -> List<Match> {
+  // No copy of a passage of six words or more is passed over.
+  claim if passage.stream().size >= 6 {
+    every at in 0..=page.stream.size - passage.stream().size {
+      if page.stream[at..at + passage.stream().size] == passage.stream() {
+        any one in result { one.first_word == some(at) }
+      }
+    }
+  }
+
+  if passage.stream().size < distinctive { [] } else { copies_of(passage, page) }
+}
+
+// Returns the copies of a passage that's too short for `search_by_word`, where enough of the words
+// around it agree too.
+pub fn short_copies(passage: Passage, page: Haystack) -> List<Match> {
+  if passage.stream().size >= distinctive { return [] }
+  copies_of(passage, page).filter(found => found.agreed >= min(distinctive, found.misses))
 }
 
 // Returns how many of the first of `wanted` the page has, going by `step` from its word `from`.

@@ -5,6 +5,7 @@ import ./edges
 import ./edits { Edit }
 import ./passages { Haystack, Match }
 import ./reword
+import ./twins
 import ./untouched { Untouched }
 
 // One reworded word costs two misses, and that alone shouldn't settle which passage is meant.
@@ -38,8 +39,9 @@ pub fn Finding.doubted(self, reason: Reason) -> Finding {
 pub data Reading { at: Match, is_corrected: Bool }
 
 // `all` has every match that was found. `places` has one of each wording for each place, and those
-// are what's chosen from.
-pub data Readings { all: List<Reading>, places: List<Reading> }
+// are what's chosen from. `short` has the word-for-word copies of a short passage, which are never
+// chosen, but can rival a place that is.
+pub data Readings { all: List<Reading>, places: List<Reading>, short: List<Reading> }
 
 // Lines usually match both wordings, since a fix changes few of their words.
 fn are_one_place(a: Reading, b: Reading) -> Bool {
@@ -254,7 +256,13 @@ fn conflict(reason: Reason, change: Change, page: [Text], readings: [Reading]) -
   :conflict(reason, shown)
 }
 
-fn decide(change: Change, untouched: Untouched, page: [Text], found: Readings) -> Finding {
+fn decide(
+  change: Change,
+  untouched: Untouched,
+  page: [Text],
+  haystack: Haystack,
+  found: Readings,
+) -> Finding {
   claim if has_tie(found.places) { result is :conflict(:ambiguous, _) }
   claim if has_near_tie(found.all) { result is :conflict(_, _) }
   claim if result is :clear(one) {
@@ -268,13 +276,24 @@ fn decide(change: Change, untouched: Untouched, page: [Text], found: Readings) -
   claim if result is :already_fixed { shows_fix(change, untouched, page, found.places) }
 
   readings = found.places
-  if readings.is_empty() { return :conflict(:not_found, []) }
-  best = best_place(readings) else return conflict(:ambiguous, change, page, readings)
+  if readings.is_empty() {
+    if is_contested([], found.all) { return conflict(:ambiguous, change, page, found.all) }
+    return :conflict(:not_found, [])
+  }
+
+  best = best_place(readings) else return conflict(:ambiguous, change, page, readings + found.short)
   if is_contested(best, found.all) { return conflict(:ambiguous, change, page, found.all) }
   for reading in best {
     at = reading.at
     if untouched.is_in_match(change, page[at.start..at.end]) {
       return conflict(:uncertain, change, page, readings)
+    }
+
+    wording = if reading.is_corrected { change.corrected } else { change.mistaken }
+    equals = twins.of_match(at, wording.passage, page, haystack)
+    if not equals.is_empty() {
+      others = equals.map(twin => Reading { ..reading, at: twin })
+      return conflict(:ambiguous, change, page, readings + others)
     }
 
     if reading.is_corrected {
@@ -322,7 +341,9 @@ pub fn readings_of(change: Change, haystack: Haystack) -> Readings {
   // `all` drops nothing but a gap that has just one of its neighbors, where the fix removes lines.
   spec wrong = passages.find_all(change.mistaken.passage, haystack)
   spec right = passages.find_all(change.corrected.passage, haystack)
-  claim every at in wrong.by_line + wrong.by_word {
+  claim every at in wrong.by_line
+      + wrong.by_word
+      + passages.short_copies(change.mistaken.passage, haystack) {
     result.all.has(Reading { at, is_corrected: false })
   }
 
@@ -334,17 +355,19 @@ pub fn readings_of(change: Change, haystack: Haystack) -> Readings {
   mistaken = passages.find_all(change.mistaken.passage, haystack)
   corrected = passages.find_all(change.corrected.passage, haystack)
   is_gap = change.corrected.passage.is_gap()
-  var all = List<Reading>(), places = List<Reading>()
-  all.reserve(mistaken.size() + corrected.size())
+  var all = List<Reading>(), places = List<Reading>(), short = List<Reading>()
+  add_mistaken(edit short, passages.short_copies(change.mistaken.passage, haystack))
+  all.reserve(mistaken.size() + corrected.size() + short.size)
   add_mistaken(edit all, mistaken.by_line)
   add_mistaken(edit all, mistaken.by_word)
   add_corrected(edit all, corrected.by_line, is_gap)
   add_corrected(edit all, corrected.by_word, is_gap)
+  all.extend(short)
 
   places.reserve(all.size)
   add_mistaken(edit places, mistaken.places(haystack))
   add_corrected(edit places, corrected.places(haystack), is_gap)
-  Readings { all, places }
+  Readings { all, places, short }
 }
 
 // Whether the page has this wording somewhere, and the writer's page has no other copy to explain
@@ -355,7 +378,7 @@ fn has_stray(wording: Wording, untouched: Untouched, haystack: Haystack) -> Bool
 
 pub fn place(change: Change, untouched: Untouched, page: [Text], haystack: Haystack) -> Finding {
   found = readings_of(change, haystack)
-  finding = decide(change, untouched, page, found)
+  finding = decide(change, untouched, page, haystack, found)
 
   // A gap shows only that some lines aren't in that place. The page may have them in another.
   match finding {

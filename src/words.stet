@@ -62,6 +62,8 @@ pub fn phrase_of(lines: [Text]) -> Text {
 // Returns the hashes of a line's words.
 pub fn of_line(line: Str) -> List<u64> { spelled_out(line).map(hash) }
 
+pub fn of_lines(lines: [Text]) -> List<u64> { lines.flat_map(line => of_line(line)) }
+
 // A line's words, whatever their order.
 pub type Bag { hashes: List<u64> }
 
