@@ -302,3 +302,39 @@ test "a paragraph that a version has twice, each wrapped in its own way, is left
     }
   })
 }
+
+fn building(label: Str, commands: Str) -> Text {
+  "## Build\n\nTo build the program, run these commands in a shell:\n\n"
+    + "```{label}\n{commands}make install\n```\n\nThen start the server.\n"
+}
+
+test "a label for a block's opening fence isn't put on its closing one" {
+  commands = "./configure --prefix=/usr\nmake\nmake check\n"
+  ours = building("", commands)
+  scenes.with_server(() => {
+    fix = fix_among(
+      [("3", building("", "")), ("4", ours), ("5", building("bash", "")), ("6", ours)],
+      building("sh", commands),
+    )
+
+    expect statuses(fix) == "3 draft, 4 draft, 5 conflict, 6 draft"
+    for nth in 0..2 { expect fix.int_at("versions.{nth}.edits.0.line") == 5 }
+  })
+}
+
+test "a fix to the line about C++ isn't made in the one about C#" {
+  plus = "For C++ projects, wait 30 seconds for the build server.\n"
+  sharp = plus.replace("++", "#")
+  ours = "# Building\n\nPick the tools for your language.\n{plus}{sharp}"
+    + "Then run the tests before you ship.\n"
+
+  scenes.with_server(() => {
+    fix = fix_among(
+      [("3", ours), ("4", ours.replace(sharp, "")), ("5", ours.replace(plus, "")), ("6", ours)],
+      ours.replace(plus, plus.replace("30", "60")),
+    )
+
+    expect statuses(fix) == "3 draft, 4 draft, 5 conflict, 6 draft"
+    for nth in 0..2 { expect fix.int_at("versions.{nth}.edits.0.line") == 4 }
+  })
+}
