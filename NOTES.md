@@ -98,8 +98,15 @@
   wherever the lines break. Marks and spacing don't count, and capitals do. In a match of several
   lines, one such line is enough. The passage's own words, before or after the fix, are exempt.
   That text may begin or end on a corrected line, unless the correction changes only marks.
-- That goes by the writer's page as it was when the fix was submitted. A fix that was saved without
-  its page is carried without that rule. A tie or a near tie is `ambiguous` all the same.
+- Where text that was left alone has the passage's own words, marks do count. A match is uncertain if
+  one of its lines has that text's marks and not the passage's, or is at least as like a whole line of
+  that text as it's like the passage's.
+- Where the marks are the same too, line for line, the first line above that differs between the
+  passage and the copy decides. The version's line there has to be more like the passage's, and the
+  first such line below mustn't be more like the copy's. Otherwise the match is uncertain. Blank
+  lines are skipped, and the page's start and end each count as a line.
+- Those go by the writer's page as it was when the fix was submitted. A fix that was saved without
+  its page is carried without them. A tie or a near tie is `ambiguous` all the same.
 - A version gets a draft only if every passage is clear or already fixed. A conflict lists at most ten
   candidates for each.
 - A page changes when a draft is published on it, or an editor revises it. The change is that draft's

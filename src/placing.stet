@@ -186,12 +186,16 @@ fn beats_lookalike(found: Match, wording: Wording) -> Bool {
   if wording.lookalike_misses is some(rival) { beats(found.misses, rival) } else { true }
 }
 
-fn is_convincing(found: Match, page: [Text], wording: Wording, opposite: Wording) -> Bool {
+fn is_convincing(reading: Reading, change: Change, untouched: Untouched, page: [Text]) -> Bool {
+  Reading { at: found, is_corrected } = reading
+  wording = if is_corrected { change.corrected } else { change.mistaken }
+  opposite = if is_corrected { change.mistaken } else { change.corrected }
   matched = passages.cut(page, found.start, found.end)
   found.is_solid
     and beats_lookalike(found, wording)
     and not edges.are_misleading(wording.passage, opposite.passage, matched)
     and not reword.reads_both_ways(wording.passage.lines, opposite.passage.lines, matched.lines)
+    and not untouched.may_be_copy(change, is_corrected, page, found)
 }
 
 // Returns the matched lines as the fix would leave them, or none if it can't be made there.
@@ -298,7 +302,7 @@ fn decide(
 
     if reading.is_corrected {
       if not has_fix(change, page, at) { continue }
-      if not is_convincing(at, page, change.corrected, change.mistaken) {
+      if not is_convincing(reading, change, untouched, page) {
         return conflict(:uncertain, change, page, readings)
       }
 
@@ -310,7 +314,7 @@ fn decide(
     }
 
     added = corrected_lines(change, page, at) else continue
-    if not is_convincing(at, page, change.mistaken, change.corrected) {
+    if not is_convincing(reading, change, untouched, page) {
       return conflict(:uncertain, change, page, readings)
     }
 

@@ -2,7 +2,9 @@
 // isn't a rewording of a corrected passage, however well it matches one.
 import ./changes { Change }
 import ./edits { Edit }
-import ./words { phrase_of }
+import ./passages { Match }
+import ./repeated { Original }
+import ./words { marked_phrase_of, phrase_of }
 
 // Returns a phrase for each line that isn't blank.
 fn line_phrases(lines: [Text]) -> List<Text> {
@@ -19,9 +21,13 @@ fn line_phrases(lines: [Text]) -> List<Text> {
 pub type Untouched {
   lines: ProofOnly<List<Text>>,
   kept: Text,
+  kept_marked: Text,
   kept_lines: Set<Text>,
   before: Text,
   after: Text,
+  starts: List<Int>,  // of the fix's changes
+  mistaken: Original,
+  corrected: Original,
 }
   claim @kept == phrase_of(@lines)
   claim every line in @lines { line.is_blank() or @kept_lines.has(phrase_of([line])) }
@@ -44,12 +50,17 @@ pub fn Untouched.new(page: [Text], fix: [Change]) -> Untouched {
 
   made = fix.map(change => change.original_edit())
   kept = edits.apply(page, made.map(one => Edit { ..one, added: [] }))
+  edited = edits.apply(page, made)
   Untouched {
     lines: proof_only(kept),
     kept: phrase_of(kept),
+    kept_marked: marked_phrase_of(kept),
     kept_lines: Set.of(line_phrases(kept)),
     before: phrase_of(page),
-    after: phrase_of(edits.apply(page, made)),
+    after: phrase_of(edited),
+    starts: fix.map(change => Int(change.start)),
+    mistaken: Original(page, made),
+    corrected: Original(edited, edits.undoing(made)),
   }
 }
 
@@ -129,4 +140,33 @@ pub fn Untouched.is_in_match(self, change: Change, matched: [Text]) -> Bool {
   if own.any(phrase => phrase != phrase_of([]) and found.contains(phrase)) { return false }
 
   other_lines.any(line => @kept.contains(line)) or @has_overlapping(found, own[0], own[1])
+}
+
+// Whether a matched line has the passage's words, but the marks of text that was left alone,
+// wherever that text's lines break.
+fn Untouched.has_other_marks(self, change: Change, matched: [Text]) -> Bool {
+  wordings = [change.mistaken.passage.lines, change.corrected.passage.lines]
+  (own, own_marked) =
+    (wordings.map(lines => phrase_of(lines)), wordings.map(lines => marked_phrase_of(lines)))
+  matched.any(line => {
+    (phrase, marked) = (phrase_of([line]), marked_phrase_of([line]))
+    own.any(text => text.contains(phrase))
+      and not own_marked.any(text => text.contains(marked))
+      and @kept_marked.contains(marked)
+  })
+}
+
+// Whether a match may be text that was left alone, and that has the passage's own words.
+pub fn Untouched.may_be_copy(
+  self,
+  change: Change,
+  is_corrected: Bool,
+  page: [Text],
+  at: Match,
+) -> Bool {
+  // An old fix was saved without its writer's page.
+  nth = @starts.find(change.start) else return false
+  original = if is_corrected { @corrected } else { @mistaken }
+  @has_other_marks(change, page[at.start..at.end])
+    or original.may_be_copy(nth, page, at.start, at.end)
 }

@@ -59,6 +59,18 @@ pub fn phrase_of(lines: [Text]) -> Text {
   phrase
 }
 
+fn words_and_marks(line: Str) -> List<Str> { tokens(line).filter(token => kind(token) is not :space) }
+
+// The same as `phrase_of`, with each mark counted as a word.
+pub fn marked_phrase_of(lines: [Text]) -> Text {
+  var phrase = "\n"
+  for line in lines {
+    for token in words_and_marks(line) { phrase.add("{token}\n") }
+  }
+
+  phrase
+}
+
 // Returns the hashes of a line's words.
 pub fn of_line(line: Str) -> List<u64> { spelled_out(line).map(hash) }
 
@@ -68,6 +80,9 @@ pub fn of_lines(lines: [Text]) -> List<u64> { lines.flat_map(line => of_line(lin
 pub type Bag { hashes: List<u64> }
 
 pub fn Bag.new(line: Str) -> Bag { Bag { hashes: of_line(line).sorted() } }
+
+// Counts each mark as a word.
+pub fn Bag.with_marks(line: Str) -> Bag { Bag { hashes: words_and_marks(line).map(hash).sorted() } }
 
 pub fn Bag.size(self) -> Size { @hashes.size }
 
