@@ -338,3 +338,14 @@ test "a fix to the line about C++ isn't made in the one about C#" {
     for nth in 0..2 { expect fix.int_at("versions.{nth}.edits.0.line") == 4 }
   })
 }
+
+test "a page's missing last words aren't added to a version that has them on a longer line" {
+  top = "# Upgrade\nLog in to the server.\n\nCopy the new package into place, check its"
+  ours = "{top}\nsignature, and when both are done, restart\n"
+  theirs = "{top} signature,\nand when both are done, restart the server.\n"
+  scenes.with_server(() => {
+    fix = fix_among([("4", ours), ("5", theirs), ("6", ours)], "{ours}the server.\n")
+    expect statuses(fix) == "4 draft, 5 conflict, 6 draft"
+    expect fix.json_at("versions.0.edits") == `[{"line":6,"remove":[],"insert":["the server."]}]`
+  })
+}
