@@ -456,6 +456,51 @@ test "a line that's added or deleted is seen nearby, however it's laid out" {
   }
 }
 
+// The page has the line's words in another place too, so finding them somewhere shows nothing.
+test "a line isn't added, or taken for deleted, where its words have joined the one beside it" {
+  (line, other) = ("the main server", "Log in to the main server as root.")
+  steps = "when both of the long checks are done on each host you restart"
+  (is_last, edge) = (each(true, false), each("", "Read the log.", "Now read the log too."))
+  beyond = if edge == "" { "" } else { "Read the log." }
+  (short, long) = if is_last {
+    ("{other}|{steps}|{beyond}", "{other}|{steps}|{line}|{beyond}")
+  } else {
+    ("{beyond}|{steps}|{other}", "{beyond}|{line}|{steps}|{other}")
+  }
+
+  for joined in if is_last {
+    [
+      "{steps} {line}",
+      "{steps} the",
+      "{steps} {line} now",
+      "{steps.replace("restart", "stop")} {line}",
+    ]
+  } else {
+    [
+      "{line} {steps}",
+      "server {steps}",
+      "on {line} {steps}",
+      "{line} {steps.replace("when", "if")}",
+    ]
+  } {
+    for far in [other, "Welcome."] {
+      target = if is_last { "{far}|{joined}|{edge}" } else { "{edge}|{joined}|{far}" }
+      [without, with_line, theirs] = [short, long, target].map(text => lines(text.trim_chars("|")))
+        else panic("there are three pages")
+
+      expect carry_between(without, with_line, theirs) is not :draft(_)
+      expect carry_between(with_line, without, theirs) is not :already_fixed
+    }
+  }
+}
+
+test "a line is still added beside one that has gained other words" {
+  (first, second) = ("Log in to the first of the hosts.", "Then open a shell on it as root.")
+  (before, after) = (framed("{first}|{second}"), framed("{first}|Back up first.|{second}"))
+  (was, now) = each(("hosts.", "hosts by ssh."), ("hosts.", "nodes."), ("Then", "And then"))
+  expect carried(before, after, before.replace(was, now)) == after.replace(was, now)
+}
+
 test "a deleted line is seen at any distance, even if it's reworded" {
   (before, after) = (framed("Log in.|{firewall}"), framed("Log in."))
   moved = each(firewall, "- {firewall}", wrapped(firewall, 4), firewall.replace("start", "run"))
