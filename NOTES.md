@@ -85,6 +85,9 @@
   They're `uncertain` if the page has their words in a row anywhere, and the writer's didn't.
 - Lines that the writer deleted are `ambiguous`, and not `already_fixed`, while the page has their
   words in a row, or lines like them, unless the writer's page keeps those too.
+- Added or deleted lines are also `uncertain` if a line beside their place has their words at that
+  end, and the writer's didn't. So they are if it goes on from the writer's words to the first of
+  theirs, or leads from the last of theirs into the writer's.
 - A fix moves a line when one passage removes it and another adds a line with the same words in the
   same order. Marks and spacing don't count, and capitals and underscores do. A line without words is
   never moved. A passage removes each line that it replaces, even if it changes only marks.

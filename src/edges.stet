@@ -24,18 +24,25 @@ type Run { back: Int, ahead: Int }
 
 fn Run.size(self) -> Int { @back + @ahead }
 
-fn Stream.run_at(self, at: Int, found: Stream, edge: Int) -> Run {
-  var back = 0, ahead = 0
-  while back < min(reach, min(at, edge)) and @all[at - back - 1] == found.all[edge - back - 1] {
-    back += 1
+// Returns how many words in a row these both end with.
+fn shared_ending(one: [u64], other: [u64]) -> Int {
+  var count = 0
+  while count < min(reach, min(one.size, other.size))
+      and one[one.size - count - 1] == other[other.size - count - 1] {
+    count += 1
   }
 
+  count
+}
+
+fn Stream.run_at(self, at: Int, found: Stream, edge: Int) -> Run {
+  var ahead = 0
   while ahead < min(reach, min(@all.size - at, found.all.size - edge))
       and @all[at + ahead] == found.all[edge + ahead] {
     ahead += 1
   }
 
-  Run { back, ahead }
+  Run { back: shared_ending(@all[..at], found.all[..edge]), ahead }
 }
 
 // Returns the size of the longest run of these words that crosses the `edge` of `found`.
@@ -49,10 +56,40 @@ fn Stream.longest_across(self, found: Stream, edge: Int) -> Int {
   best
 }
 
+// Whether `line`, which is beside a gap, already goes on from the writer's `lead` to the words that
+// belong in the gap. All three are in the order that leads up to the gap.
+fn runs_into_gap(line: [u64], lead: [u64], missing: [u64]) -> Bool {
+  if line.last_items(missing.size) == missing and lead.last_items(missing.size) != missing {
+    return true
+  }
+
+  at_gap = shared_ending(line, lead)
+  any at, word in line { word == missing[0] and shared_ending(line[..at], lead) > at_gap }
+}
+
+fn nearest_words(lines: [Text]) -> List<u64> {
+  if lines.first_where(line => not line.is_blank()) is some(line) { words.of_line(line) } else { [] }
+}
+
+// `gap` is where the writer's text lacks the `missing` lines. No run of words need cross a matched
+// gap that's at an end of the page, or beside a reworded line, so this reads each side by itself.
+fn has_filled_gap(gap: Passage, missing: [Text], matched: Passage) -> Bool {
+  wanted = words.of_lines(missing)
+  if wanted.is_empty() { return false }
+  runs_into_gap(nearest_words(matched.above), words.of_lines(gap.above.reversed()), wanted)
+    or runs_into_gap(
+      nearest_words(matched.below).reversed(),
+      words.of_lines(gap.below).reversed(),
+      wanted.reversed(),
+    )
+}
+
 // `matched` was found for the passage's `wording`, and the fix turns that into `opposite` or back.
 // An edge misleads if the words across it are more like `opposite`. So does one that's at some
 // other point in the writer's text, if it's what places a change at that end of the passage.
 pub fn are_misleading(wording: Passage, opposite: Passage, matched: Passage) -> Bool {
+  if wording.is_gap() and has_filled_gap(wording, opposite.lines, matched) { return true }
+
   (own, other, found) = (Stream(wording), Stream(opposite), Stream(matched))
   (changes_start, changes_end) = reword.changed_ends(wording.lines, opposite.lines)
   ends = [(changes_start, own.start, found.start), (changes_end, own.end, found.end)]
