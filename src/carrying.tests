@@ -349,3 +349,35 @@ test "a page's missing last words aren't added to a version that has them on a l
     expect fix.json_at("versions.0.edits") == `[{"line":6,"remove":[],"insert":["the server."]}]`
   })
 }
+
+test "a waiting fix reaches a page that its own is linked to" {
+  scenes.with_server(() => {
+    ada = admin()
+    for (version, path) in [("5", "setup.md"), ("6", "install.md")] {
+      _ = scenes.add_version(ada, version)
+      _ = scenes.add_page(ada, version, path, mistaken)
+    }
+
+    _ = scenes.copy_version(ada, "6", "7")
+    fix = scenes.accept(ada, submit_typo_fix(ada), ["6", "7"])
+    expect statuses(fix) == "5 no_page, 6 accepted, 7 accepted"
+
+    _ = ada.delete("/versions/6/pages/install.md")
+    _ = scenes.link_page(ada, "6", "install.md", mistaken, ("5", "setup.md"))
+    kill()
+    start([])
+
+    again = carry_again(ada, fix)
+    expect statuses(again) == "5 draft, 6 draft, 7 accepted"
+    expect again.json_at("versions.2") == fix.json_at("versions.2")
+    for version in ["5", "6"] {
+      expect ada.get("/versions/{version}/queue").text_at("fixes.0.id") == fix.text_at("id")
+    }
+
+    expect carry_again(ada, fix).body == again.body
+    accept_and_publish(ada, again, ["5", "6", "7"])
+    for (version, path) in [("5", "setup.md"), ("6", "install.md"), ("7", "install.md")] {
+      expect page_text(version, path) == corrected
+    }
+  })
+}

@@ -40,6 +40,16 @@ pub fn add_page(editor: TestClient, version: Str, path: Str, text: Str) -> Reply
   editor.post("/versions/{version}/pages", page.finish())
 }
 
+// Adds a page that's the same as `other`, which is a version and a path.
+pub fn link_page(editor: TestClient, version: Str, path: Str, text: Str, other: (Str, Str)) -> Reply {
+  page = json.object()
+    .put("path", path)
+    .put("text", text)
+    .object("same_as", json.object().put("version", other.0).put("path", other.1))
+
+  editor.post("/versions/{version}/pages", page.finish())
+}
+
 pub fn read_page(version: Str, path: Str) -> Reply {
   anonymous().get("/versions/{version}/pages/{path}")
 }
