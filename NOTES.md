@@ -60,6 +60,10 @@
 - A version's name, and each part of a path, is ASCII letters, digits, dots, dashes and underscores.
 - A page that's added is taken to be the one that last had its path in any version, unless `same_as`
   says otherwise or this version has that page already.
+- If a fix's page is deleted, and added again with `same_as` at the path that it last had or that the
+  fix names, the fix goes on to the added page and those linked to it. A version that has an earlier
+  one of the fix's pages keeps using that. For a page that was deleted before the service recorded
+  deletions, the fix goes on to whichever page is at the path that it names.
 - A copy of a version starts with no corrections. An editor's direct revision isn't listed as one.
 - The writer's own page gets exactly their edits, even where it repeats itself, unless it has changed
   since.

@@ -434,3 +434,14 @@ test "a fix doesn't go to another page that's only renamed to its deleted page's
     expect statuses(carry_again(ada, fix)).ends_with("5 draft, 6 no_page")
   })
 }
+
+test "a renamed page may also be linked at the path that its fix names" {
+  with_manual(() => {
+    (ada, fix) = (admin(), submit_typo_fix(admin()))
+    _ = scenes.add_page(ada, "5", "other.md", mistaken)
+    _ = scenes.rename_page(ada, "6", "install.md", "guide.md")
+    _ = ada.delete("/versions/6/pages/guide.md")
+    _ = scenes.link_page(ada, "6", "install.md", mistaken, ("5", "other.md"))
+    expect statuses(carry_again(ada, fix)).ends_with("5 draft, 6 draft")
+  })
+}

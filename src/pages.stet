@@ -10,7 +10,7 @@ import ./body
 import ./drafts
 import ./edits
 import ./paging { Paging }
-import ./state { database, Page, PagePath, State }
+import ./state { database, Deletion, Page, PagePath, State }
 
 // JSON can take six bytes to write one, so this fits the largest page however it's escaped.
 pub const with_text = http.Options { max_body: 2_000_000 }
@@ -78,13 +78,21 @@ fn shared_id(state: State, version: Str, new: NewPage) -> Text? {
   id
 }
 
+// Has the fixes to any page that was deleted from this path go on to the page with this id.
+fn take_over_path(edit state: State, version: Str, path: Str, id: Str) {
+  for key in state.deletions.all_with_key(it => it.vacant, (version, path)).keys() {
+    state.deletions.put(key, Deletion { path, successor: id })
+  }
+}
+
 fn add(editor: Editor, request: Request, version: Str, new: NewPage) -> Response {
-  page = Page { path: new.path, body: body.parse(new.text) }
+  page = Page { path: new.path, body: body.parse(new.text), is_linked: new.same_as is not none }
   database.write(request, editor.caller, (state, tx) => {
     access.check_editor(tx)
     id = shared_id(state, version, new) else tx.new_id()
     state.save_page(version, id, page)
     state.page_ids.put(page.path, id)
+    if page.is_linked { take_over_path(edit state, version, page.path, id) }
     Created(heading(page)).respond()
   })
 }
@@ -132,6 +140,7 @@ fn delete(editor: Editor, request: Request, version: Str, path: Rest) -> Respons
     state.check_supported(version)
     (id, _) = error.found(state.page_at(version, path.text))
     state.pages.remove((version, id))
+    state.deletions.put((version, id), Deletion { path: path.text })
     http.empty(204)
   })
 }

@@ -41,7 +41,13 @@ pub fn add_page(editor: TestClient, version: Str, path: Str, text: Str) -> Reply
 }
 
 // Adds a page that's the same as `other`, which is a version and a path.
-pub fn link_page(editor: TestClient, version: Str, path: Str, text: Str, other: (Str, Str)) -> Reply {
+pub fn link_page(
+  editor: TestClient,
+  version: Str,
+  path: Str,
+  text: Str,
+  other: (Str, Str),
+) -> Reply {
   page = json.object()
     .put("path", path)
     .put("text", text)

@@ -30,7 +30,8 @@ pub data Version { created_at: Moment, retired_at: Moment? = none }
 
 pub fn Version.is_supported(self) -> Bool { @retired_at is none }
 
-pub data Page { path: PagePath, body: Body }
+// `is_linked` says that it was added with `same_as`.
+pub data Page { path: PagePath, body: Body, is_linked: Bool = false }
 
 pub data PageIndexes { path: store.Index<(Text, Text)>, bytes: store.Index<Text> }
 
@@ -39,6 +40,19 @@ PageIndexes is store.Indexes<(Text, Text), Page> {
     (version, _) = key
     @path.add_unique((version, page.path))
     @bytes.add_amount(version, page.body.text.size)
+  }
+}
+
+// `successor` is the id of the next page that was added at that path with `same_as`.
+pub data Deletion { path: Text, successor: Text? = none }
+
+// `vacant` has the deletions that have no successor yet, by version and path.
+pub data DeletionIndexes { vacant: store.Index<(Text, Text)> }
+
+DeletionIndexes is store.Indexes<(Text, Text), Deletion> {
+  fn add_keys(edit self, key: (Text, Text), deletion: Deletion) {
+    (version, _) = key
+    if deletion.successor is none { @vacant.add((version, deletion.path)) }
   }
 }
 
@@ -73,14 +87,20 @@ CorrectionIndexes is store.Indexes<(Text, Text), Correction> {
   }
 }
 
+pub type Pages = store.Table<(Text, Text), Page, store.InMemory, PageIndexes>
+pub type Deletions = store.Table<(Text, Text), Deletion, store.InMemory, DeletionIndexes>
+
 pub type State {
   pub versions: store.Table<Text, Version> = store.Table(),  // by name
 
   // By version and page id. A page has the same id in every version, whatever its path is there.
-  pub pages: store.Table<(Text, Text), Page, store.InMemory, PageIndexes> = store.Table(),
+  pub pages: Pages = store.Table(),
 
   // The id of the page that was last given each path, in any version.
   pub page_ids: store.Table<Text, Text> = store.Table(),
+
+  // Each page's last deletion, by version and page id. The page may have come back since.
+  pub deletions: Deletions = store.Table(),
 
   pub fixes: store.Table<Text, Fix, store.InMemory, FixIndexes> = store.Table(),
 
@@ -121,10 +141,31 @@ pub fn State.unchanged_page(self, version: Str, basis: Basis) -> Page? {
   if page.body.revision == basis.revision { page } else { none }
 }
 
-// Returns the page of `version` that stands for this page of `source`. That's the one with its id,
-// or else the one at its path, unless `source` has that as a different page.
+// Returns the ids that a page of `source` has gone by, from `id` on. It gets another when it's
+// deleted, and added again with `same_as`.
+fn ids_of(pages: Pages, deletions: Deletions, source: Str, id: Str, path: Str) -> List<Text> {
+  // This ends, since each successor was deleted later than the page that it replaced.
+  var ids = List<Text>(), last = copy id
+  loop {
+    ids.push(last)
+    if pages.has((source, last)) { return ids }
+    last = deletions.get((source, last))?.successor else break
+  }
+
+  // It may have been added at `path`, an earlier one, or deleted before deletions were recorded.
+  ((_, added_id), added) = pages.find(it => it.path, (source, path)) else return ids
+  if added.is_linked or not deletions.has((source, last)) { ids.push(added_id) }
+  ids
+}
+
+// Returns the page of `version` that stands for this page of `source`. That's the one with the
+// earliest of its ids, or else the one at its path, unless `source` has that as a different page.
 pub fn State.counterpart(self, version: Str, source: Str, id: Str, path: Str) -> (Text, Page)? {
-  if @pages.get((version, id)) is some(page) { return (id, page) }
+  ids = ids_of(@pages, @deletions, source, id, path)
+  if ids.first_where(known => @pages.has((version, known))) is some(known) {
+    return (known, @pages.get((version, known)) else panic("that page was just found"))
+  }
+
   (other_id, other) = try @page_at(version, path)
   if @pages.has((source, other_id)) { none } else { (other_id, other) }
 }
@@ -304,7 +345,8 @@ pub State is saved_state.Stored {
   // This runs after every change, whichever route made it. If a rule is broken, nothing is saved.
   fn rules(before: State, after: State, edit tx: Tx) {
     // A new table won't compile until it's listed here. Give it a rule if it needs one.
-    State { versions, fixes: _, pages: _, page_ids: _, targets: _, corrections: _ } = after
+    State { versions, fixes: _, pages: _, page_ids: _, deletions: _, targets: _, corrections: _ } =
+      after
 
     stays_retired = versions.all_old_rows(before.versions, version => version.is_supported())
     kept_retirement = tx.keeps_rule("a retired version stays retired", stays_retired)

@@ -355,3 +355,12 @@ test "a page is found by its id, and then by its path" {
   expect state.counterpart("reused", "source", "a", "setup") is none
   expect state.counterpart("empty", "source", "a", "setup") is none
 }
+
+test "a page that was linked before deletions were recorded is found by its path" {
+  var state = State {}
+  state.pages.put(("6", "linked"), page("teh"))
+  state.pages.put(("5", "linked"), Page { ..page("teh"), path: "setup.md" })
+  for version in ["5", "6"] {
+    expect state.counterpart(version, "6", "gone", "p") is some(("linked", _))
+  }
+}
