@@ -14,6 +14,10 @@ pub fn Change.original_edit(self) -> Edit {
   Edit { start: @start, removed: @mistaken.passage.lines, added: @corrected.passage.lines }
 }
 
+pub fn Change.wording(self, is_corrected: Bool) -> read Wording {
+  if is_corrected { @corrected } else { @mistaken }
+}
+
 pub fn Change.is_insertion(self) -> Bool {
   @mistaken.passage.is_gap() and not @corrected.passage.is_gap()
 }

@@ -64,11 +64,17 @@ fn runs_into_gap(line: [u64], lead: [u64], missing: [u64]) -> Bool {
   }
 
   at_gap = shared_ending(line, lead)
-  any at, word in line { word == missing[0] and shared_ending(line[..at], lead) > at_gap }
+  any at, word in line {
+    word == missing[0] and shared_ending(line[..at], lead) > at_gap
+  }
 }
 
 fn nearest_words(lines: [Text]) -> List<u64> {
-  if lines.first_where(line => not line.is_blank()) is some(line) { words.of_line(line) } else { [] }
+  if lines.first_where(line => not line.is_blank()) is some(line) {
+    words.of_line(line)
+  } else {
+    []
+  }
 }
 
 // `gap` is where the writer's text lacks the `missing` lines. No run of words need cross a matched

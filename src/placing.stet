@@ -188,8 +188,7 @@ fn beats_lookalike(found: Match, wording: Wording) -> Bool {
 
 fn is_convincing(reading: Reading, change: Change, untouched: Untouched, page: [Text]) -> Bool {
   Reading { at: found, is_corrected } = reading
-  wording = if is_corrected { change.corrected } else { change.mistaken }
-  opposite = if is_corrected { change.mistaken } else { change.corrected }
+  (wording, opposite) = (change.wording(is_corrected), change.wording(not is_corrected))
   matched = passages.cut(page, found.start, found.end)
   found.is_solid
     and beats_lookalike(found, wording)
@@ -293,8 +292,7 @@ fn decide(
       return conflict(:uncertain, change, page, readings)
     }
 
-    wording = if reading.is_corrected { change.corrected } else { change.mistaken }
-    equals = twins.of_match(at, wording.passage, page, haystack)
+    equals = twins.of_match(at, change.wording(reading.is_corrected).passage, page, haystack)
     if not equals.is_empty() {
       others = equals.map(twin => Reading { ..reading, at: twin })
       return conflict(:ambiguous, change, page, readings + others)
@@ -345,9 +343,8 @@ pub fn readings_of(change: Change, haystack: Haystack) -> Readings {
   // `all` drops nothing but a gap that has just one of its neighbors, where the fix removes lines.
   spec wrong = passages.find_all(change.mistaken.passage, haystack)
   spec right = passages.find_all(change.corrected.passage, haystack)
-  claim every at in wrong.by_line
-      + wrong.by_word
-      + passages.short_copies(change.mistaken.passage, haystack) {
+  spec copies = passages.short_copies(change.mistaken.passage, haystack)
+  claim every at in wrong.by_line + wrong.by_word + copies {
     result.all.has(Reading { at, is_corrected: false })
   }
 

@@ -1,5 +1,6 @@
 // A passage that the writer's page has again, word for word, in lines that they left alone. Words
-// can't show which of the two a version's match is, so this goes by marks, or else by what's around.
+// can't show which of the two a version's match is, so this goes by marks, or else by what's
+// around.
 import ./edits { Edit }
 import ./words { Bag, phrase_of }
 
@@ -26,9 +27,9 @@ pub fn Original.new(page: [Text], made: [Edit]) -> Original {
   Original { lines, sites: made.map(one => (filled_before[one.start], filled_before[one.end()])) }
 }
 
-// Whether a matched line is as like one that was left alone, and that differs from one of the
-// passage's only in its marks, as it's like any of those.
-fn Original.has_other_marks(self, own: [Line], matched: [Text]) -> Bool {
+// The fix may have left alone a line that differs from one of its `own` only in marks. Returns
+// whether a matched line is at least as like such a line as it's like any of `own`.
+fn Original.resembles_variant(self, own: [Line], matched: [Text]) -> Bool {
   (phrases, marks) = (Set.of(own.map(line => line.phrase)), Set.of(own.map(line => line.marked)))
   var others = Set<Bag>()
   for line in @lines {
@@ -68,8 +69,8 @@ fn likeness(found: Text?, line: Line?) -> Int {
   }
 }
 
-// Goes by `step` from the lines `own` and `other`, to the first two that differ. It's positive if the
-// line that's as far along `beside` is more like the first of them, and negative if the second.
+// Goes by `step` from the lines `own` and `other`, to the first two that differ. It's positive if
+// the line that's as far along `beside` is more like the first of them, and negative if the second.
 fn Original.leaning(self, beside: [Text], own: Int, other: Int, step: Int) -> Int {
   var distance = 0
   while @lines.get(own + step * distance) is some(ours)
@@ -89,7 +90,7 @@ pub fn Original.may_be_copy(self, nth: Int, page: [Text], start: Int, end: Int) 
   (first, last) = @sites[nth]
   own = @lines[first..last]
   if own.is_empty() { return false }
-  if @has_other_marks(own, page[start..end]) { return true }
+  if @resembles_variant(own, page[start..end]) { return true }
   copies = @copies_of(own)
   if copies.is_empty() { return false }
 

@@ -17,7 +17,8 @@ fn line_phrases(lines: [Text]) -> List<Text> {
 }
 
 // `kept` is the phrase of the unchanged lines. It runs straight on where a passage was, as a
-// version that lacks the passage would. `before` and `after` are the phrases of the whole page.
+// version that lacks the passage would. `before` and `after` are the phrases of the whole page, and
+// `mistaken` and `corrected` are its lines.
 pub type Untouched {
   lines: ProofOnly<List<Text>>,
   kept: Text,

@@ -59,7 +59,9 @@ pub fn phrase_of(lines: [Text]) -> Text {
   phrase
 }
 
-fn words_and_marks(line: Str) -> List<Str> { tokens(line).filter(token => kind(token) is not :space) }
+fn words_and_marks(line: Str) -> List<Str> {
+  tokens(line).filter(token => kind(token) is not :space)
+}
 
 // The same as `phrase_of`, with each mark counted as a word.
 pub fn marked_phrase_of(lines: [Text]) -> Text {
