@@ -45,7 +45,8 @@
 - A place may match both line for line and, ignoring line breaks, word for word. If the better of
   its two scores ties with another place's, nearly ties or beats the chosen one, it's `ambiguous`.
 - A passage of under six words is only chosen line for line. But a word-for-word copy of it counts as
-  another place, if the words around make up six or more that agree, or as many as don't.
+  another place, if the words around make up six or more that agree, or as many as don't. Only
+  the nearest 20 on each side are compared.
 - A match that isn't perfect is `ambiguous` if it or the three lines on each side are wrapped unlike
   the writer's text, and the page has its words in a row somewhere else, with the same ones around
   them. Those are as much of the writer's text as is beside it, up to the first line that's whole.

@@ -11,6 +11,9 @@ const context_reach = 5
 // This many words in common are unlikely to be chance. So are half as many in the lines around.
 const distinctive = 6
 
+// A page may have a short passage at every word, so only this many are compared on each side of it.
+const short_reach = 20
+
 // Some lines, with those around them. `above` and `below` both begin with the nearest. If `lines`
 // has no words, the passage is a gap: the place where lines were added or removed.
 pub data Passage { lines: List<Text>, above: List<Text>, below: List<Text> }
@@ -221,7 +224,7 @@ fn search_by_line(passage: Passage, page: Haystack) -> List<Match> {
 
 // Returns each place that has the passage word for word, wherever its lines break. The lines around
 // such a place will have been wrapped anew too, so they're compared as one run of words.
-fn copies_of(passage: Passage, page: Haystack) -> List<Match> {
+fn copies_of(passage: Passage, page: Haystack, reach: Int?) -> List<Match> {
   claim if passage.stream().size > 0 {
     every at in 0..=page.stream.size - passage.stream().size {
       if page.stream[at..at + passage.stream().size] == passage.stream() {
@@ -238,7 +241,7 @@ fn copies_of(passage: Passage, page: Haystack) -> List<Match> {
   for first in 0..=page.stream.size - wanted.size {
     last = first + wanted.size - 1
     if page.stream[first] != wanted[0] or page.stream[first..=last] != wanted { continue }
-    around = page.run_of(above, first - 1, -1) + page.run_of(below, last + 1, 1)
+    around = page.run_of(above, first - 1, -1, reach) + page.run_of(below, last + 1, 1, reach)
     found.push(Match {
       start: page.line_of[first],
       end: page.line_of[last] + 1,
@@ -262,19 +265,21 @@ fn search_by_word(passage: Passage, page: Haystack) -> List<Match> {
     }
   }
 
-  if passage.stream().size < distinctive { [] } else { copies_of(passage, page) }
+  if passage.stream().size < distinctive { [] } else { copies_of(passage, page, none) }
 }
 
 // Returns the copies of a passage that's too short for `search_by_word`, where enough of the words
 // around it agree too.
 pub fn short_copies(passage: Passage, page: Haystack) -> List<Match> {
   if passage.stream().size >= distinctive { return [] }
-  copies_of(passage, page).filter(found => found.agreed >= min(distinctive, found.misses))
+  copies_of(passage, page, short_reach)
+    .filter(found => found.agreed >= min(distinctive, found.misses))
 }
 
 // Returns how many of the first of `wanted` the page has, going by `step` from its word `from`.
-fn Haystack.run_of(self, wanted: [u64], from: Int, step: Int) -> Int {
-  for count, word in wanted {
+// If it has `reach` of them, the rest are taken to be there too.
+fn Haystack.run_of(self, wanted: [u64], from: Int, step: Int, reach: Int?) -> Int {
+  for count, word in wanted.first_items(reach else wanted.size) {
     if @stream.get(from + step * count) != some(word) { return count }
   }
 

@@ -44,3 +44,9 @@ test "a gap at the end of a page is solid only at the end" {
   expect matches(6, 6, "{source}|Enjoy").all(((_, _, is_solid)) => not is_solid)
   expect search(cut([], 0, 0), Haystack([])).size == 1
 }
+
+test "a short passage's copies are found quickly, even if every word of a long page is one" {
+  line = "0 ".repeat(20_000)
+  page = lines("{line}|0|{line}")
+  expect short_copies(cut(page, 1, 2), Haystack(page)).size == 40_001
+}
