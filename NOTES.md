@@ -1,11 +1,7 @@
 # Notes
 
 ## Open questions
-1. Should a writer's mend reach corrections that are already published? The ticket on summaries asks
-   for that, but it would let a writer put any words before readers, against rule 11. So a writer's
-   mend changes the fix and later corrections, and the published ones wait until an editor sends it.
-2. Should a mend reach a retired version's correction? Rule 4 forbids it, so that one keeps its old
-   summary, whoever asks.
+None.
 
 ## Rules that must always hold
 1. When a passage has two equally good matches, a person decides. The service never picks one.
@@ -16,9 +12,11 @@
 4. A retired version is never edited.
 5. Readers see nothing of a fix until an editor publishes a draft that was accepted.
 6. Publishing a draft never overwrites or undoes a change that was made after the draft was prepared.
+   But a stale draft stands again when its page returns to its revision, even by an editor's revert.
 7. A version's list of corrections has each fix that was published there, once, and no others.
 8. A line that the writer could see in their own page, and left alone, is never taken for a rewording
-   of a line that they corrected.
+   of a line that they corrected. Where it has that line's very words, and the text can't tell which
+   is meant, a conflict is preferred.
 9. Carrying a fix never changes part of a number that differs from the one that the writer corrected,
    whichever of the marks below joins it.
 10. Publishing saves each draft's page with just that draft's edits made, and changes no other page.
@@ -34,6 +32,8 @@
 16. A waiting draft never causes a change to its page to be refused.
 17. Mending a summary changes no page, no draft, no status and no other fix.
 18. A correction keeps its number, its place in the list, its time and its edits.
+19. Adding a fix's page again at its path, with `same_as`, never leaves that fix without a page in its
+    own version.
 
 ## Other rules
 - The fix's writer or an editor accepts a draft. Only an editor publishes, and may publish their own
