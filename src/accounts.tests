@@ -1,4 +1,4 @@
-import server/scenarios { anonymous }
+import server/scenarios { anonymous, as_user }
 import ./scenes { admin, member, sign_up, with_server }
 
 with scenarios
@@ -20,6 +20,25 @@ test "only the admin lists members and gives roles" {
     expect editor.put("/members/{id}/role", `{"role":"writer"}`).status() == 403
     expect editor.get("/members").status() == 403
     expect anonymous().get("/members").status() == 401
+  })
+}
+
+test "a token has its member's current role, until they log out" {
+  scenes.with_short_guide(() => {
+    joined = sign_up("wen")
+    (id, wen) = (joined.text_at("id"), as_user("wen").with_login(joined))
+    _ = scenes.set_role(id, "writer")
+    fix_id = scenes.fix_guide(wen, scenes.short_guide_fixed).text_at("id")
+
+    expect scenes.set_role(id, "reader").status() == 200
+      and wen.get("/fixes/{fix_id}").status() == 403
+    expect scenes.column(admin().get("/versions/6/queue"), "fixes", "id") == [fix_id]
+    expect scenes.set_role(id, "admin").status() == 200
+      and wen.get("/fixes/{fix_id}").status() == 200
+    expect scenes.set_role(id, "reader").status() == 403
+
+    expect wen.post("/logout", "").status() == 204
+    expect wen.get("/fixes/{fix_id}").status() == 401
   })
 }
 

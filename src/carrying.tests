@@ -59,6 +59,21 @@ test "carrying again reaches new versions and pages, and passes over retired one
   })
 }
 
+test "a fix is carried on from a version that has since retired" {
+  scenes.with_short_guide(() => {
+    ada = admin()
+    fix = scenes.fix_guide(ada, scenes.short_guide_fixed)
+    _ = scenes.retire(ada, "6")
+    _ = scenes.copy_version(ada, "6", "7")
+    again = carry_again(ada, fix)
+    expect statuses(again) == "5 no_page, 6 retired, 7 draft"
+
+    accept_and_publish(ada, again, ["7"])
+    expect page_text("7", "guide.md") == scenes.short_guide_fixed
+    expect page_text("6", "guide.md") == scenes.short_guide
+  })
+}
+
 const usr1 = "On SIGUSR1 the server waits 30 seconds and then reopens its logs.\n"
 const term = "On SIGTERM the server waits 30 seconds and then closes its sockets.\n"
 

@@ -16,12 +16,7 @@ fn standing(editor: TestClient, fix: Reply) -> Text {
   if status == "stale" { return status }
   expect now.text_at("versions.0.draft") == fix.text_at("versions.0.draft")
   expect now.text_at("versions.0.revision") == scenes.read_page("5", "guide.md").text_at("revision")
-  lines = List.filled_by(
-    now.int_at("versions.0.edits.size"),
-    at => now.text_at("versions.0.edits.{at}.line"),
-  )
-
-  "{status} at {lines.join(", ")}"
+  "{status} at {scenes.column(now, "versions.0.edits", "line").join(", ")}"
 }
 
 fn accepted(editor: TestClient, text: Str) -> Reply {

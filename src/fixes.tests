@@ -1,7 +1,7 @@
 import server/scenarios { anonymous }
 import ./scenes {
-  add_page, add_version, admin, corrected, member, mistaken, page_text, statuses, submit_typo_fix,
-  with_manual,
+  add_page, add_version, admin, column, corrected, fix_guide, has_more, member, mistaken, page_text,
+  short_guide, short_guide_fixed, statuses, submit_typo_fix, with_manual, with_short_guide,
 }
 
 with scenarios
@@ -22,6 +22,18 @@ test "a fix gets a draft where its match is clear, and a conflict where it isn't
       == `{"line":5,"remove":["Then run teh installer as admin."],"insert":["Then run the installer as admin."]}`
 
     expect page_text("6", "install.md") == mistaken
+  })
+}
+
+test "a conflict lists just its first ten candidates" {
+  with_short_guide(() => {
+    ada = admin()
+    _ = add_page(ada, "5", "guide.md", short_guide.repeat(12))
+    fix = fix_guide(ada, short_guide_fixed)
+    expect statuses(fix) == "5 conflict, 6 draft"
+    expect fix.text_at("versions.0.passages.0.reason") == "ambiguous"
+    expect column(fix, "versions.0.passages.0.candidates", "line")
+      == List.filled_by(10, nth => "{2 + 3 * nth}")
   })
 }
 
@@ -78,5 +90,44 @@ test "a fix has to be a small change to the current text of a supported version"
     expect ada.post("/fixes", late).text_at("error") == "page_changed"
     expect ada.post("/fixes", late.replace("install", "other")).status() == 404
     expect ada.post("/fixes", late.replace("Typo", " ")).status() == 400
+  })
+}
+
+test "a fix may change 50 passages, and no more" {
+  // The page has 102 lines. A fix makes the first `count` of the odd ones new.
+  [page, fifty, fifty_one] = [0, 50, 51].map(count => {
+    List
+      .filled_by(102, at => {
+        "Step {at + 1} is {if at % 2 == 0 and at < 2 * count { "new" } else { "old" }}.\n"
+      })
+      .join("")
+  }) else panic("there are three texts")
+
+  with_short_guide(() => {
+    ada = admin()
+    _ = add_page(ada, "6", "steps.md", page)
+    refusal = scenes.submit(ada, "6", "steps.md", fifty_one)
+    expect refusal.status() == 413 and refusal.text_at("error") == "fix_too_large"
+
+    fix = scenes.submit(ada, "6", "steps.md", fifty)
+    expect fix.status() == 201 and fix.int_at("edits.size") == 50
+    expect column(ada.get("/fixes"), "fixes", "id") == [fix.text_at("id")]
+  })
+}
+
+test "fixes are listed newest first, a few at a time, with their statuses and no text" {
+  role = each("writer", "editor")
+  with_short_guide(() => {
+    wen = member("wen", role)
+    ids = List.filled_by(3, _ => fix_guide(wen, short_guide_fixed).text_at("id"))
+    first = wen.get("/fixes?limit=2")
+    rest = wen.get("/fixes?limit=2&from={first.text_at("next")}")
+    expect column(first, "fixes", "id") == [ids[2], ids[1]]
+    expect column(rest, "fixes", "id") == [ids[0]] and not has_more(rest)
+    for (listed, at) in [(first, 0), (first, 1), (rest, 0)] {
+      expect not listed.contains(`"edits"`)
+      expect listed.json_at("fixes.{at}.versions")
+        == `[{"version":"5","status":"no_page"},{"version":"6","status":"draft"}]`
+    }
   })
 }

@@ -1,6 +1,6 @@
 import server/scenarios { Reply, TestClient, anonymous }
 import ./scenes {
-  admin, fix_guide, guide, member, revise_guide, with_a, with_b, with_c, with_guide,
+  admin, fix_guide, guide, has_more, member, revise_guide, with_a, with_b, with_c, with_guide,
 }
 
 with scenarios
@@ -8,13 +8,9 @@ with scenarios
 fn queue(client: TestClient, query: Str = "") -> Reply { client.get("/versions/5/queue{query}") }
 
 // Returns this field of each entry.
-fn column(listed: Reply, field: Str) -> List<Text> {
-  List.filled_by(listed.int_at("fixes.size"), at => listed.text_at("fixes.{at}.{field}"))
-}
+fn entries(listed: Reply, field: Str) -> List<Text> { scenes.column(listed, "fixes", field) }
 
 fn ids(fixes: [Reply]) -> List<Text> { fixes.map(fix => fix.text_at("id")) }
-
-fn has_more(listed: Reply) -> Bool { listed.contains(`"next"`) }
 
 // The JSON that an entry for one of Ada's fixes begins with.
 fn heading(fix: Reply, status: Str, path: Str) -> Text {
@@ -28,23 +24,23 @@ test "an editor's queue has everyone's fixes, oldest first, until they're decide
     (a, b, c) =
       (fix_guide(wen, with_a(guide)), fix_guide(wim, with_b(guide)), fix_guide(wen, with_c(guide)))
     _ = scenes.accept(wen, a, ["5"])
-    expect column(queue(eve), "id") == ids([a, b, c])
-    expect column(queue(eve), "author") == ["wen", "wim", "wen"]
-    expect column(queue(eve), "status") == ["accepted", "draft", "draft"]
-    expect column(queue(eve, "?status=accepted"), "id") == ids([a])
+    expect entries(queue(eve), "id") == ids([a, b, c])
+    expect entries(queue(eve), "author") == ["wen", "wim", "wen"]
+    expect entries(queue(eve), "status") == ["accepted", "draft", "draft"]
+    expect entries(queue(eve, "?status=accepted"), "id") == ids([a])
 
     first = queue(eve, "?limit=2")
     rest = queue(eve, "?limit=2&from={first.text_at("next")}")
-    expect column(first, "id") == ids([a, b])
-    expect column(rest, "id") == ids([c]) and not has_more(rest)
+    expect entries(first, "id") == ids([a, b])
+    expect entries(rest, "id") == ids([c]) and not has_more(rest)
 
     _ = scenes.publish(eve, a, ["5"])
     _ = scenes.reject(eve, c, "5")
     left = queue(eve, "?limit=1")
-    expect column(left, "id") == ids([b]) and column(left, "status") == ["draft"]
-    expect column(left, "draft") == [b.text_at("versions.0.draft")]
-    expect column(left, "edits.0.line") == ["6"] and not has_more(left)
-    expect column(eve.get("/versions/6/queue"), "id") == ids([a, b, c])
+    expect entries(left, "id") == ids([b]) and entries(left, "status") == ["draft"]
+    expect entries(left, "draft") == [b.text_at("versions.0.draft")]
+    expect entries(left, "edits.0.line") == ["6"] and not has_more(left)
+    expect entries(eve.get("/versions/6/queue"), "id") == ids([a, b, c])
   })
 }
 
@@ -54,12 +50,12 @@ test "a writer's queue is the same whatever others have sent" {
     (a, b) = (fix_guide(wen, with_a(guide)), fix_guide(wim, with_b(guide)))
     alone = queue(wim, "?limit=1")
     c = fix_guide(wen, with_c(guide))
-    expect column(alone, "id") == ids([b]) and not has_more(alone)
+    expect entries(alone, "id") == ids([b]) and not has_more(alone)
     expect queue(wim, "?limit=1").body == alone.body
 
     first = queue(wen, "?limit=1")
-    expect column(first, "id") == ids([a])
-    expect column(queue(wen, "?limit=1&from={first.text_at("next")}"), "id") == ids([c])
+    expect entries(first, "id") == ids([a])
+    expect entries(queue(wen, "?limit=1&from={first.text_at("next")}"), "id") == ids([c])
   })
 }
 
@@ -72,22 +68,22 @@ test "each status can be asked for, and pages count only what's listed" {
     fixes = texts.map(text => fix_guide(wen, text))
     _ = scenes.accept(wen, fixes[3], ["5"])
     _ = scenes.reject(wen, fixes[5], "5")
-    expect column(queue(wen), "status") == ["conflict", "draft", "accepted", "conflict"]
+    expect entries(queue(wen), "status") == ["conflict", "draft", "accepted", "conflict"]
     expect not has_more(queue(wen, "?limit=4"))
     for (status, at) in [("draft", 2), ("accepted", 3)] {
       only = queue(wen, "?status={status}&limit=1")
-      expect column(only, "id") == ids([fixes[at]]) and not has_more(only)
+      expect entries(only, "id") == ids([fixes[at]]) and not has_more(only)
     }
 
     first = queue(wen, "?status=conflict&limit=1")
     rest = queue(wen, "?status=conflict&limit=1&from={first.text_at("next")}")
-    expect column(first, "id") + column(rest, "id") == ids([fixes[0], fixes[4]])
-    expect column(queue(wen, "?status=stale"), "id") == []
+    expect entries(first, "id") + entries(rest, "id") == ids([fixes[0], fixes[4]])
+    expect entries(queue(wen, "?status=stale"), "id") == []
 
     _ = admin().delete("/versions/5/pages/guide.md")
-    expect column(queue(wen, "?status=stale"), "id") == ids([0, 2, 3, 4].map(at => fixes[at]))
+    expect entries(queue(wen, "?status=stale"), "id") == ids([0, 2, 3, 4].map(at => fixes[at]))
     _ = scenes.carry_again(wen, fixes[0])
-    expect column(queue(wen), "id") == ids([2, 3, 4].map(at => fixes[at]))
+    expect entries(queue(wen), "id") == ids([2, 3, 4].map(at => fixes[at]))
   })
 }
 

@@ -134,6 +134,27 @@ test "edits by hand have to fit the page and change it" {
   })
 }
 
+test "a draft by hand may name another page, and give its edits in any order" {
+  scenes.with_short_guide(() => {
+    ada = admin()
+    _ = scenes.add_page(ada, "5", "other.md", scenes.short_guide)
+    fix = scenes.fix_guide(ada, scenes.short_guide_fixed)
+    expect statuses(fix) == "5 no_page, 6 draft"
+
+    addition = `{"line":4,"remove":[],"insert":["Then it listens."]}`
+    correction = fix.json_at("edits.0")
+    resolved = scenes.resolve(ada, fix, "5", "other.md", "[{addition},{correction}]")
+    expect statuses(resolved) == "5 draft, 6 draft"
+    expect resolved.text_at("versions.0.path") == "other.md"
+    expect scenes.column(resolved, "versions.0.edits", "line") == ["2", "4"]
+    expect scenes.carry_again(ada, fix).body == resolved.body
+
+    scenes.accept_and_publish(ada, resolved, ["5"])
+    expect page_text("5", "other.md") == "{scenes.short_guide_fixed}Then it listens.\n"
+    expect anonymous().get("/versions/5/corrections").text_at("corrections.0.path") == "other.md"
+  })
+}
+
 test "a writer can't swap the text of a draft that an editor is about to publish" {
   with_manual(() => {
     wen = member("wen", "writer")

@@ -19,11 +19,14 @@ pub fn admin() -> TestClient { signed_in("ada") }
 
 pub fn sign_up(name: Str) -> Reply { anonymous().post("/join", login(name)) }
 
+pub fn set_role(id: Str, role: Str) -> Reply {
+  admin().put("/members/{id}/role", json.object().put("role", role).finish())
+}
+
 // Returns a new member, who is signed in and has this role.
 pub fn member(name: Str, role: Str) -> TestClient {
   joined = sign_up(name)
-  body = json.object().put("role", role).finish()
-  expect admin().put("/members/{joined.text_at("id")}/role", body).status() == 200
+  expect set_role(joined.text_at("id"), role).status() == 200
   as_user(name).with_login(joined)
 }
 
@@ -141,6 +144,21 @@ pub fn revise_guide(editor: TestClient, text: Str) {
   expect revise_page(editor, "5", "guide.md", text).status() == 200
 }
 
+pub const short_guide =
+  "# Server\nStart teh server with the run command.\nIt reads its settings first.\n"
+
+pub const short_guide_fixed = short_guide.replace("teh", "the")
+
+// Starts a server whose version 6 has the short guide, and whose version 5 has no pages.
+pub fn with_short_guide(scene: fn()) {
+  with_server(() => {
+    ada = admin()
+    for version in ["5", "6"] { _ = add_version(ada, version) }
+    _ = add_page(ada, "6", "guide.md", short_guide)
+    scene()
+  })
+}
+
 pub fn fix_body(version: Str, path: Str, text: Str) -> Text {
   json.object()
     .put("version", version)
@@ -166,9 +184,16 @@ pub fn statuses(fix: Reply) -> Text {
     .join(", ")
 }
 
+// Returns one field of each item of a list in a reply.
+pub fn column(reply: Reply, list: Str, field: Str) -> List<Text> {
+  List.filled_by(reply.int_at("{list}.size"), at => reply.text_at("{list}.{at}.{field}"))
+}
+
+pub fn has_more(listed: Reply) -> Bool { listed.contains(`"next"`) }
+
 // Names the drafts that this reply has for these versions.
 fn chosen(fix: Reply, versions: [Str]) -> Text {
-  listed = List.filled_by(fix.int_at("versions.size"), at => fix.text_at("versions.{at}.version"))
+  listed = column(fix, "versions", "version")
   ids = versions.map(version => {
     fix.text_at("versions.{listed.find(version) else panic("the fix has no such version")}.draft")
   })
