@@ -4,6 +4,7 @@ import ./edits { Edit }
 import ./moves
 import ./passages { Haystack }
 import ./placing { Candidate, Finding, Reason }
+import ./ranking
 import ./untouched { Untouched }
 
 // A conflict has a finding for each of the fix's changes, in order.
@@ -35,19 +36,19 @@ fn outcome_of(findings: [Finding], page: [Text]) -> Outcome {
   if edits.fit(needed, page) { :draft(needed) } else { :conflict(doubted(findings, :overlaps)) }
 }
 
-fn readings_in(change: Change, page: [Text]) -> placing.Readings {
-  placing.readings_of(change, Haystack(page))
+fn readings_in(change: Change, page: [Text]) -> ranking.Readings {
+  ranking.readings_of(change, Haystack(page))
 }
 
 pub fn carry(fix: [Change], untouched: Untouched, page: [Text]) -> Outcome {
   // If any of the fix's passages has two equally good matches, a person decides.
   claim every change in fix {
-    if placing.has_tie(readings_in(change, page).places) { result is :conflict(_) }
+    if ranking.has_tie(readings_in(change, page).places) { result is :conflict(_) }
   }
 
   // So they do after a tie or a near tie among all that the searches found.
   claim every change in fix {
-    if placing.has_near_tie(readings_in(change, page).all) { result is :conflict(_) }
+    if ranking.has_near_tie(readings_in(change, page).all) { result is :conflict(_) }
   }
 
   // A draft replaces only lines that are the best match for one of the fix's passages. In them it
@@ -56,8 +57,8 @@ pub fn carry(fix: [Change], untouched: Untouched, page: [Text]) -> Outcome {
   claim if result is :draft(made) {
     edits.fit(made, page) and every one in made {
       any change in fix {
-        placing.is_at_best_match(one, readings_in(change, page).places)
-          and placing.meets_every_best_match(one, readings_in(change, page).all)
+        ranking.is_at_best_match(one, readings_in(change, page).places)
+          and ranking.meets_every_best_match(one, readings_in(change, page).all)
           and placing.makes_change(one, change)
           and not untouched.is_in_match(change, one.removed)
       }
@@ -104,8 +105,8 @@ pub fn carry(fix: [Change], untouched: Untouched, page: [Text]) -> Outcome {
 
   prove every at, change in fix {
     if placed[at] is :clear(one) {
-      placing.is_at_best_match(one, readings_in(change, page).places)
-        and placing.meets_every_best_match(one, readings_in(change, page).all)
+      ranking.is_at_best_match(one, readings_in(change, page).places)
+        and ranking.meets_every_best_match(one, readings_in(change, page).all)
         and placing.makes_change(one, change)
         and not untouched.is_in_match(change, one.removed)
     }
