@@ -45,7 +45,7 @@ fn untouched_by(fix: Fix) -> Untouched {
     }
   }
 
-  if fix.page is some(page) { Untouched(page.lines(), fix.changes) } else { Untouched([], []) }
+  if fix.page is some(page) { Untouched(page.lines(), fix.changes) } else { Untouched.unknown() }
 }
 
 // Whether this is the very text that the writer corrected, in their own version.

@@ -66,7 +66,9 @@ fn is_convincing(reading: Reading, change: Change, untouched: Untouched, page: [
     and beats_lookalike(found, wording)
     and not edges.are_misleading(wording.passage, opposite.passage, matched)
     and not reword.reads_both_ways(wording.passage.lines, opposite.passage.lines, matched.lines)
-    and not untouched.may_be_copy(change, is_corrected, page, found)
+    and not (untouched.repeats is some(repeats)
+      and (repeats.may_be_variant(change, page, reading)
+        or repeats.may_be_duplicate(change, page, reading)))
 }
 
 // Returns the matched lines as the fix would leave them, or none if it can't be made there.

@@ -1,19 +1,22 @@
-// A passage that the writer's page has again, word for word, in lines that they left alone. Words
-// can't show which of the two a version's match is, so this goes by marks, or else by what's
-// around.
+// Text that the writer left alone, and that has a passage's own words. A variant has other marks,
+// as "C#" does beside "C++". A duplicate has the same marks too, as a code block's fences do. Words
+// can't show which of them a version's match is, so this goes by marks, or else by what's around.
+import ./changes { Change }
 import ./edits { Edit }
-import ./words { Bag, phrase_of }
+import ./passages { Match }
+import ./ranking { Reading }
+import ./words { Bag, marked_phrase_of, phrase_of }
 
 type Line { phrase: Text, marked: Bag, is_changed: Bool }
 
 // The writer's page before or after the fix, without its blank lines. `sites` has the start and end
 // of each of the fix's passages among those.
-pub type Original { lines: List<Line>, sites: List<(Int, Int)> }
+type WritersPage { lines: List<Line>, sites: List<(Int, Int)> }
 
 fn filled(lines: [Text]) -> List<Text> { lines.filter(line => not line.is_blank()) }
 
 // The passages are the lines that these edits remove.
-pub fn Original.new(page: [Text], made: [Edit]) -> Original {
+fn WritersPage.new(page: [Text], made: [Edit]) -> WritersPage {
   var lines = List<Line>(), filled_before: List<Int> = [0]
   for at, line in page {
     if not line.is_blank() {
@@ -24,12 +27,17 @@ pub fn Original.new(page: [Text], made: [Edit]) -> Original {
     filled_before.push(lines.size)
   }
 
-  Original { lines, sites: made.map(one => (filled_before[one.start], filled_before[one.end()])) }
+  WritersPage {
+    lines,
+    sites: made.map(one => (filled_before[one.start], filled_before[one.end()])),
+  }
 }
 
-// The fix may have left alone a line that differs from one of its `own` only in marks. Returns
-// whether a matched line is at least as like such a line as it's like any of `own`.
-fn Original.resembles_variant(self, own: [Line], matched: [Text]) -> Bool {
+// Whether a matched line is at least as like a variant of one of the nth passage's lines as it's
+// like any of those lines.
+fn WritersPage.resembles_variant(self, nth: Int, matched: [Text]) -> Bool {
+  (first, last) = @sites[nth]
+  own = @lines[first..last]
   (phrases, marks) = (Set.of(own.map(line => line.phrase)), Set.of(own.map(line => line.marked)))
   var others = Set<Bag>()
   for line in @lines {
@@ -47,14 +55,14 @@ fn Original.resembles_variant(self, own: [Line], matched: [Text]) -> Bool {
 }
 
 // Returns where the page has these lines again, marks and all, and they were left alone.
-fn Original.copies_of(self, own: [Line]) -> List<Int> {
+fn WritersPage.duplicates_of(self, own: [Line]) -> List<Int> {
   var found = List<Int>()
   for at in 0..=@lines.size - own.size {
-    is_copy = every nth, line in own {
+    is_duplicate = every nth, line in own {
       @lines[at + nth].marked == line.marked and not @lines[at + nth].is_changed
     }
 
-    if is_copy { found.push(at) }
+    if is_duplicate { found.push(at) }
   }
 
   found
@@ -71,7 +79,7 @@ fn likeness(found: Text?, line: Line?) -> Int {
 
 // Goes by `step` from the lines `own` and `other`, to the first two that differ. It's positive if
 // the line that's as far along `beside` is more like the first of them, and negative if the second.
-fn Original.leaning(self, beside: [Text], own: Int, other: Int, step: Int) -> Int {
+fn WritersPage.leaning(self, beside: [Text], own: Int, other: Int, step: Int) -> Int {
   var distance = 0
   while @lines.get(own + step * distance) is some(ours)
       and @lines.get(other + step * distance) is some(theirs)
@@ -84,19 +92,68 @@ fn Original.leaning(self, beside: [Text], own: Int, other: Int, step: Int) -> In
     - likeness(found, @lines.get(other + step * distance))
 }
 
-// Whether lines `start..end` of a version's page, which match the fix's nth passage, may be a copy
-// of it that the writer left alone.
-pub fn Original.may_be_copy(self, nth: Int, page: [Text], start: Int, end: Int) -> Bool {
+// Whether the lines around a match for the nth passage fail to tell it from one of its duplicates.
+fn WritersPage.may_be_duplicate(self, nth: Int, page: [Text], found: Match) -> Bool {
   (first, last) = @sites[nth]
   own = @lines[first..last]
   if own.is_empty() { return false }
-  if @resembles_variant(own, page[start..end]) { return true }
-  copies = @copies_of(own)
-  if copies.is_empty() { return false }
+  duplicates = @duplicates_of(own)
+  if duplicates.is_empty() { return false }
 
   // Text belongs to what's above it, so that has to tell, and what's below only mustn't disagree.
-  (above, below) = (filled(page[..start]).reversed(), filled(page[end..]))
-  copies.any(at => {
+  (above, below) = (filled(page[..found.start]).reversed(), filled(page[found.end..]))
+  duplicates.any(at => {
     @leaning(above, first - 1, at - 1, -1) <= 0 or @leaning(below, last, at + own.size, 1) < 0
   })
+}
+
+// What it takes to tell each of a fix's passages from its variants and duplicates. `kept_marked` is
+// the marked phrase of the lines that were left alone.
+pub type Repeats {
+  starts: List<Size>,  // of the fix's changes
+  kept_marked: Text,
+  before: WritersPage,
+  after: WritersPage,
+}
+
+// The writer's edits turn `page` into `edited`, and leave the lines `kept` alone.
+pub fn Repeats.new(page: [Text], made: [Edit], edited: [Text], kept: [Text]) -> Repeats {
+  Repeats {
+    starts: made.map(one => one.start),
+    kept_marked: marked_phrase_of(kept),
+    before: WritersPage(page, made),
+    after: WritersPage(edited, edits.undoing(made)),
+  }
+}
+
+fn Repeats.writers_page(self, is_corrected: Bool) -> read WritersPage {
+  if is_corrected { @after } else { @before }
+}
+
+fn Repeats.index_of(self, change: Change) -> Int {
+  @starts.find(change.start) else panic("that's one of the fix's changes")
+}
+
+// Whether a matched line has the passage's words, but the marks of text that was left alone,
+// wherever that text's lines break.
+fn Repeats.has_other_marks(self, change: Change, matched: [Text]) -> Bool {
+  wordings = [change.mistaken.passage.lines, change.corrected.passage.lines]
+  (own, own_marked) =
+    (wordings.map(lines => phrase_of(lines)), wordings.map(lines => marked_phrase_of(lines)))
+  matched.any(line => {
+    (phrase, marked) = (phrase_of([line]), marked_phrase_of([line]))
+    own.any(text => text.contains(phrase))
+      and not own_marked.any(text => text.contains(marked))
+      and @kept_marked.contains(marked)
+  })
+}
+
+pub fn Repeats.may_be_variant(self, change: Change, page: [Text], reading: Reading) -> Bool {
+  matched = page[reading.at.start..reading.at.end]
+  @has_other_marks(change, matched)
+    or @writers_page(reading.is_corrected).resembles_variant(@index_of(change), matched)
+}
+
+pub fn Repeats.may_be_duplicate(self, change: Change, page: [Text], reading: Reading) -> Bool {
+  @writers_page(reading.is_corrected).may_be_duplicate(@index_of(change), page, reading.at)
 }

@@ -2,9 +2,8 @@
 // isn't a rewording of a corrected passage, however well it matches one.
 import ./changes { Change }
 import ./edits { Edit }
-import ./passages { Match }
-import ./repeated { Original }
-import ./words { marked_phrase_of, phrase_of }
+import ./repeated { Repeats }
+import ./words { phrase_of }
 
 // Returns a phrase for each line that isn't blank.
 fn line_phrases(lines: [Text]) -> List<Text> {
@@ -17,18 +16,15 @@ fn line_phrases(lines: [Text]) -> List<Text> {
 }
 
 // `kept` is the phrase of the unchanged lines. It runs straight on where a passage was, as a
-// version that lacks the passage would. `before` and `after` are the phrases of the whole page, and
-// `mistaken` and `corrected` are its lines.
+// version that lacks the passage would. `before` and `after` are the phrases of the whole page.
+// `repeats` is none if the writer's page is unknown.
 pub type Untouched {
   lines: ProofOnly<List<Text>>,
   kept: Text,
-  kept_marked: Text,
   kept_lines: Set<Text>,
   before: Text,
   after: Text,
-  starts: List<Int>,  // of the fix's changes
-  mistaken: Original,
-  corrected: Original,
+  pub readonly repeats: Repeats?,
 }
   claim @kept == phrase_of(@lines)
   claim every line in @lines { line.is_blank() or @kept_lines.has(phrase_of([line])) }
@@ -55,15 +51,15 @@ pub fn Untouched.new(page: [Text], fix: [Change]) -> Untouched {
   Untouched {
     lines: proof_only(kept),
     kept: phrase_of(kept),
-    kept_marked: marked_phrase_of(kept),
     kept_lines: Set.of(line_phrases(kept)),
     before: phrase_of(page),
     after: phrase_of(edited),
-    starts: fix.map(change => Int(change.start)),
-    mistaken: Original(page, made),
-    corrected: Original(edited, edits.undoing(made)),
+    repeats: Repeats(page, made, edited, kept),
   }
 }
+
+// For an old fix, which was saved without its writer's page. No text is known to be left alone.
+pub fn Untouched.unknown() -> Untouched { Untouched { ..Untouched([], []), repeats: none } }
 
 // Whether the writer's page has these lines' words in a row, both before the fix and after it.
 pub fn Untouched.always_has(self, lines: [Text]) -> Bool {
@@ -141,33 +137,4 @@ pub fn Untouched.is_in_match(self, change: Change, matched: [Text]) -> Bool {
   if own.any(phrase => phrase != phrase_of([]) and found.contains(phrase)) { return false }
 
   other_lines.any(line => @kept.contains(line)) or @has_overlapping(found, own[0], own[1])
-}
-
-// Whether a matched line has the passage's words, but the marks of text that was left alone,
-// wherever that text's lines break.
-fn Untouched.has_other_marks(self, change: Change, matched: [Text]) -> Bool {
-  wordings = [change.mistaken.passage.lines, change.corrected.passage.lines]
-  (own, own_marked) =
-    (wordings.map(lines => phrase_of(lines)), wordings.map(lines => marked_phrase_of(lines)))
-  matched.any(line => {
-    (phrase, marked) = (phrase_of([line]), marked_phrase_of([line]))
-    own.any(text => text.contains(phrase))
-      and not own_marked.any(text => text.contains(marked))
-      and @kept_marked.contains(marked)
-  })
-}
-
-// Whether a match may be text that was left alone, and that has the passage's own words.
-pub fn Untouched.may_be_copy(
-  self,
-  change: Change,
-  is_corrected: Bool,
-  page: [Text],
-  at: Match,
-) -> Bool {
-  // An old fix was saved without its writer's page.
-  nth = @starts.find(change.start) else return false
-  original = if is_corrected { @corrected } else { @mistaken }
-  @has_other_marks(change, page[at.start..at.end])
-    or original.may_be_copy(nth, page, at.start, at.end)
 }

@@ -1,3 +1,4 @@
+import ./carry
 import ./samples { fix, lines }
 
 // The writer's page is `passage` between two lines, and they correct each "teh" in it.
@@ -48,4 +49,12 @@ test "text that runs into the corrected line counts only if the fix isn't in it"
   (before, after) = ("Wait|Stop the tool now|Then go", "Wait|Stop the tool, now|Then go")
   made = fix(before, after)
   expect not Untouched(lines(before), made).is_in_match(made[0], ["the tool now. Then"])
+}
+
+test "a fix that was saved without its writer's page is carried as if nothing was left alone" {
+  before = "Build|For C++ wait 30 seconds|For C# wait 30 seconds|Then run the tests"
+  made = fix(before, before.replace("C++ wait 30", "C++ wait 60"))
+  target = lines("Build|For C# wait 30 seconds|For C# wait 30 seconds|Then run the tests")
+  expect carry.carry(made, Untouched(lines(before), made), target) is :conflict(_)
+  expect carry.carry(made, Untouched.unknown(), target) is :draft([Edit { start: 1, .. }])
 }
