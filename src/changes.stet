@@ -1,6 +1,7 @@
 // What a writer changed, in the form that's looked for in other versions.
 import ./edits { Edit }
 import ./passages { Haystack, Match, Passage }
+import ./reword
 
 // A passage as it reads before or after the fix. If the writer's own page has another place much
 // like it, `lookalike_misses` is how closely that matches. A match in another version that's no
@@ -24,6 +25,16 @@ pub fn Change.is_insertion(self) -> Bool {
 
 pub fn Change.is_deletion(self) -> Bool {
   @corrected.passage.is_gap() and not @mistaken.passage.is_gap()
+}
+
+// Returns a version's lines as the fix would leave them, or none if it can't be made there.
+pub fn Change.made_in(self, lines: [Text]) -> List<Text>? {
+  reword.merge(@mistaken.passage.lines, @corrected.passage.lines, lines)
+}
+
+// Returns a version's lines with the mistake put back, or none if they don't have the fix.
+pub fn Change.undone_in(self, lines: [Text]) -> List<Text>? {
+  reword.merge(@corrected.passage.lines, @mistaken.passage.lines, lines)
 }
 
 // The lines that a change takes up in the writer's page, before or after the fix.

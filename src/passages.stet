@@ -1,5 +1,5 @@
 // Looking for a passage of one page in another. This only measures the places where it could be,
-// and carry.stet decides among them.
+// and placing.stet decides among them.
 import ./words { Bag }
 
 // How many lines on each side of a passage are compared, not counting blank ones.

@@ -1,12 +1,12 @@
-// Deciding where one change belongs in a page, or that a person has to.
+// Deciding where one change belongs in a page, or that a person has to. passages.stet finds the
+// places, ranking.stet compares their scores, and doubts.stet checks the best one.
 import json { Json }
-import ./changes { Change, Wording }
-import ./edges
+import ./changes { Change }
+import ./doubts { Search }
 import ./edits { Edit }
-import ./passages { Haystack, Match }
+import ./passages { Haystack }
 import ./ranking { Reading, Readings }
 import ./reword
-import ./twins
 import ./untouched { Untouched }
 
 const max_candidates = 10
@@ -54,68 +54,7 @@ pub spec fn shows_fix(
   }
 }
 
-fn beats_lookalike(found: Match, wording: Wording) -> Bool {
-  if wording.lookalike_misses is some(rival) { ranking.beats(found.misses, rival) } else { true }
-}
-
-fn is_convincing(reading: Reading, change: Change, untouched: Untouched, page: [Text]) -> Bool {
-  Reading { at: found, is_corrected } = reading
-  (wording, opposite) = (change.wording(is_corrected), change.wording(not is_corrected))
-  matched = passages.cut(page, found.start, found.end)
-  found.is_solid
-    and beats_lookalike(found, wording)
-    and not edges.are_misleading(wording.passage, opposite.passage, matched)
-    and not reword.reads_both_ways(wording.passage.lines, opposite.passage.lines, matched.lines)
-    and not (untouched.repeats is some(repeats)
-      and (repeats.may_be_variant(change, page, reading)
-        or repeats.may_be_duplicate(change, page, reading)))
-}
-
-// Returns the matched lines as the fix would leave them, or none if it can't be made there.
-fn corrected_lines(change: Change, page: [Text], at: Match) -> List<Text>? {
-  reword.merge(
-    change.mistaken.passage.lines,
-    change.corrected.passage.lines,
-    page[at.start..at.end],
-  )
-}
-
-// The fix is there if it could be undone there.
-fn has_fix(change: Change, page: [Text], at: Match) -> Bool {
-  reword.merge(
-    change.corrected.passage.lines,
-    change.mistaken.passage.lines,
-    page[at.start..at.end],
-  ) is not none
-}
-
-// Lines that the writer deleted are a mistake in any wording, though only theirs can be removed.
-fn has_mistake(change: Change, untouched: Untouched, page: [Text], at: Match) -> Bool {
-  if change.is_deletion() {
-    return not untouched.is_in_match(change, page[at.start..at.end])
-  }
-
-  corrected_lines(change, page, at) is not none
-}
-
-// A line that the writer deleted may have moved, and left the same gap as if it were gone.
-fn has_mistake_elsewhere(
-  change: Change,
-  untouched: Untouched,
-  page: [Text],
-  readings: [Reading],
-  fixed: Reading,
-) -> Bool {
-  readings.any(other => {
-    not other.is_corrected
-      and not ranking.are_one_place(other, fixed)
-      and (other.at.is_solid or not change.mistaken.passage.is_gap())
-      and beats_lookalike(other.at, change.mistaken)
-      and has_mistake(change, untouched, page, other.at)
-  })
-}
-
-fn conflict(reason: Reason, change: Change, page: [Text], readings: [Reading]) -> Finding {
+fn candidates(search: Search, readings: [Reading]) -> List<Candidate> {
   var shown = List<Candidate>()
   for Reading { at, .. } in readings.sorted_by(reading => (reading.at.misses, reading.at.start)) {
     if shown.size == max_candidates { break }
@@ -123,14 +62,11 @@ fn conflict(reason: Reason, change: Change, page: [Text], readings: [Reading]) -
       continue
     }
 
-    shown.push(Candidate {
-      start: at.start,
-      lines: copy page[at.start..at.end],
-      suggested: corrected_lines(change, page, at),
-    })
+    lines = search.lines_at(at)
+    shown.push(Candidate { start: at.start, lines, suggested: search.change.made_in(lines) })
   }
 
-  :conflict(reason, shown)
+  shown
 }
 
 fn decide(
@@ -152,67 +88,15 @@ fn decide(
 
   claim if result is :already_fixed { shows_fix(change, untouched, page, found.places) }
 
-  readings = found.places
-  if readings.is_empty() {
-    if ranking.has_rival([], found.all) { return conflict(:ambiguous, change, page, found.all) }
-    return :conflict(:not_found, [])
+  search = Search { change, untouched, page, haystack }
+  (reading, rewritten) = search.sure_reading(found) catch doubt {
+    return :conflict(doubt.reason(), candidates(search, doubt.choices(found)))
   }
 
-  best = ranking.best_place(readings)
-    else return conflict(:ambiguous, change, page, readings + found.short)
-  if ranking.has_rival(best, found.all) { return conflict(:ambiguous, change, page, found.all) }
-  for reading in best {
-    at = reading.at
-    if untouched.is_in_match(change, page[at.start..at.end]) {
-      return conflict(:uncertain, change, page, readings)
-    }
-
-    equals = twins.of_match(at, change.wording(reading.is_corrected).passage, page, haystack)
-    if not equals.is_empty() {
-      others = equals.map(twin => Reading { ..reading, at: twin })
-      return conflict(:ambiguous, change, page, readings + others)
-    }
-
-    if reading.is_corrected {
-      if not has_fix(change, page, at) { continue }
-      if not is_convincing(reading, change, untouched, page) {
-        return conflict(:uncertain, change, page, readings)
-      }
-
-      if has_mistake_elsewhere(change, untouched, page, readings, reading) {
-        return conflict(:ambiguous, change, page, readings)
-      }
-
-      return :already_fixed
-    }
-
-    added = corrected_lines(change, page, at) else continue
-    if not is_convincing(reading, change, untouched, page) {
-      return conflict(:uncertain, change, page, readings)
-    }
-
-    return :clear(Edit { start: at.start, removed: copy page[at.start..at.end], added })
-  }
-
-  conflict(:text_differs, change, page, readings)
-}
-
-// Whether the page has this wording somewhere, and the writer's page has no other copy to explain
-// it.
-fn has_stray(wording: Wording, untouched: Untouched, haystack: Haystack) -> Bool {
-  haystack.has_words_of(wording.passage) and not untouched.always_has(wording.passage.lines)
+  if reading.is_corrected { return :already_fixed }
+  :clear(Edit { start: reading.at.start, removed: search.lines_at(reading.at), added: rewritten })
 }
 
 pub fn place(change: Change, untouched: Untouched, page: [Text], haystack: Haystack) -> Finding {
-  found = ranking.readings_of(change, haystack)
-  finding = decide(change, untouched, page, haystack, found)
-
-  // A gap shows only that some lines aren't in that place. The page may have them in another.
-  match finding {
-    :clear(_) if change.is_insertion() and has_stray(change.corrected, untouched, haystack) =>
-      conflict(:uncertain, change, page, found.places)
-    :already_fixed if change.is_deletion() and has_stray(change.mistaken, untouched, haystack) =>
-      conflict(:ambiguous, change, page, found.places)
-    else => finding
-  }
+  decide(change, untouched, page, haystack, ranking.readings_of(change, haystack))
 }

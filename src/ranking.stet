@@ -93,15 +93,15 @@ pub spec fn meets_every_best_match(one: Edit, all: [Reading]) -> Bool {
   }
 }
 
-// Returns the readings of the best place, with the likelier first, or none if no place is clearly
-// the best.
+// Returns the readings of the best place, with the likelier first, or none if there's a tie or a
+// near tie for the best.
 pub fn best_place(readings: [Reading]) -> List<Reading>? {
   claim if has_tie(readings) { result is none }
   claim if result is some(best) {
     every reading in best { stands_out(reading, readings) }
   }
 
-  fewest = try readings.map(reading => reading.at.misses).min()
+  fewest = readings.map(reading => reading.at.misses).min() else return some([])
   match readings.filter(reading => not beats(fewest, reading.at.misses)) {
     [only] => [only]
     [a, b] if are_one_place(a, b) => if (b.at.misses, a.at.agreed) < (a.at.misses, b.at.agreed) {
