@@ -11,9 +11,9 @@ const reach = 20
 type Stream { all: List<u64>, start: Int, end: Int }
 
 fn Stream.new(passage: Passage) -> Stream {
-  (above, own) = (words.of_lines(passage.above.reversed()), words.of_lines(passage.lines))
+  (above, own) = (words.hashes_of(passage.above.reversed()), words.hashes_of(passage.lines))
   Stream {
-    all: above + own + words.of_lines(passage.below),
+    all: above + own + words.hashes_of(passage.below),
     start: above.size,
     end: above.size + own.size,
   }
@@ -71,7 +71,7 @@ fn runs_into_gap(line: [u64], lead: [u64], missing: [u64]) -> Bool {
 
 fn nearest_words(lines: [Text]) -> List<u64> {
   if lines.first_where(line => not line.is_blank()) is some(line) {
-    words.of_line(line)
+    words.hashes_of_line(line)
   } else {
     []
   }
@@ -80,12 +80,12 @@ fn nearest_words(lines: [Text]) -> List<u64> {
 // `gap` is where the writer's text lacks the `missing` lines. No run of words need cross a matched
 // gap that's at an end of the page, or beside a reworded line, so this reads each side by itself.
 fn has_filled_gap(gap: Passage, missing: [Text], matched: Passage) -> Bool {
-  wanted = words.of_lines(missing)
+  wanted = words.hashes_of(missing)
   if wanted.is_empty() { return false }
-  runs_into_gap(nearest_words(matched.above), words.of_lines(gap.above.reversed()), wanted)
+  runs_into_gap(nearest_words(matched.above), words.hashes_of(gap.above.reversed()), wanted)
     or runs_into_gap(
       nearest_words(matched.below).reversed(),
-      words.of_lines(gap.below).reversed(),
+      words.hashes_of(gap.below).reversed(),
       wanted.reversed(),
     )
 }

@@ -2,23 +2,19 @@
 // words. Each passage is placed by itself, so this looks at the two together.
 import ./changes { Change }
 import ./edits { Edit }
+import ./phrases { has_phrase, phrase_of }
 import ./placing { Finding }
-import ./words { has_words, phrase_of }
-
-// Whether one of these lines has just the words of `wanted`, in order, and it has some.
-spec fn has_line(lines: [Text], wanted: Text) -> Bool {
-  has_words(wanted)
-    and any line in lines { has_words(line) and phrase_of([line]) == phrase_of([wanted]) }
-}
+import ./words { has_words }
 
 spec fn is_removed(line: Text, fix: [Change]) -> Bool {
-  any change in fix { has_line(change.mistaken.passage.lines, line) }
+  any change in fix { has_phrase(change.mistaken.passage.lines, phrase_of([line])) }
 }
 
 // Whether a passage that removes this line is already fixed.
 spec fn is_gone(line: Text, fix: [Change], findings: [Finding]) -> Bool {
-  any at, change in fix {
-    findings.get(at) is some(:already_fixed) and has_line(change.mistaken.passage.lines, line)
+  has_words(line) and any at, change in fix {
+    findings.get(at) is some(:already_fixed)
+      and has_phrase(change.mistaken.passage.lines, phrase_of([line]))
   }
 }
 
@@ -46,22 +42,12 @@ pub spec fn gains_line(fix: [Change], page: [Text], edited: [Text]) -> Bool {
   }
 }
 
-// Returns a phrase for each line that has words.
-fn phrases(lines: [Text]) -> List<Text> {
-  claim every line in lines { not has_words(line) or result.has(phrase_of([line])) }
-  claim every phrase in result {
-    any line in lines { has_words(line) and phrase_of([line]) == phrase }
-  }
-
-  lines.filter(line => has_words(line)).map(line => phrase_of([line]))
-}
-
 fn removed_by(fix: [Change]) -> List<Text> {
   claim every line: Text {
     if has_words(line) { result.has(phrase_of([line])) == is_removed(line, fix) }
   }
 
-  phrases(fix.flat_map(change => change.mistaken.passage.lines))
+  phrases.of_lines_with_words(fix.flat_map(change => change.mistaken.passage.lines))
 }
 
 fn added_by(fix: [Change]) -> List<Text> {
@@ -77,7 +63,7 @@ fn added_by(fix: [Change]) -> List<Text> {
     }
   }
 
-  phrases(fix.flat_map(change => change.corrected.passage.lines))
+  phrases.of_lines_with_words(fix.flat_map(change => change.corrected.passage.lines))
 }
 
 fn already_made(fix: [Change], findings: [Finding]) -> List<Change> {
@@ -163,14 +149,9 @@ pub fn loses_line(fix: [Change], findings: [Finding], page: [Text], edited: [Tex
   removed = Set.of(removed_by(fix))
   arrived = added_by(already_made(fix, findings)).filter(line => removed.has(line))
   if arrived.is_empty() { return false }
-  (had, has) = (Set.of(phrases(page)), Set.of(phrases(edited)))
+  (had, has) =
+    (Set.of(phrases.of_lines_with_words(page)), Set.of(phrases.of_lines_with_words(edited)))
   arrived.any(line => had.has(line) and not has.has(line))
-}
-
-// Whether one of these lines has words, and they make this phrase.
-spec fn has_phrase(lines: [Text], phrase: Text) -> Bool {
-  opaque
-  any line in lines { has_words(line) and phrase_of([line]) == phrase }
 }
 
 // Whether the passage at `to` adds a line with this phrase, and another removes one.
@@ -208,7 +189,7 @@ pub spec fn keeps_moved_lines(fix: [Change], page: [Text], made: [Edit]) -> Bool
 fn phrase_set(lines: [Text]) -> Set<Text> {
   claim every phrase: Text { result.has(phrase) == has_phrase(lines, phrase) }
 
-  Set.of(phrases(lines))
+  Set.of(phrases.of_lines_with_words(lines))
 }
 
 fn is_in_another(phrase: Text, sets: [Set<Text>], own: Int) -> Bool {

@@ -72,7 +72,7 @@ pub fn Haystack.new(page: [Text]) -> Haystack {
 
   var stream = List<u64>(), line_of = List<Size>()
   for at, line in page {
-    stream.append(words.of_line(line))
+    stream.append(words.hashes_of_line(line))
     line_of.grow_to(stream.size, at)
   }
 
@@ -155,7 +155,7 @@ fn Surroundings.measure_gap(self, page: Haystack, start: Int, end: Int) -> Match
 
 fn Passage.bags(self) -> List<Bag> { @lines.map(line => Bag(line)) }
 
-fn Passage.stream(self) -> List<u64> { words.of_lines(@lines) }
+fn Passage.stream(self) -> List<u64> { words.hashes_of(@lines) }
 
 // Returns where among the page's words each run of these begins. There's no run of no words.
 pub fn Haystack.places_of(self, wanted: [u64]) -> List<Size> {
@@ -235,8 +235,8 @@ fn copies_of(passage: Passage, page: Haystack, reach: Int?) -> List<Match> {
 
   wanted = passage.stream()
   if wanted.is_empty() { return [] }
-  above = passage.above.flat_map(line => words.of_line(line).reversed())
-  below = words.of_lines(passage.below)
+  above = passage.above.flat_map(line => words.hashes_of_line(line).reversed())
+  below = words.hashes_of(passage.below)
   var found = List<Match>()
   for first in 0..=page.stream.size - wanted.size {
     last = first + wanted.size - 1

@@ -4,8 +4,9 @@
 import ./changes { Change }
 import ./edits { Edit }
 import ./passages { Match }
+import ./phrases { marked_phrase_of, phrase_of }
 import ./ranking { Reading }
-import ./words { Bag, marked_phrase_of, phrase_of }
+import ./words { Bag }
 
 type Line { phrase: Text, marked: Bag, is_changed: Bool }
 
@@ -38,10 +39,11 @@ fn WritersPage.new(page: [Text], made: [Edit]) -> WritersPage {
 fn WritersPage.resembles_variant(self, nth: Int, matched: [Text]) -> Bool {
   (first, last) = @sites[nth]
   own = @lines[first..last]
-  (phrases, marks) = (Set.of(own.map(line => line.phrase)), Set.of(own.map(line => line.marked)))
+  own_words = Set.of(own.map(line => line.phrase))
+  own_marks = Set.of(own.map(line => line.marked))
   var others = Set<Bag>()
   for line in @lines {
-    if not line.is_changed and phrases.has(line.phrase) and not marks.has(line.marked) {
+    if not line.is_changed and own_words.has(line.phrase) and not own_marks.has(line.marked) {
       others.add(line.marked)
     }
   }

@@ -2,7 +2,8 @@
 // them. Lines are scored one against one, so a place can lead its twin just by where its lines
 // happen to break.
 import ./passages { Haystack, Match, Passage }
-import ./words { phrase_of }
+import ./phrases { phrase_of }
+import ./words
 
 // Two words in a row, and whether a line ends between them.
 data Join { first: u64, second: u64, is_break: Bool }
@@ -10,7 +11,7 @@ data Join { first: u64, second: u64, is_break: Bool }
 fn joins_of(passage: Passage) -> Set<Join> {
   var joins = Set<Join>(), previous: u64? = none
   for line in passage.above.reversed() + passage.lines + passage.below {
-    for at, word in words.of_line(line) {
+    for at, word in words.hashes_of_line(line) {
       if previous is some(first) { joins.add(Join { first, second: word, is_break: at == 0 }) }
       previous = word
     }
@@ -52,8 +53,8 @@ pub fn of_match(at: Match, passage: Passage, page: [Text], haystack: Haystack) -
 
   above = side_of(matched.above, passage.above.reversed() + passage.lines, passage.is_gap())
   below = side_of(matched.below, passage.lines + passage.below, passage.is_gap())
-  (lead, own) = (words.of_lines(above.reversed()), words.of_lines(matched.lines))
-  haystack.places_of(lead + own + words.of_lines(below)).filter_map(begins => {
+  (lead, own) = (words.hashes_of(above.reversed()), words.hashes_of(matched.lines))
+  haystack.places_of(lead + own + words.hashes_of(below)).filter_map(begins => {
     first = begins + lead.size
     (start, end) = haystack.lines_with(first, own.size)
     if first == haystack.words_above(at.start) { none } else { some(Match { ..at, start, end }) }

@@ -2,18 +2,8 @@
 // isn't a rewording of a corrected passage, however well it matches one.
 import ./changes { Change }
 import ./edits { Edit }
+import ./phrases { phrase_of }
 import ./repeated { Repeats }
-import ./words { phrase_of }
-
-// Returns a phrase for each line that isn't blank.
-fn line_phrases(lines: [Text]) -> List<Text> {
-  claim every line in lines { line.is_blank() or result.has(phrase_of([line])) }
-  claim every phrase in result {
-    any line in lines { not line.is_blank() and phrase_of([line]) == phrase }
-  }
-
-  lines.filter(line => not line.is_blank()).map(line => phrase_of([line]))
-}
 
 // `kept` is the phrase of the unchanged lines. It runs straight on where a passage was, as a
 // version that lacks the passage would. `before` and `after` are the phrases of the whole page.
@@ -51,7 +41,7 @@ pub fn Untouched.new(page: [Text], fix: [Change]) -> Untouched {
   Untouched {
     lines: proof_only(kept),
     kept: phrase_of(kept),
-    kept_lines: Set.of(line_phrases(kept)),
+    kept_lines: Set.of(phrases.of_filled_lines(kept)),
     before: phrase_of(page),
     after: phrase_of(edited),
     repeats: Repeats(page, made, edited, kept),
@@ -113,10 +103,10 @@ pub fn Untouched.is_in_match(self, change: Change, matched: [Text]) -> Bool {
   if own.has(found) { return false }
   if @kept.contains(found) { return true }
 
-  own_lines = Set.of(line_phrases(mistaken) + line_phrases(corrected))
-  other_lines = line_phrases(matched).filter(line => not own_lines.has(line))
+  own_lines = Set.of(phrases.of_filled_lines(mistaken) + phrases.of_filled_lines(corrected))
+  other_lines = phrases.of_filled_lines(matched).filter(line => not own_lines.has(line))
   prove every line: Text {
-    if has_words_of(matched, line) { line_phrases(matched).has(phrase_of([line])) }
+    if has_words_of(matched, line) { phrases.of_filled_lines(matched).has(phrase_of([line])) }
   }
 
   prove every line: Text {

@@ -1,4 +1,7 @@
 // Splitting text into words, and measuring how alike two lines are.
+//
+// Words are kept here as hashes, one for each word. Use those to score lines, and to count or
+// locate words. To ask just whether two texts have the same words in a row, use phrases.stet.
 import unicode
 
 pub type Kind = word | space | mark
@@ -48,40 +51,18 @@ pub fn spelled_out(line: Str) -> List<Str> {
   if found.is_empty() and not line.is_blank() { [line.trim()] } else { found }
 }
 
-// Returns the words of these lines, in order, with a line break on each side of every word. So one
-// phrase contains another only if it has those whole words in a row.
-pub fn phrase_of(lines: [Text]) -> Text {
-  var phrase = "\n"
-  for line in lines {
-    for word in spelled_out(line) { phrase.add("{word}\n") }
-  }
-
-  phrase
-}
-
-fn words_and_marks(line: Str) -> List<Str> {
+pub fn words_and_marks(line: Str) -> List<Str> {
   tokens(line).filter(token => kind(token) is not :space)
 }
 
-// The same as `phrase_of`, with each mark counted as a word.
-pub fn marked_phrase_of(lines: [Text]) -> Text {
-  var phrase = "\n"
-  for line in lines {
-    for token in words_and_marks(line) { phrase.add("{token}\n") }
-  }
+pub fn hashes_of_line(line: Str) -> List<u64> { spelled_out(line).map(hash) }
 
-  phrase
-}
-
-// Returns the hashes of a line's words.
-pub fn of_line(line: Str) -> List<u64> { spelled_out(line).map(hash) }
-
-pub fn of_lines(lines: [Text]) -> List<u64> { lines.flat_map(line => of_line(line)) }
+pub fn hashes_of(lines: [Text]) -> List<u64> { lines.flat_map(line => hashes_of_line(line)) }
 
 // A line's words, whatever their order.
 pub type Bag { hashes: List<u64> }
 
-pub fn Bag.new(line: Str) -> Bag { Bag { hashes: of_line(line).sorted() } }
+pub fn Bag.new(line: Str) -> Bag { Bag { hashes: hashes_of_line(line).sorted() } }
 
 // Counts each mark as a word.
 pub fn Bag.with_marks(line: Str) -> Bag { Bag { hashes: words_and_marks(line).map(hash).sorted() } }
