@@ -1,10 +1,10 @@
 // Carrying a whole fix into one page. Either every change is placed, or none is.
 import ./changes { Change }
 import ./edits { Edit }
-import ./moves
 import ./passages { Haystack }
 import ./placing { Candidate, Finding, Reason }
 import ./ranking
+import ./readded
 import ./untouched { Untouched }
 
 // A conflict has a finding for each of the fix's changes, in order.
@@ -72,26 +72,26 @@ pub fn carry(fix: [Change], untouched: Untouched, page: [Text]) -> Outcome {
     }
   }
 
-  // A person decides whether to add a moved line that isn't in its old place, and is offered the
+  // A person decides whether to re-add a line that isn't in its old place, and is offered the
   // edit that does so.
   spec placed = findings_in(fix, untouched, page)
   claim every at, change in fix {
-    if placed[at] is :clear(one) and moves.adds_line_that_is_gone(change, fix, placed) {
+    if placed[at] is :clear(one) and readded.adds_line_that_is_gone(change, fix, placed) {
       result is :conflict(shown)
         and shown.get(at) is some(:conflict(:uncertain, [first, ..]))
         and first == Candidate { start: one.start, lines: one.removed, suggested: one.added }
     }
   }
 
-  // A fix that only moves lines never gives one to a page that doesn't have it.
-  claim if result is :draft(made) and moves.adds_only_moved_lines(fix) {
-    not moves.gains_line(fix, page, edits.apply(page, made))
+  // A fix that only re-adds lines never gives one to a page that doesn't have it.
+  claim if result is :draft(made) and readded.adds_only_what_it_removes(fix) {
+    not readded.gains_line(fix, page, edits.apply(page, made))
   }
 
-  // The rules about moves only ever take a draft away.
+  // The rules about re-added lines only ever take a draft away.
   claim if result is :draft(_) { outcome_of(placed, page) is :draft(_) }
 
-  findings = moves.doubt_additions(fix, findings_in(fix, untouched, page))
+  findings = readded.doubt_additions(fix, findings_in(fix, untouched, page))
   outcome = outcome_of(findings, page)
   :draft(needed) = outcome else return outcome
 
@@ -118,7 +118,8 @@ pub fn carry(fix: [Change], untouched: Untouched, page: [Text]) -> Outcome {
     return :conflict(doubted(findings, :repeats))
   }
 
-  if moves.adds_missing_line(fix, page, edited) or moves.loses_line(fix, findings, page, edited) {
+  if readded.adds_missing_line(fix, page, edited)
+      or readded.loses_line_already_added(fix, findings, page, edited) {
     return :conflict(doubted(findings, :uncertain))
   }
 

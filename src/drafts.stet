@@ -4,6 +4,7 @@ import ./body { Body }
 import ./edits { Edit }
 import ./following { Shift }
 import ./moves { Copies }
+import ./readded
 import ./records { Basis, Correction, Draft, Fix, Target }
 import ./state { Page, State, follows_page }
 
@@ -139,8 +140,8 @@ fn followed(
       // A draft with an edit for every passage puts each moved line back, in the page's own
       // wording.
       has_fixed_passage = made.size < fix.changes.size
-      moves.draft_adds_missing_line(fix.changes, shift.after, made)
-        or (has_fixed_passage and moves.draft_loses_line(fix.changes, edit copies, made))
+      readded.draft_adds_missing_line(fix.changes, shift.after, made)
+        or (has_fixed_passage and moves.removes_last_copy(fix.changes, edit copies, made))
     })
 
     if needs_person == true { return none }

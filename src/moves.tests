@@ -8,7 +8,7 @@ fn removing(start: Size, removed: Str) -> Edit {
 fn loses(fix: [Change], page: Str, made: [Edit]) -> Bool {
   page_lines = lines(page)
   var copies = Copies(page_lines)
-  draft_loses_line(fix, edit copies, made)
+  removes_last_copy(fix, edit copies, made)
 }
 
 test "a draft loses a moved line if it removes every copy, and adds none" {
@@ -26,8 +26,8 @@ test "a line isn't moved if it has no words, or is only deleted, or stays in its
   expect not loses(samples.fix("a|Go on", "a|Go on."), "a|Go on", [removing(1, "Go on")])
 }
 
-// The rest compares `draft_loses_line` with a model that's written from NOTES.md's words. A line's
-// one word is its first letter, and "-" has none.
+// The rest compares `removes_last_copy` with a model that's written from README.md's words. A
+// line's one word is its first letter, and "-" has none.
 fn has_word(page: [Text], word: Str) -> Bool { page.any(line => line.starts_with(word)) }
 
 fn model(fix: [Change], page: [Text], made: [Edit]) -> Bool {
@@ -59,6 +59,6 @@ test "drafts that share a page lose a moved line just when the model says" (_see
     own = random_page()
     fix = changes.describe(own, edits.between(own, random_page()))
     made = edits.between(page, random_page())
-    expect draft_loses_line(fix, edit copies, made) == model(fix, page, made)
+    expect removes_last_copy(fix, edit copies, made) == model(fix, page, made)
   }
 }
