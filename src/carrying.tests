@@ -1,7 +1,7 @@
 import server/scenarios { Reply, kill, start }
 import ./scenes {
-  accept_and_publish, admin, carry_again, corrected, corrections, mistaken, page_text, statuses,
-  submit_typo_fix, with_manual,
+  accept_and_publish, admin, carry_again, corrected, corrections, fix_guide, mistaken, page_text,
+  statuses, submit_typo_fix, with_manual, with_versions,
 }
 
 with scenarios
@@ -82,17 +82,6 @@ fn signals(middle: Str) -> Text {
     + "Send each signal to the main process and never to a worker.\n"
 }
 
-// Gives each version its text of one page, and submits `text` as a fix to version 6's.
-fn fix_among(versions: [(Str, Str)], text: Str) -> Reply {
-  ada = admin()
-  for (version, page) in versions {
-    _ = scenes.add_version(ada, version)
-    _ = scenes.add_page(ada, version, "page.md", page)
-  }
-
-  scenes.submit(ada, "6", "page.md", text)
-}
-
 // Returns the reason for the conflict in a fix's nth version, and the line of its first candidate.
 fn conflict_in(fix: Reply, nth: Int) -> (Text, Int) {
   passage = "versions.{nth}.passages.0"
@@ -101,31 +90,29 @@ fn conflict_in(fix: Reply, nth: Int) -> (Text, Int) {
 
 test "a version that lacks the passage gets a conflict, whichever value its neighbor has" {
   neighbor = term.replace("30", each("30", "5"))
-  scenes.with_server(() => {
-    fix = fix_among(
-      [
-        ("4", signals(usr1.replace("logs", "files") + neighbor)),
-        ("5", signals(neighbor)),
-        ("6", signals(usr1 + neighbor)),
-      ],
-      signals(usr1.replace("30", "5") + neighbor),
-    )
+  texts = [
+    ("4", signals(usr1.replace("logs", "files") + neighbor)),
+    ("5", signals(neighbor)),
+    ("6", signals(usr1 + neighbor)),
+  ]
 
+  with_versions(texts, () => {
+    fix = fix_guide(admin(), signals(usr1.replace("30", "5") + neighbor))
     expect statuses(fix) == "4 draft, 5 conflict, 6 draft"
     expect conflict_in(fix, 1) == ("uncertain", 4)
 
     accept_and_publish(admin(), fix, ["4"])
-    expect page_text("4", "page.md")
+    expect page_text("4", "guide.md")
       == signals("On SIGUSR1 the server waits 5 seconds and then reopens its files.\n{neighbor}")
   })
 }
 
 test "carrying again goes by the writer's page as it was when the fix was submitted" {
-  scenes.with_server(() => {
+  with_versions([("5", signals(term)), ("6", signals(usr1 + term))], () => {
     (ada, fixed) = (admin(), usr1.replace("30", "5"))
-    fix = fix_among([("5", signals(term)), ("6", signals(usr1 + term))], signals(fixed + term))
+    fix = fix_guide(ada, signals(fixed + term))
     accept_and_publish(ada, fix, ["6"])
-    expect scenes.revise_page(ada, "6", "page.md", signals(fixed)).status() == 200
+    expect scenes.revise_page(ada, "6", "guide.md", signals(fixed)).status() == 200
     _ = scenes.copy_version(ada, "5", "5.1")
     kill()
     start([])
@@ -140,11 +127,6 @@ fn download(line: Str) -> Text {
   "# Download\nGet the archive from the site.\n{line}\nUnpack it anywhere.\n"
 }
 
-// Corrects one line of version 6, and carries that to version 5, which has `theirs` in its place.
-fn fix_download(before: Str, after: Str, theirs: Str) -> Reply {
-  fix_among([("5", download(theirs)), ("6", download(before))], download(after))
-}
-
 test "a version that has another number gets a conflict, and no wording is suggested" {
   (line, before, after, theirs) = each(
     ("This manual covers release # of the tool.", "6.2.1", "6.2.3", "5.2.1"),
@@ -157,9 +139,9 @@ test "a version that has another number gets a conflict, and no wording is sugge
     ("The limit is # requests a day.", "1 000", "2 000", "1 000 000"),
   )
 
-  scenes.with_server(() => {
-    found = line.replace("#", theirs)
-    fix = fix_download(line.replace("#", before), line.replace("#", after), found)
+  found = line.replace("#", theirs)
+  with_versions([("5", download(found)), ("6", download(line.replace("#", before)))], () => {
+    fix = fix_guide(admin(), download(line.replace("#", after)))
     expect statuses(fix) == "5 conflict, 6 draft"
     expect conflict_in(fix, 0) == ("text_differs", 3)
     expect fix.json_at("versions.0.passages.0.candidates")
@@ -190,15 +172,12 @@ test "a version that has the whole number is corrected in its own words, or is a
     ),
   )
 
-  scenes.with_server(() => {
+  (older, newer) = (download(theirs.replace("#", before)), download(ours.replace("#", before)))
+  with_versions([("5", older), ("6", newer)], () => {
     ada = admin()
-    fix = fix_download(
-      ours.replace("#", before),
-      ours.replace("#", after),
-      theirs.replace("#", before),
-    )
+    fix = fix_guide(ada, download(ours.replace("#", after)))
     accept_and_publish(ada, fix, ["5"])
-    expect page_text("5", "page.md") == download(theirs.replace("#", after))
+    expect page_text("5", "guide.md") == download(theirs.replace("#", after))
 
     _ = scenes.copy_version(ada, "5", "5.1")
     expect statuses(carry_again(ada, fix)) == "5 published, 5.1 already_fixed, 6 draft"
@@ -210,17 +189,14 @@ test "thousands are one number, whichever space or apostrophe sets them apart" {
   page = download("The limit is 1_000_000 requests a day.".replace("_", joiner))
   smaller = download("The limit is 1_000 requests a day.".replace("_", joiner))
   reworded = page.replace("limit", "cap")
-  scenes.with_server(() => {
-    fix = fix_among(
-      [("3", smaller), ("4", smaller.replace("1", "2")), ("5", reworded), ("6", page)],
-      page.replace("1", "2"),
-    )
-
+  texts = [("3", smaller), ("4", smaller.replace("1", "2")), ("5", reworded), ("6", page)]
+  with_versions(texts, () => {
+    fix = fix_guide(admin(), page.replace("1", "2"))
     expect statuses(fix) == "3 conflict, 4 conflict, 5 draft, 6 draft"
     for nth in 0..2 { expect conflict_in(fix, nth) == ("text_differs", 3) }
 
     accept_and_publish(admin(), fix, ["5"])
-    expect page_text("5", "page.md") == reworded.replace("1", "2")
+    expect page_text("5", "guide.md") == reworded.replace("1", "2")
   })
 }
 
@@ -228,7 +204,7 @@ test "a version isn't shown as already fixed once its mistake is back" {
   with_manual(() => {
     (ada, fix) = (admin(), submit_typo_fix(admin()))
     _ = scenes.revise_page(ada, "3", "install.md", mistaken)
-    expect statuses(ada.get("/fixes/{fix.text_at("id")}")).contains("3 stale")
+    expect statuses(scenes.shown(ada, fix)).contains("3 stale")
     expect statuses(carry_again(ada, fix)).contains("3 draft")
   })
 }
@@ -243,32 +219,31 @@ fn upgrade(early: Str, late: Str) -> Text {
 
 test "a moved line is added to a version that never had it only if a person chooses that" {
   moved = each("", "- ") + back_up
-  scenes.with_server(() => {
-    fix = fix_among([("5", upgrade("", "")), ("6", upgrade("", back_up))], upgrade(moved, ""))
+  with_versions([("5", upgrade("", "")), ("6", upgrade("", back_up))], () => {
+    fix = fix_guide(admin(), upgrade(moved, ""))
     expect statuses(fix) == "5 conflict, 6 draft"
     expect conflict_in(fix, 0) == ("uncertain", 4)
     expect fix.text_at("versions.0.passages.1.status") == "already_fixed"
 
     candidate = fix.json_at("versions.0.passages.0.candidates.0")
     expect candidate == "\{\"line\":4,\"remove\":[],\"insert\":[\"{moved.trim()}\"]\}"
-    resolved = scenes.resolve(admin(), fix, "5", "page.md", "[{candidate}]")
+    resolved = scenes.resolve(admin(), fix, "5", "guide.md", "[{candidate}]")
     accept_and_publish(admin(), resolved, ["5"])
-    expect page_text("5", "page.md") == upgrade(moved, "")
+    expect page_text("5", "guide.md") == upgrade(moved, "")
   })
 }
 
 test "a version that has a moved line ends up with it in just the new place" {
   longer = upgrade("", back_up).replace("Upgrade\n", "Upgrade\nRead this first.\n")
-  scenes.with_server(() => {
-    fix = fix_among(
-      [
-        ("3", longer),
-        ("4", upgrade(back_up, "")),
-        ("5", upgrade(back_up, back_up)),
-        ("6", upgrade("", back_up)),
-      ],
-      upgrade(back_up, ""),
-    )
+  texts = [
+    ("3", longer),
+    ("4", upgrade(back_up, "")),
+    ("5", upgrade(back_up, back_up)),
+    ("6", upgrade("", back_up)),
+  ]
+
+  with_versions(texts, () => {
+    fix = fix_guide(admin(), upgrade(back_up, ""))
 
     addition = `{"line":5,"remove":[],"insert":["Back up the search index."]}`
     removal = `{"line":7,"remove":["Back up the search index."],"insert":[]}`
@@ -279,12 +254,8 @@ test "a version that has a moved line ends up with it in just the new place" {
 }
 
 test "a new line is added to a version that lacks another which the fix deletes" {
-  scenes.with_server(() => {
-    fix = fix_among(
-      [("5", upgrade("", "")), ("6", upgrade("", back_up))],
-      upgrade("Check the free disk space.\n", ""),
-    )
-
+  with_versions([("5", upgrade("", "")), ("6", upgrade("", back_up))], () => {
+    fix = fix_guide(admin(), upgrade("Check the free disk space.\n", ""))
     expect statuses(fix) == "5 draft, 6 draft"
     expect fix.json_at("versions.0.edits")
       == `[{"line":4,"remove":[],"insert":["Check the free disk space."]}]`
@@ -302,12 +273,8 @@ fn upgrade_section(second_line: Str) -> Text {
 test "a paragraph that a version has twice, each wrapped in its own way, is left for a person" {
   (ours, flat) = (upgrade_section("restart"), "## Upgrade\n{upgrading}\n")
   narrow = upgrade_section("and then")
-  scenes.with_server(() => {
-    fix = fix_among(
-      [("3", narrow + flat), ("4", flat + narrow), ("5", narrow), ("6", ours)],
-      ours.replace("sevrer", "server"),
-    )
-
+  with_versions([("3", narrow + flat), ("4", flat + narrow), ("5", narrow), ("6", ours)], () => {
+    fix = fix_guide(admin(), ours.replace("sevrer", "server"))
     expect statuses(fix) == "3 conflict, 4 conflict, 5 draft, 6 draft"
     expect fix.int_at("versions.2.edits.0.line") == 3
     for nth, wanted in [[3, 5], [2, 5]] {
@@ -326,12 +293,9 @@ fn building(label: Str, commands: Str) -> Text {
 test "a label for a block's opening fence isn't put on its closing one" {
   commands = "./configure --prefix=/usr\nmake\nmake check\n"
   ours = building("", commands)
-  scenes.with_server(() => {
-    fix = fix_among(
-      [("3", building("", "")), ("4", ours), ("5", building("bash", "")), ("6", ours)],
-      building("sh", commands),
-    )
-
+  texts = [("3", building("", "")), ("4", ours), ("5", building("bash", "")), ("6", ours)]
+  with_versions(texts, () => {
+    fix = fix_guide(admin(), building("sh", commands))
     expect statuses(fix) == "3 draft, 4 draft, 5 conflict, 6 draft"
     for nth in 0..2 { expect fix.int_at("versions.{nth}.edits.0.line") == 5 }
   })
@@ -343,12 +307,9 @@ test "a fix to the line about C++ isn't made in the one about C#" {
   ours = "# Building\n\nPick the tools for your language.\n{plus}{sharp}"
     + "Then run the tests before you ship.\n"
 
-  scenes.with_server(() => {
-    fix = fix_among(
-      [("3", ours), ("4", ours.replace(sharp, "")), ("5", ours.replace(plus, "")), ("6", ours)],
-      ours.replace(plus, plus.replace("30", "60")),
-    )
-
+  texts = [("3", ours), ("4", ours.replace(sharp, "")), ("5", ours.replace(plus, "")), ("6", ours)]
+  with_versions(texts, () => {
+    fix = fix_guide(admin(), ours.replace(plus, plus.replace("30", "60")))
     expect statuses(fix) == "3 draft, 4 draft, 5 conflict, 6 draft"
     for nth in 0..2 { expect fix.int_at("versions.{nth}.edits.0.line") == 4 }
   })
@@ -358,8 +319,8 @@ test "a page's missing last words aren't added to a version that has them on a l
   top = "# Upgrade\nLog in to the server.\n\nCopy the new package into place, check its"
   ours = "{top}\nsignature, and when both are done, restart\n"
   theirs = "{top} signature,\nand when both are done, restart the server.\n"
-  scenes.with_server(() => {
-    fix = fix_among([("4", ours), ("5", theirs), ("6", ours)], "{ours}the server.\n")
+  with_versions([("4", ours), ("5", theirs), ("6", ours)], () => {
+    fix = fix_guide(admin(), "{ours}the server.\n")
     expect statuses(fix) == "4 draft, 5 conflict, 6 draft"
     expect fix.json_at("versions.0.edits") == `[{"line":6,"remove":[],"insert":["the server."]}]`
   })

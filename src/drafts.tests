@@ -1,13 +1,11 @@
 // How drafts follow their page. Fixes are written in version 6, and the drafts are version 5's.
 import server/scenarios { Reply, TestClient, anonymous, kill, start }
 import ./scenes {
-  accept_and_publish, admin, carry_again, fix_guide, guide, page_text, revise_guide, with_a, with_b,
-  with_c, with_guide,
+  accept_and_publish, admin, carry_again, fix_guide, guide, page_text, revise_guide, shown, with_a,
+  with_b, with_c, with_guide,
 }
 
 with scenarios
-
-fn shown(editor: TestClient, fix: Reply) -> Reply { editor.get("/fixes/{fix.text_at("id")}") }
 
 // Returns the status, and unless that's stale, the line of each edit, as in "accepted at 5, 9".
 fn standing(editor: TestClient, fix: Reply) -> Text {

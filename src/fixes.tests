@@ -44,12 +44,7 @@ test "a page is followed whether it was loaded under its old name or its new one
     _ = add_page(ada, "6", "start.md", mistaken)
     _ = scenes.rename_page(ada, "6", "start.md", "install.md")
     _ = add_page(ada, "5", "start.md", mistaken)
-    linked = json.object()
-      .put("path", "first-steps.md")
-      .put("text", mistaken)
-      .object("same_as", json.object().put("version", "6").put("path", "install.md"))
-
-    _ = ada.post("/versions/4/pages", linked.finish())
+    _ = scenes.link_page(ada, "4", "first-steps.md", mistaken, ("6", "install.md"))
     _ = add_page(ada, "3", "unrelated.md", mistaken)
     expect statuses(submit_typo_fix(ada)) == "3 no_page, 4 draft, 5 draft, 6 draft, 7 no_page"
   })

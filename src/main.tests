@@ -125,7 +125,7 @@ test "a carry that races with a mend keeps both the new summary and the new draf
     }))
 
     expect replies.all(reply => reply.status() == 200)
-    now = ada.get("/fixes/{fix.text_at("id")}")
+    now = scenes.shown(ada, fix)
     expect now.text_at("summary") == "Mended" and scenes.statuses(now).ends_with("7 draft")
   })
 }
@@ -147,7 +147,7 @@ test "two editors' mends that race with a publication leave one summary everywhe
     }))
 
     expect replies.all(reply => reply.status() == 200)
-    last = ada.get("/fixes/{fix.text_at("id")}").text_at("summary")
+    last = scenes.shown(ada, fix).text_at("summary")
     expect last is "Ada's" | "Eve's" and ["5", "6"].map(summary_in) == [last, last]
   })
 }
@@ -187,9 +187,7 @@ fn set_up_writer(name: Str) -> Customer {
   _ = scenes.rename_page(editor, second, "b.md", "d.md")
   _ = scenes.revise_page(editor, second, "d.md", scenes.drifted)
   _ = editor.delete("/versions/{second}/pages/c.md")
-  same_as = json.object().put("version", first).put("path", "c.md")
-  linked = json.object().put("path", "e.md").put("text", "").object("same_as", same_as)
-  _ = editor.post("/versions/{second}/pages", linked.finish())
+  _ = scenes.link_page(editor, second, "e.md", "", (first, "c.md"))
   scenes.accept_and_publish(editor, scenes.submit(writer, first, "b.md", corrected), [
     first,
     second,

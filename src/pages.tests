@@ -1,6 +1,6 @@
 import server/scenarios { anonymous }
 import ./scenes {
-  add_page, add_version, admin, member, page_text, read_page, rename_page, revise_page,
+  add_page, add_version, admin, link_page, member, page_text, read_page, rename_page, revise_page,
 }
 
 with scenarios
@@ -90,9 +90,9 @@ test "a rename never replaces another page" {
 
 test "a version can't have one page twice" {
   with_one_page(() => {
-    twin = `{"path":"b.md","text":"","same_as":{"version":"1","path":"guide/install.md"}}`
-    expect admin().post("/versions/1/pages", twin).text_at("error") == "taken"
-    expect admin().post("/versions/1/pages", twin.replace("guide", "none")).status() == 400
+    expect link_page(admin(), "1", "b.md", "", ("1", "guide/install.md")).text_at("error")
+      == "taken"
+    expect link_page(admin(), "1", "b.md", "", ("1", "none/install.md")).status() == 400
 
     // A new page at a renamed page's old path is a different page.
     _ = rename_page(admin(), "1", "guide/install.md", "setup.md")

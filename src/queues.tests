@@ -98,7 +98,7 @@ test "only a draft that stands has its id and edits, and a retired version lists
 
     revise_guide(ada, older.replace("usual", "default"))
     _ = scenes.rename_page(ada, "5", "guide.md", "other.md")
-    expect scenes.statuses(ada.get("/fixes/{c.text_at("id")}")) == "5 stale, 6 draft"
+    expect scenes.statuses(scenes.shown(ada, c)) == "5 stale, 6 draft"
     expect queue(ada).json_at("fixes") == "[\{{heading(b, "stale", "other.md")}\}]"
 
     _ = scenes.retire(ada, "5")

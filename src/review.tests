@@ -60,7 +60,7 @@ test "a draft isn't published over a newer edit, or in a version that has since 
       expect scenes.publish(ada, fix, [version]).text_at("error") == refusal
     }
 
-    expect statuses(ada.get("/fixes/{fix.text_at("id")}")).ends_with("4 stale, 5 retired, 6 stale")
+    expect statuses(scenes.shown(ada, fix)).ends_with("4 stale, 5 retired, 6 stale")
     expect page_text("5", "install.md") == mistaken
   })
 }

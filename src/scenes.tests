@@ -125,11 +125,11 @@ pub fn with_a(text: Str) -> Text {
 pub fn with_b(text: Str) -> Text { text.replace("8080", "8443") }
 pub fn with_c(text: Str) -> Text { text.replace("dyas", "days") }
 
-// Starts a server whose version 6 has the guide, and whose version 5 has this text of it.
-pub fn with_guide(older: Str, scene: fn()) {
+// Starts a server that has these versions, each with its own text of the page guide.md.
+pub fn with_versions(texts: [(Str, Text)], scene: fn()) {
   with_server(() => {
     ada = admin()
-    for (version, text) in [("5", older), ("6", guide)] {
+    for (version, text) in texts {
       _ = add_version(ada, version)
       _ = add_page(ada, version, "guide.md", text)
     }
@@ -137,6 +137,9 @@ pub fn with_guide(older: Str, scene: fn()) {
     scene()
   })
 }
+
+// Version 6 has the guide, and version 5 has this text of it.
+pub fn with_guide(older: Str, scene: fn()) { with_versions([("5", older), ("6", guide)], scene) }
 
 pub fn fix_guide(writer: TestClient, text: Str) -> Reply { submit(writer, "6", "guide.md", text) }
 
@@ -149,31 +152,40 @@ pub const short_guide =
 
 pub const short_guide_fixed = short_guide.replace("teh", "the")
 
-// Starts a server whose version 6 has the short guide, and whose version 5 has no pages.
+// Version 6 has the short guide, and version 5 has no pages.
 pub fn with_short_guide(scene: fn()) {
-  with_server(() => {
-    ada = admin()
-    for version in ["5", "6"] { _ = add_version(ada, version) }
-    _ = add_page(ada, "6", "guide.md", short_guide)
+  with_versions([("6", short_guide)], () => {
+    _ = add_version(admin(), "5")
     scene()
   })
 }
 
-pub fn fix_body(version: Str, path: Str, text: Str) -> Text {
+const usual_summary = "Corrected a typo"
+
+pub fn fix_body(version: Str, path: Str, text: Str, summary: Str = usual_summary) -> Text {
   json.object()
     .put("version", version)
     .put("path", path)
     .put("revision", read_page(version, path).text_at("revision"))
     .put("text", text)
-    .put("summary", "Corrected a typo")
+    .put("summary", summary)
     .finish()
 }
 
-pub fn submit(writer: TestClient, version: Str, path: Str, text: Str) -> Reply {
-  writer.post("/fixes", fix_body(version, path, text))
+pub fn submit(
+  writer: TestClient,
+  version: Str,
+  path: Str,
+  text: Str,
+  summary: Str = usual_summary,
+) -> Reply {
+  writer.post("/fixes", fix_body(version, path, text, summary))
 }
 
 pub fn submit_typo_fix(writer: TestClient) -> Reply { submit(writer, "6", "install.md", corrected) }
+
+// Returns a fix as it is now.
+pub fn shown(client: TestClient, fix: Reply) -> Reply { client.get("/fixes/{fix.text_at("id")}") }
 
 // Returns each version of a fix with its status, as in "5 draft, 6 published".
 pub fn statuses(fix: Reply) -> Text {
