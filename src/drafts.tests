@@ -1,8 +1,8 @@
 // How drafts follow their page. Fixes are written in version 6, and the drafts are version 5's.
 import server/scenarios { Reply, TestClient, anonymous, kill, start }
 import ./scenes {
-  accept_and_publish, admin, carry_again, fix_guide, guide, page_text, revise_guide, shown, with_a,
-  with_b, with_c, with_guide,
+  accept_and_publish, admin, carry_again, fix_guide, guide, intro_fixed, logs_fixed, page_text,
+  port_fixed, revise_guide, shown, with_guide,
 }
 
 with scenarios
@@ -31,21 +31,24 @@ fn adding(text: Str, line: Str, next: Str) -> Text { text.replace(next, "{line}\
 test "drafts follow a publication, and are published by the ids that they had" {
   with_guide(guide, () => {
     ada = admin()
-    (a, b, c) =
-      (accepted(ada, with_a(guide)), accepted(ada, with_b(guide)), accepted(ada, with_c(guide)))
-    publish_in_5(ada, a)
-    expect standing(ada, b) == "accepted at 6" and standing(ada, c) == "accepted at 9"
-    expect shown(ada, b).json_at("versions.1") == b.json_at("versions.1")
+    (intro, port, logs) = (
+      accepted(ada, intro_fixed(guide)),
+      accepted(ada, port_fixed(guide)),
+      accepted(ada, logs_fixed(guide)),
+    )
+    publish_in_5(ada, intro)
+    expect standing(ada, port) == "accepted at 6" and standing(ada, logs) == "accepted at 9"
+    expect shown(ada, port).json_at("versions.1") == port.json_at("versions.1")
 
-    followed = [shown(ada, b).body, shown(ada, c).body]
-    expect [carry_again(ada, b).body, carry_again(ada, c).body] == followed
+    followed = [shown(ada, port).body, shown(ada, logs).body]
+    expect [carry_again(ada, port).body, carry_again(ada, logs).body] == followed
     kill()
     start([])
-    expect [shown(ada, b).body, shown(ada, c).body] == followed
+    expect [shown(ada, port).body, shown(ada, logs).body] == followed
 
-    publish_in_5(ada, b)
-    publish_in_5(ada, c)
-    expect page_text("5", "guide.md") == with_a(with_b(with_c(guide)))
+    publish_in_5(ada, port)
+    publish_in_5(ada, logs)
+    expect page_text("5", "guide.md") == intro_fixed(port_fixed(logs_fixed(guide)))
     listed = anonymous().get("/versions/5/corrections")
     expect List.filled_by(3, at => listed.int_at("corrections.{at}.edits.0.line")) == [9, 6, 2]
   })
@@ -55,9 +58,10 @@ test "publishing in any order gives the same page, in each version" {
   order = each([0, 1, 2], [0, 2, 1], [1, 0, 2], [1, 2, 0], [2, 0, 1], [2, 1, 0])
   with_guide("Old\n{guide}", () => {
     ada = admin()
-    fixes = [with_a(guide), with_b(guide), with_c(guide)].map(text => fix_guide(ada, text))
+    fixes =
+      [intro_fixed(guide), port_fixed(guide), logs_fixed(guide)].map(text => fix_guide(ada, text))
     for at in order { accept_and_publish(ada, fixes[at], ["5", "6"]) }
-    expect page_text("6", "guide.md") == with_a(with_b(with_c(guide)))
+    expect page_text("6", "guide.md") == intro_fixed(port_fixed(logs_fixed(guide)))
     expect page_text("5", "guide.md") == "Old\n{page_text("6", "guide.md")}"
   })
 }
@@ -66,14 +70,14 @@ test "a draft by hand follows a revision, and a conflict doesn't" {
   older = guide.replace("8080", "80")
   with_guide(older, () => {
     ada = admin()
-    (left, b) = (fix_guide(ada, with_b(guide)), fix_guide(ada, with_b(guide)))
+    (left, port) = (fix_guide(ada, port_fixed(guide)), fix_guide(ada, port_fixed(guide)))
     expect scenes.statuses(left) == "5 conflict, 6 draft"
     made = `[{"line":5,"remove":["The usual port is 80."],"insert":["The usual port is 443."]}]`
-    resolved = scenes.resolve(ada, b, "5", "guide.md", made)
+    resolved = scenes.resolve(ada, port, "5", "guide.md", made)
 
     revise_guide(ada, "One\nTwo\n{older}")
     expect standing(ada, resolved) == "draft at 7" and standing(ada, left) == "stale"
-    expect ada.get("/fixes/{b.text_at("id")}/versions/5/preview").text_at("text")
+    expect ada.get("/fixes/{port.text_at("id")}/versions/5/preview").text_at("text")
       == "One\nTwo\n{older.replace("80", "443")}"
   })
 }
@@ -88,9 +92,9 @@ test "a draft follows a revision that's just outside its stretch" {
 
   with_guide(guide, () => {
     ada = admin()
-    b = accepted(ada, with_b(guide))
+    port = accepted(ada, port_fixed(guide))
     revise_guide(ada, revised)
-    expect standing(ada, b) == "accepted at {line}"
+    expect standing(ada, port) == "accepted at {line}"
   })
 }
 
@@ -104,17 +108,17 @@ test "a revision inside its stretch makes a draft stale, until the old text is b
 
   with_guide(guide, () => {
     ada = admin()
-    b = accepted(ada, with_b(guide))
+    port = accepted(ada, port_fixed(guide))
     revise_guide(ada, revised)
-    refusal = scenes.publish(ada, b, ["5"])
-    expect standing(ada, b) == "stale"
+    refusal = scenes.publish(ada, port, ["5"])
+    expect standing(ada, port) == "stale"
     expect refusal.status() == 409 and refusal.text_at("error") == "stale"
 
     // It follows nothing while it's stale, even if its stretch is whole again.
     revise_guide(ada, "One\n{guide}")
-    expect standing(ada, b) == "stale"
+    expect standing(ada, port) == "stale"
     revise_guide(ada, guide)
-    expect standing(ada, b) == "accepted at 5"
+    expect standing(ada, port) == "accepted at 5"
   })
 }
 
@@ -126,7 +130,7 @@ test "each edit of a draft moves by itself, and one that can't makes it all stal
 
   with_guide(guide, () => {
     ada = admin()
-    both = fix_guide(ada, with_b(with_c(guide)))
+    both = fix_guide(ada, port_fixed(logs_fixed(guide)))
     revise_guide(ada, revised)
     expect standing(ada, both) == wanted
   })
@@ -137,9 +141,9 @@ const ports = "## Ports\nThe usual port is 8080.\nOpen it in the firewall.\n"
 test "a new copy of its stretch makes a draft stale" {
   with_guide(guide, () => {
     ada = admin()
-    (b, c) = (fix_guide(ada, with_b(guide)), fix_guide(ada, with_c(guide)))
+    (port, logs) = (fix_guide(ada, port_fixed(guide)), fix_guide(ada, logs_fixed(guide)))
     revise_guide(ada, guide + ports)
-    expect standing(ada, b) == "stale" and standing(ada, c) == "draft at 8"
+    expect standing(ada, port) == "stale" and standing(ada, logs) == "draft at 8"
   })
 }
 
@@ -147,12 +151,12 @@ test "a draft stays with the copy that it was made for" {
   with_guide(guide + ports, () => {
     ada = admin()
     made = `[{"line":11,"remove":["The usual port is 8080."],"insert":["The usual port is 8443."]}]`
-    b = scenes.resolve(ada, fix_guide(ada, with_b(guide)), "5", "guide.md", made)
-    publish_in_5(ada, accepted(ada, with_a(guide)))
-    expect standing(ada, b) == "draft at 12"
+    port = scenes.resolve(ada, fix_guide(ada, port_fixed(guide)), "5", "guide.md", made)
+    publish_in_5(ada, accepted(ada, intro_fixed(guide)))
+    expect standing(ada, port) == "draft at 12"
 
-    accept_and_publish(ada, b, ["5"])
-    expect page_text("5", "guide.md") == with_a(guide) + with_b(ports)
+    accept_and_publish(ada, port, ["5"])
+    expect page_text("5", "guide.md") == intro_fixed(guide) + port_fixed(ports)
   })
 }
 
@@ -160,34 +164,35 @@ test "a draft that adds a line follows, until a change adds that line too" {
   restart = "Restart after each change."
   with_guide(guide, () => {
     ada = admin()
-    (d, same) = (fix_guide(ada, adding(guide, restart, "## Logs")), fix_guide(ada, with_a(guide)))
-    expect standing(ada, d) == "draft at 7"
+    (restarts, same) =
+      (fix_guide(ada, adding(guide, restart, "## Logs")), fix_guide(ada, intro_fixed(guide)))
+    expect standing(ada, restarts) == "draft at 7"
 
-    publish_in_5(ada, accepted(ada, with_a(guide)))
-    expect standing(ada, d) == "draft at 8" and standing(ada, same) == "stale"
+    publish_in_5(ada, accepted(ada, intro_fixed(guide)))
+    expect standing(ada, restarts) == "draft at 8" and standing(ada, same) == "stale"
     expect carry_again(ada, same).text_at("versions.0.status") == "already_fixed"
 
-    revise_guide(ada, with_a(guide) + restart)
-    expect standing(ada, d) == "stale"
+    revise_guide(ada, intro_fixed(guide) + restart)
+    expect standing(ada, restarts) == "stale"
   })
 }
 
 test "a draft follows only its own page, under any name, and is stale once that's deleted" {
   with_guide(guide, () => {
     ada = admin()
-    b = fix_guide(ada, with_b(guide))
+    port = fix_guide(ada, port_fixed(guide))
     _ = scenes.add_page(ada, "5", "twin.md", guide)
     _ = scenes.revise_page(ada, "5", "twin.md", "One\n{guide}")
     _ = scenes.revise_page(ada, "6", "guide.md", "One\n{guide}")
-    expect standing(ada, b) == "draft at 5"
+    expect standing(ada, port) == "draft at 5"
 
     _ = scenes.rename_page(ada, "5", "guide.md", "other.md")
     _ = scenes.revise_page(ada, "5", "other.md", "One\n{guide}")
     _ = scenes.rename_page(ada, "5", "other.md", "guide.md")
-    expect standing(ada, b) == "draft at 6"
+    expect standing(ada, port) == "draft at 6"
 
     _ = ada.delete("/versions/5/pages/guide.md")
-    expect standing(ada, b) == "stale"
+    expect standing(ada, port) == "stale"
   })
 }
 
@@ -195,10 +200,10 @@ test "a change isn't refused for leaving too little room for a waiting draft" {
   set_time_limit(120s)
   with_guide(guide, () => {
     ada = admin()
-    a = accepted(ada, with_a(guide))
+    intro = accepted(ada, intro_fixed(guide))
     revise_guide(ada, guide + "\n".repeat(9_991))
-    expect standing(ada, a) == "accepted at 2"
-    expect scenes.publish(ada, a, ["5"]).text_at("error") == "page_too_large"
+    expect standing(ada, intro) == "accepted at 2"
+    expect scenes.publish(ada, intro, ["5"]).text_at("error") == "page_too_large"
   })
 }
 

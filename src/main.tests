@@ -6,8 +6,8 @@ import server/request_search
 import server/scenarios { Reply, TestClient, anonymous }
 import server/two_worlds
 import ./scenes {
-  admin, corrected, corrections, guide, member, mistaken, page_text, submit_typo_fix, with_a,
-  with_b, with_c, with_manual, with_server,
+  admin, corrected, corrections, guide, intro_fixed, logs_fixed, member, mistaken, page_text,
+  port_fixed, submit_typo_fix, with_manual, with_server,
 }
 
 with scenarios
@@ -41,7 +41,9 @@ test "fixes that are far apart can be published to one page at once, and accepte
   set_time_limit(120s)
   scenes.with_guide(guide, () => {
     ada = admin()
-    all = [with_a(guide), with_b(guide), with_c(guide)].map(text => scenes.fix_guide(ada, text))
+    all = [intro_fixed(guide), port_fixed(guide), logs_fixed(guide)].map(
+      text => scenes.fix_guide(ada, text)
+    )
     for fix in all[..2] { _ = scenes.accept(ada, fix, ["5"]) }
     replies = simulate(only: [], () => tasks.map_index(3, i => {
       if i < 2 { scenes.publish(ada, all[i], ["5"]) } else { scenes.accept(ada, all[i], ["5"]) }
@@ -49,7 +51,7 @@ test "fixes that are far apart can be published to one page at once, and accepte
 
     expect replies.all(reply => reply.status() == 200)
     expect scenes.publish(ada, all[2], ["5"]).status() == 200
-    expect page_text("5", "guide.md") == with_a(with_b(with_c(guide)))
+    expect page_text("5", "guide.md") == intro_fixed(port_fixed(logs_fixed(guide)))
   })
 }
 
@@ -57,21 +59,21 @@ test "a revision that races with a publication is either followed or refused" {
   set_time_limit(120s)
   scenes.with_guide(guide, () => {
     ada = admin()
-    b = scenes.accept(ada, scenes.fix_guide(ada, with_b(guide)), ["5"])
+    port = scenes.accept(ada, scenes.fix_guide(ada, port_fixed(guide)), ["5"])
     revised = json.object()
       .put("revision", scenes.read_page("5", "guide.md").text_at("revision"))
       .put("text", "One\n{guide}")
       .finish()
 
     replies = simulate(only: [], () => tasks.map_index(2, i => {
-      if i == 0 { return scenes.publish(ada, b, ["5"]) }
+      if i == 0 { return scenes.publish(ada, port, ["5"]) }
       ada.put("/versions/5/pages/guide.md", revised)
     }))
 
     expect replies[0].status() == 200
     if replies[1].status() != 200 { expect replies[1].text_at("error") == "page_changed" }
     top = if replies[1].status() == 200 { "One\n" } else { "" }
-    expect page_text("5", "guide.md") == "{top}{with_b(guide)}"
+    expect page_text("5", "guide.md") == "{top}{port_fixed(guide)}"
   })
 }
 

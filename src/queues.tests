@@ -1,6 +1,7 @@
 import server/scenarios { Reply, TestClient, anonymous }
 import ./scenes {
-  admin, fix_guide, guide, has_more, member, revise_guide, with_a, with_b, with_c, with_guide,
+  admin, fix_guide, guide, has_more, intro_fixed, logs_fixed, member, port_fixed, revise_guide,
+  with_guide,
 }
 
 with scenarios
@@ -21,41 +22,44 @@ fn heading(fix: Reply, status: Str, path: Str) -> Text {
 test "an editor's queue has everyone's fixes, oldest first, until they're decided" {
   with_guide(guide, () => {
     (eve, wen, wim) = (member("eve", "editor"), member("wen", "writer"), member("wim", "writer"))
-    (a, b, c) =
-      (fix_guide(wen, with_a(guide)), fix_guide(wim, with_b(guide)), fix_guide(wen, with_c(guide)))
-    _ = scenes.accept(wen, a, ["5"])
-    expect entries(queue(eve), "id") == ids([a, b, c])
+    (intro, port, logs) = (
+      fix_guide(wen, intro_fixed(guide)),
+      fix_guide(wim, port_fixed(guide)),
+      fix_guide(wen, logs_fixed(guide)),
+    )
+    _ = scenes.accept(wen, intro, ["5"])
+    expect entries(queue(eve), "id") == ids([intro, port, logs])
     expect entries(queue(eve), "author") == ["wen", "wim", "wen"]
     expect entries(queue(eve), "status") == ["accepted", "draft", "draft"]
-    expect entries(queue(eve, "?status=accepted"), "id") == ids([a])
+    expect entries(queue(eve, "?status=accepted"), "id") == ids([intro])
 
     first = queue(eve, "?limit=2")
     rest = queue(eve, "?limit=2&from={first.text_at("next")}")
-    expect entries(first, "id") == ids([a, b])
-    expect entries(rest, "id") == ids([c]) and not has_more(rest)
+    expect entries(first, "id") == ids([intro, port])
+    expect entries(rest, "id") == ids([logs]) and not has_more(rest)
 
-    _ = scenes.publish(eve, a, ["5"])
-    _ = scenes.reject(eve, c, "5")
+    _ = scenes.publish(eve, intro, ["5"])
+    _ = scenes.reject(eve, logs, "5")
     left = queue(eve, "?limit=1")
-    expect entries(left, "id") == ids([b]) and entries(left, "status") == ["draft"]
-    expect entries(left, "draft") == [b.text_at("versions.0.draft")]
+    expect entries(left, "id") == ids([port]) and entries(left, "status") == ["draft"]
+    expect entries(left, "draft") == [port.text_at("versions.0.draft")]
     expect entries(left, "edits.0.line") == ["6"] and not has_more(left)
-    expect entries(eve.get("/versions/6/queue"), "id") == ids([a, b, c])
+    expect entries(eve.get("/versions/6/queue"), "id") == ids([intro, port, logs])
   })
 }
 
 test "a writer's queue is the same whatever others have sent" {
   with_guide(guide, () => {
     (wen, wim) = (member("wen", "writer"), member("wim", "writer"))
-    (a, b) = (fix_guide(wen, with_a(guide)), fix_guide(wim, with_b(guide)))
+    (intro, port) = (fix_guide(wen, intro_fixed(guide)), fix_guide(wim, port_fixed(guide)))
     alone = queue(wim, "?limit=1")
-    c = fix_guide(wen, with_c(guide))
-    expect entries(alone, "id") == ids([b]) and not has_more(alone)
+    logs = fix_guide(wen, logs_fixed(guide))
+    expect entries(alone, "id") == ids([port]) and not has_more(alone)
     expect queue(wim, "?limit=1").body == alone.body
 
     first = queue(wen, "?limit=1")
-    expect entries(first, "id") == ids([a])
-    expect entries(queue(wen, "?limit=1&from={first.text_at("next")}"), "id") == ids([c])
+    expect entries(first, "id") == ids([intro])
+    expect entries(queue(wen, "?limit=1&from={first.text_at("next")}"), "id") == ids([logs])
   })
 }
 
@@ -64,7 +68,14 @@ test "each status can be asked for, and pages count only what's listed" {
   with_guide(guide.replace("8080", "80").replace("dyas", "days"), () => {
     wen = member("wen", role)
     renamed = guide.replace("# Server", "# Service")
-    texts = [with_b(guide), with_c(guide), with_a(guide), renamed, with_b(guide), with_a(guide)]
+    texts = [
+      port_fixed(guide),
+      logs_fixed(guide),
+      intro_fixed(guide),
+      renamed,
+      port_fixed(guide),
+      intro_fixed(guide),
+    ]
     fixes = texts.map(text => fix_guide(wen, text))
     _ = scenes.accept(wen, fixes[3], ["5"])
     _ = scenes.reject(wen, fixes[5], "5")
@@ -88,18 +99,19 @@ test "each status can be asked for, and pages count only what's listed" {
 }
 
 test "only a draft that stands has its id and edits, and a retired version lists nothing" {
-  older = with_c(guide)
+  older = logs_fixed(guide)
   with_guide(older, () => {
     ada = admin()
-    (b, c) = (fix_guide(ada, with_b(guide)), fix_guide(ada, with_c(guide)))
-    expect scenes.statuses(c) == "5 already_fixed, 6 draft"
-    draft = "\"draft\":{b.json_at("versions.0.draft")},\"edits\":{b.json_at("versions.0.edits")}"
-    expect queue(ada).json_at("fixes") == "[\{{heading(b, "draft", "guide.md")},{draft}\}]"
+    (port, logs) = (fix_guide(ada, port_fixed(guide)), fix_guide(ada, logs_fixed(guide)))
+    expect scenes.statuses(logs) == "5 already_fixed, 6 draft"
+    draft =
+      "\"draft\":{port.json_at("versions.0.draft")},\"edits\":{port.json_at("versions.0.edits")}"
+    expect queue(ada).json_at("fixes") == "[\{{heading(port, "draft", "guide.md")},{draft}\}]"
 
     revise_guide(ada, older.replace("usual", "default"))
     _ = scenes.rename_page(ada, "5", "guide.md", "other.md")
-    expect scenes.statuses(scenes.shown(ada, c)) == "5 stale, 6 draft"
-    expect queue(ada).json_at("fixes") == "[\{{heading(b, "stale", "other.md")}\}]"
+    expect scenes.statuses(scenes.shown(ada, logs)) == "5 stale, 6 draft"
+    expect queue(ada).json_at("fixes") == "[\{{heading(port, "stale", "other.md")}\}]"
 
     _ = scenes.retire(ada, "5")
     expect queue(ada).body == `{"fixes":[]}`

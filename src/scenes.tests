@@ -117,13 +117,13 @@ pub const guide = """
 
   """
 
-// Three fixes to the guide, far enough apart to follow each other.
-pub fn with_a(text: Str) -> Text {
+// Three fixes to the guide, far enough apart to follow each other. The first also adds a line.
+pub fn intro_fixed(text: Str) -> Text {
   text.replace("teh", "the").replace("command.\n", "command.\nYou need no special rights.\n")
 }
 
-pub fn with_b(text: Str) -> Text { text.replace("8080", "8443") }
-pub fn with_c(text: Str) -> Text { text.replace("dyas", "days") }
+pub fn port_fixed(text: Str) -> Text { text.replace("8080", "8443") }
+pub fn logs_fixed(text: Str) -> Text { text.replace("dyas", "days") }
 
 // Starts a server that has these versions, each with its own text of the page guide.md.
 pub fn with_versions(texts: [(Str, Text)], scene: fn()) {
