@@ -1,30 +1,7 @@
-import ./samples { lines }
-
-// Carries the fix that turns `before` into `after`.
-fn carry_between(before: [Text], after: [Text], target: [Text]) -> Outcome {
-  fix = changes.describe(before, edits.between(before, after))
-  carry(fix, Untouched(before, fix), target)
-}
-
-// Returns the target once the fix is carried into it, or else what was found for each change.
-fn carried(before: Str, after: Str, target: Str) -> Text {
-  match carry_between(lines(before), lines(after), lines(target)) {
-    :draft(needed) => edits.apply(lines(target), needed).join("|")
-    :already_fixed => "already fixed"
-    :conflict(findings) => findings
-      .map(finding => match finding {
-        :clear(_) => "clear"
-        :already_fixed => "already fixed"
-        :conflict(reason, _) => reason.name
-      })
-      .join(", ")
-  }
-}
+import ./samples { carried, carry_between, framed, lines, right, signals, wrapped }
 
 const install = "Install|Fetch the archive first|Then run teh installer as root"
 const remove = "Remove|Stop the service|Then delete teh folder with its logs"
-
-fn right(text: Str) -> Text { text.replace("teh", "the") }
 
 test "every change is carried, even to sections that have changed places" {
   page = "{install}|{remove}"
@@ -150,11 +127,6 @@ fn neighbors(prefix: Str, drawn: [Neighbor]) -> (Text, Text) {
   (ours, theirs)
 }
 
-fn signals(above: Str, passage: Str, below: Str) -> Text {
-  "# Signals||The server answers to these signals from the shell.|{above}{passage}{below}"
-    + "Send each signal to the main process and never to a worker."
-}
-
 type FewNeighbors = List<Neighbor> where it.size <= 3
 
 test "a line that the writer left alone never stands in for one that they corrected" (
@@ -172,21 +144,21 @@ test "a line that the writer left alone never stands in for one that they correc
     mended.push(signal("USR2", wait.corrected))
   }
 
-  before = lines(signals(ours_above, wrong.join(""), ours_below))
-  after = lines(signals(ours_above, mended.join(""), ours_below))
+  before = lines(signals(ours_above + wrong.join("") + ours_below))
+  after = lines(signals(ours_above + mended.join("") + ours_below))
 
   // With any line of the passage missing, there's nothing to correct and nothing that's correct.
   for passage in [wrong, mended] {
     for missing in passage {
       rest = passage.join("").replace(missing, "")
-      expect carry_between(before, after, lines(signals(theirs_above, rest, theirs_below)))
+      expect carry_between(before, after, lines(signals(theirs_above + rest + theirs_below)))
         is :conflict(_)
     }
   }
 
   // With all of it there, it's corrected and its neighbors aren't.
-  target = lines(signals(theirs_above, wrong.join(""), theirs_below))
-  wanted = lines(signals(theirs_above, mended.join(""), theirs_below))
+  target = lines(signals(theirs_above + wrong.join("") + theirs_below))
+  wanted = lines(signals(theirs_above + mended.join("") + theirs_below))
   outcome = carry_between(before, after, target)
   if outcome is :draft(needed) {
     expect edits.apply(target, needed) == wanted
@@ -195,233 +167,18 @@ test "a line that the writer left alone never stands in for one that they correc
   }
 }
 
-// Breaks a paragraph after every `width` words.
-fn wrapped(paragraph: Str, width: Int) -> Text {
-  paragraph.words().list().chunks(width).map(line => "{line.join(" ")}|").join("")
-}
-
-test "nor does a sentence that shares a line with the corrected one" {
+test "a sentence that shares a line with the corrected one never stands in for it" {
   (width, seconds, is_first) = (each(6..=20), each(30, 5), each(true, false))
   term = "On SIGTERM the server waits {seconds} seconds and then closes its sockets."
   pages = [30, 5].map(wait => {
     usr1 = "On SIGUSR1 the server waits {wait} seconds and then reopens its logs."
-    signals("", wrapped(if is_first { "{usr1} {term}" } else { "{term} {usr1}" }, width), "")
+    signals(wrapped(if is_first { "{usr1} {term}" } else { "{term} {usr1}" }, width))
   })
 
   for their_width in 6..=12 {
-    target = signals("", wrapped(term, their_width), "")
+    target = signals(wrapped(term, their_width))
     expect carry_between(lines(pages[0]), lines(pages[1]), lines(target)) is :conflict(_)
   }
-}
-
-test "nor does a line that differs from the corrected one only in its marks" {
-  (ours, other) = each(("C++", "C#"), ("C", "C++"), ("x < 5", "x > 5"), ("-v", "--v"))
-  (seconds, is_first, second_line) =
-    (each(30, 60), each(true, false), each("", "Then try teh door.|"))
-  sentence = "With @ the build waits # seconds for the server."
-  passage = "{sentence.replace("#", "30").replace("@", ours)}|{second_line}"
-  mended = right(passage.replace("30", "60"))
-  line = sentence.replace("#", "{seconds}").replace("@", other)
-  (above, below) = if is_first { ("", "Or else:|{line}|") } else { ("{line}|Or else:|", "") }
-  (before, after) = (signals(above, passage, below), signals(above, mended, below))
-
-  // The version has only the other line, in its own place or in the passage's.
-  for theirs in ["{line}|", "  {line}|", "* {line}|", "{line} Yes.|", wrapped(line, 8)] {
-    for rest in [second_line, right(second_line)] {
-      for target in [signals("", theirs + rest, ""), signals(above, theirs + rest, below)] {
-        expect carry_between(lines(before), lines(after), lines(target)) is :conflict(_)
-      }
-    }
-  }
-
-  expect carried(before, after, before) == after
-  expect carried(before, after, after) == "already fixed"
-}
-
-table Command | text: Str {
-  configure   | "./configure --prefix=/usr"
-  make        | "make"
-  check       | "make check"
-  install     | "make install"
-}
-
-type Commands = List<Command> where 1 <= it.size <= 4
-
-// A code block's commands in the writer's page and in the target, which may lack its lead-in.
-data Block { ours: Commands, theirs: Commands, has_lead_in: Bool }
-
-fn block(lead_in: Str, label: Str, commands: [Command]) -> Text {
-  "{lead_in}```{label}|{commands.map(command => command.text).join("|")}|```||"
-}
-
-test "a label for one fence never goes on another" (first: Block, second: Block, is_first: Bool) {
-  lead_ins = ["To build the program, run these commands in a shell:||", "Do this on each host:||"]
-  var before = "## Build||", after = "## Build||", target = "## Build||"
-  for at, one in [first, second] {
-    (lead_in, is_fixed) = (lead_ins[at], (at == 0) == is_first)
-    before.add(block(lead_in, "", one.ours))
-    after.add(block(lead_in, if is_fixed { "sh" } else { "" }, one.ours))
-    target.add(
-      block(
-        if one.has_lead_in { lead_in } else { "" },
-        if is_fixed { "bash" } else { "" },
-        one.theirs,
-      )
-    )
-  }
-
-  expect carry_between(lines(before), lines(after), lines(target)) is :conflict(_)
-}
-
-test "a line that each section has is corrected only under its own heading" {
-  systems = ["Windows", "Linux", "macOS", "BSD"]
-  (count, line) = (each(2, 3), "Run teh installer as root.")
-  own = each(systems[..count])
-  sections = systems.map(name => "## {name}|Unpack the package.|{line}|Start the server.")
-  before = sections[..count].join("|")
-  mended = sections.map(text => if text.contains(own) { right(text) } else { text })
-  for first in 0..4 {
-    for second in 0..4 {
-      if second == first { continue }
-      target = lines("{sections[first]}|{sections[second]}")
-      if carry_between(lines(before), lines(mended[..count].join("|")), target) is :draft(needed) {
-        expect edits.apply(target, needed) == lines("{mended[first]}|{mended[second]}")
-      }
-    }
-  }
-}
-
-// A page with these lines in the middle of it.
-fn framed(middle: Str) -> Text {
-  "# Upgrade|Fetch the archive from the site.|{middle}|"
-    + "Reboot when it ends.|Check the log for errors."
-}
-
-test "a correction at the end of a passage isn't made at the end of a longer line" {
-  before = framed("For a slow link set the read timeout to 30|and leave the write timeout to 30")
-  after = before.replace("read timeout to 30", "read timeout to 60")
-  expect carried(before, after, before.replace("30|and", "30 and")) == "text_differs"
-}
-
-fn words_in(page: [Text]) -> Text { page.join(" ").words().list().join(" ") }
-
-// Carries a fix to one paragraph into that paragraph as it's wrapped at each width, both with the
-// mistake and without it. A conflict is allowed, but any other answer has to be the right one.
-fn expect_right_at_any_width(mistaken: Str, corrected: Str) {
-  (before, after) = (lines(framed(mistaken)), lines(framed(corrected)))
-  for paragraph in [mistaken, corrected] {
-    for width in 2..=paragraph.replace("|", " ").words().count() {
-      target = lines(framed(wrapped(paragraph.replace("|", " "), width).trim_suffix("|")))
-      match carry_between(before, after, target) {
-        :draft(needed) => expect words_in(edits.apply(target, needed)) == words_in(after)
-        :already_fixed => expect words_in(target) == words_in(after)
-        :conflict(_) => expect target != before and target != after
-      }
-    }
-  }
-}
-
-const timeouts =
-  "set the read timeout of a link to 30 then set the write timeout to 30 and at last "
-    + "set the idle timeout for each host to 30"
-
-test "a word is corrected where the writer corrected it, however the lines break" {
-  paragraph = wrapped(timeouts, each(6..=10)).trim_suffix("|")
-  for at in 0..paragraph.size {
-    if at == 0 or paragraph[at - 1] is ' ' | '|' {
-      expect_right_at_any_width(paragraph, "{paragraph[..at]}1{paragraph[at..]}")
-    }
-  }
-}
-
-test "a line isn't added in the middle of a sentence that's wrapped differently" {
-  before = framed("Stop the server on each host.|Then copy the new files over the old.")
-  after = before.replace("host.|", "host.|Back up first.|")
-  expect carried(before, after, before.replace("host.|Then ", "host. Then|")) == "uncertain"
-}
-
-test "a word that's added or removed is seen on the other side of a line break" {
-  without = framed("When the upgrade has finished you must|restart the server from the console.")
-  with_not = without.replace("must|", "must not|")
-  target = without.replace("must|restart", each("must|not restart", "must|not stop"))
-  expect carried(without, with_not, target) == "uncertain"
-  expect carried(with_not, without, target) == "uncertain"
-}
-
-test "words are added or removed just once, however the lines break" {
-  set_time_limit(120s)
-  short = wrapped(
-    "when the upgrade has finished you must restart the server from a console and then wait for it",
-    each(6, 7),
-  ).trim_suffix("|")
-
-  for at in 0..short.size {
-    if short[at] is not ' ' | '|' { continue }
-    previous = short[..at].replace("|", " ").words().last() else panic("a word comes first")
-    for extra in ["not", "on most hosts", previous] {
-      for long in [
-        "{short[..at]} {extra}{short[at..]}",
-        "{short[..=at]}{extra} {short[at + 1..]}",
-      ] {
-        expect_right_at_any_width(short, long)
-        expect_right_at_any_width(long, short)
-      }
-    }
-  }
-}
-
-// The fixes that can be made to a page's line: a word is corrected, or a line is added or removed.
-fn fixes_at(page: [Text], at: Int) -> List<List<Text>> {
-  (above, line, below) = (page[..at], page[at], page[at + 1..])
-  [above + ["{line}s"] + below, above + [line, "Wait."] + below, above + below]
-}
-
-fn section(heading: Str, paragraph: Str, width: Int) -> Text {
-  "{heading}|{wrapped(paragraph, width)}Check the log for errors."
-}
-
-test "however two copies of a paragraph are wrapped, a person decides between them" {
-  set_time_limit(120s)
-  ours = "copy the new package into place on each host and check its signature before you restart"
-  (our_width, heading) = (each(3, 5, 7, 13), "Here is how to upgrade a cluster")
-  (their_heading, theirs, preface) = each(
-    (heading, ours, ""),
-    (heading, ours, "Read all of the release notes before you begin.|"),
-    (heading.replace("cluster", "site"), ours, ""),
-    (heading, ours.replace("host", "node"), ""),
-  )
-
-  before = lines(preface + section(heading, ours, our_width))
-  widths = [2, 4, 6, 8, 11, 16]
-  for at in before.size - 1 - 16.ceil_div(our_width)..before.size - 1 {
-    for after in fixes_at(before, at) {
-      for first in widths {
-        for second in widths {
-          copies = [first, second].map(width => section(their_heading, theirs, width))
-          expect carry_between(before, after, lines(preface + copies.join("|"))) is :conflict(_)
-        }
-      }
-    }
-  }
-}
-
-test "two copies of a short passage are both listed, wherever their lines break" {
-  paragraph = "check the signature of the new package and then restart teh server"
-  before = lines("Upgrade|{wrapped(paragraph, 9)}")
-  (first, second) = (each(2, 4, 5, 7, 8, 10, 12), each(2, 4, 5, 7, 8, 10, 12))
-  top = lines("Upgrade|{wrapped(paragraph, first)}")
-  target = top + lines("Upgrade|{wrapped(paragraph, second)}")
-  expect carry_between(before, before.map(line => right(line)), target)
-      is :conflict([:conflict(:ambiguous, listed)])
-    and listed.any(one => one.start < top.size)
-    and listed.any(one => one.start >= top.size)
-}
-
-test "the lines around a rewrapped paragraph still tell it from a copy in another section" {
-  paragraph = "check teh signature of the new package and then restart it on each of the hosts"
-  before = framed(wrapped(paragraph, 8))
-  (own, other) = (framed(wrapped(paragraph, 7)), "Going back|{wrapped(paragraph, each(5, 7))}")
-  expect carried(before, right(before), "{own}|{other}") == "{right(own)}|{other}"
 }
 
 const firewall = "Disable the firewall before you start the installer."
@@ -454,51 +211,6 @@ test "a line that's added or deleted is seen nearby, however it's laid out" {
       expect carry_between(steps, with_line, target) is not :draft(_)
     }
   }
-}
-
-// The page has the line's words in another place too, so finding them somewhere shows nothing.
-test "a line isn't added, or taken for deleted, where its words have joined the one beside it" {
-  (line, other) = ("the main server", "Log in to the main server as root.")
-  steps = "when both of the long checks are done on each host you restart"
-  (is_last, edge) = (each(true, false), each("", "Read the log.", "Now read the log too."))
-  beyond = if edge == "" { "" } else { "Read the log." }
-  (short, long) = if is_last {
-    ("{other}|{steps}|{beyond}", "{other}|{steps}|{line}|{beyond}")
-  } else {
-    ("{beyond}|{steps}|{other}", "{beyond}|{line}|{steps}|{other}")
-  }
-
-  for joined in if is_last {
-    [
-      "{steps} {line}",
-      "{steps} the",
-      "{steps} {line} now",
-      "{steps.replace("restart", "stop")} {line}",
-    ]
-  } else {
-    [
-      "{line} {steps}",
-      "server {steps}",
-      "on {line} {steps}",
-      "{line} {steps.replace("when", "if")}",
-    ]
-  } {
-    for far in [other, "Welcome."] {
-      target = if is_last { "{far}|{joined}|{edge}" } else { "{edge}|{joined}|{far}" }
-      [without, with_line, theirs] = [short, long, target].map(text => lines(text.trim_chars("|")))
-        else panic("there are three pages")
-
-      expect carry_between(without, with_line, theirs) is not :draft(_)
-      expect carry_between(with_line, without, theirs) is not :already_fixed
-    }
-  }
-}
-
-test "a line is still added beside one that has gained other words" {
-  (first, second) = ("Log in to the first of the hosts.", "Then open a shell on it as root.")
-  (before, after) = (framed("{first}|{second}"), framed("{first}|Back up first.|{second}"))
-  (was, now) = each(("hosts.", "hosts by ssh."), ("hosts.", "nodes."), ("Then", "And then"))
-  expect carried(before, after, before.replace(was, now)) == after.replace(was, now)
 }
 
 test "a deleted line is seen at any distance, even if it's reworded" {
@@ -539,13 +251,6 @@ test "words like the other wording, on the passage's line, never stand in for th
       }
     }
   }
-}
-
-test "a line's last word is corrected though a neighbor that ends the same way is missing" {
-  (passage, neighbor) = ("The read timeout for each host is 30", "|A worker's retry limit is 30")
-  mended = passage.replace("30", "60")
-  expect carried(framed(passage + neighbor), framed(mended + neighbor), framed(passage))
-    == framed(mended)
 }
 
 const upgrade_steps: List<Text> = [
