@@ -6,6 +6,8 @@ import ./untouched { Untouched }
 
 pub fn lines(text: Str) -> List<Text> { text.split('|').map(line => copy line) }
 
+pub const install = "Install|Fetch the archive first|Then run teh installer as root"
+
 pub fn fix(before: Str, after: Str) -> List<Change> {
   changes.describe(lines(before), edits.between(lines(before), lines(after)))
 }

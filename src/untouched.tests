@@ -1,11 +1,47 @@
 import ./carry
-import ./samples { fix, lines }
+import ./samples { carry_between, fix, lines, signals, wrapped }
 
 // The writer's page is `passage` between two lines, and they correct each "teh" in it.
 fn is_in_match(passage: Str, matched: Str) -> Bool {
   page = "Read teh notes first|{passage}|Run teh tests on each host. Then wait."
   made = fix(page, page.replace(passage, passage.replace("teh", "the")))
   Untouched(lines(page), made).is_in_match(made[0], lines(matched))
+}
+
+// A list of signals, whose lines differ in little but their names.
+table Wait | seconds: Int | corrected: Int {
+  short    | 10           | 20
+  medium   | 20           | 30
+  long     | 30           | 10
+}
+
+type Layout = plain | bulleted | wrapped | spaced
+
+// A line that the writer leaves alone, as it's laid out in their page and, unless it's missing
+// there, in the target.
+data Neighbor { wait: Wait, ours: Layout, theirs: Layout? }
+
+type FewNeighbors = List<Neighbor> where it.size <= 3
+
+fn signal(name: Str, seconds: Int, layout: Layout = :plain) -> Text {
+  (head, tail) = ("On {name} the server waits {seconds} seconds and then", "runs on_{name}.")
+  match layout {
+    :plain => "{head} {tail}|"
+    :bulleted => "  * {head} {tail}|"
+    :wrapped => "{head}|{tail}|"
+    :spaced => "{head} {tail}||"
+  }
+}
+
+// Returns the lines as the writer's page has them, and as the target does.
+fn neighbors(prefix: Str, drawn: [Neighbor]) -> (Text, Text) {
+  var ours = "", theirs = ""
+  for at, one in drawn {
+    ours.add(signal("{prefix}{at}", one.wait.seconds, one.ours))
+    if one.theirs is some(layout) { theirs.add(signal("{prefix}{at}", one.wait.seconds, layout)) }
+  }
+
+  (ours, theirs)
 }
 
 test "untouched text is known by its words and their order, wherever its lines break" {
@@ -57,4 +93,56 @@ test "a fix that was saved without its writer's page is carried as if nothing wa
   target = lines("Build|For C# wait 30 seconds|For C# wait 30 seconds|Then run the tests")
   expect carry.carry(made, Untouched(lines(before), made), target) is :conflict(_)
   expect carry.carry(made, Untouched.unknown(), target) is :draft([Edit { start: 1, .. }])
+}
+
+test "a line that the writer left alone never stands in for one that they corrected" (
+  above: FewNeighbors,
+  below: FewNeighbors,
+  first: Wait,
+  second: Wait?,
+) {
+  (ours_above, theirs_above) = neighbors("UP", above)
+  (ours_below, theirs_below) = neighbors("DOWN", below)
+  var wrong: List<Text> = [signal("USR1", first.seconds)]
+  var mended: List<Text> = [signal("USR1", first.corrected)]
+  if second is some(wait) {
+    wrong.push(signal("USR2", wait.seconds))
+    mended.push(signal("USR2", wait.corrected))
+  }
+
+  before = lines(signals(ours_above + wrong.join("") + ours_below))
+  after = lines(signals(ours_above + mended.join("") + ours_below))
+
+  // With any line of the passage missing, there's nothing to correct and nothing that's correct.
+  for passage in [wrong, mended] {
+    for missing in passage {
+      rest = passage.join("").replace(missing, "")
+      expect carry_between(before, after, lines(signals(theirs_above + rest + theirs_below)))
+        is :conflict(_)
+    }
+  }
+
+  // With all of it there, it's corrected and its neighbors aren't.
+  target = lines(signals(theirs_above + wrong.join("") + theirs_below))
+  wanted = lines(signals(theirs_above + mended.join("") + theirs_below))
+  outcome = carry_between(before, after, target)
+  if outcome is :draft(needed) {
+    expect edits.apply(target, needed) == wanted
+  } else {
+    expect outcome is :conflict(_) and target != before
+  }
+}
+
+test "a sentence that shares a line with the corrected one never stands in for it" {
+  (width, seconds, is_first) = (each(6..=20), each(30, 5), each(true, false))
+  term = "On SIGTERM the server waits {seconds} seconds and then closes its sockets."
+  pages = [30, 5].map(wait => {
+    usr1 = "On SIGUSR1 the server waits {wait} seconds and then reopens its logs."
+    signals(wrapped(if is_first { "{usr1} {term}" } else { "{term} {usr1}" }, width))
+  })
+
+  for their_width in 6..=12 {
+    target = signals(wrapped(term, their_width))
+    expect carry_between(lines(pages[0]), lines(pages[1]), lines(target)) is :conflict(_)
+  }
 }
