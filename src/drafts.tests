@@ -2,7 +2,7 @@
 import server/scenarios { Reply, TestClient, anonymous, kill, start }
 import ./scenes {
   accept_and_publish, admin, carry_again, fix_guide, guide, intro_fixed, logs_fixed, page_text,
-  port_fixed, revise_guide, shown, with_guide,
+  port_fixed, revise_guide, shown, upgrade, with_guide,
 }
 
 with scenarios
@@ -207,29 +207,29 @@ test "a change isn't refused for leaving too little room for a waiting draft" {
   })
 }
 
-const index_step = "Back up the search index."
-const database_step = "Back up the user database."
+const index_step = "Back up the search index.\n"
+const database_step = "Back up the user database.\n"
 
-fn upgrade(early: Str, late: Str, note: Str) -> Text {
-  "# Upgrade\nTell your users about the downtime.\n{early}\nStop the server on every node.\n"
-    + "Install the new package.\nRun the migration tool.\n{late}\nStart the server again.\n"
-    + "# Notes\nRead the release notes.\n{note}\nThat is all.\n"
-}
+fn notes(line: Str = "\n") -> Text { "# Notes\nRead the release notes.\n{line}That is all.\n" }
 
 // The fix swaps two similar steps. Version 5 has one of them only in its notes, far from the edits.
 test "only a draft by hand follows to a page that has lost a line which the fix moves" {
-  similar = "Now back up the user database."
-  with_guide(upgrade(index_step, similar, database_step), () => {
+  similar = "Now back up the user database.\n"
+  texts = [
+    ("5", upgrade(index_step, similar) + notes(database_step)),
+    ("6", upgrade(index_step, database_step) + notes()),
+  ]
+
+  scenes.with_versions(texts, () => {
     ada = admin()
-    _ = scenes.revise_page(ada, "6", "guide.md", upgrade(index_step, database_step, ""))
-    carried = fix_guide(ada, upgrade(database_step, index_step, ""))
-    other = fix_guide(ada, upgrade(database_step, index_step, ""))
+    carried = fix_guide(ada, upgrade(database_step, index_step) + notes())
+    other = fix_guide(ada, upgrade(database_step, index_step) + notes())
     chosen = scenes.resolve(ada, other, "5", "guide.md", other.json_at("versions.0.edits"))
 
-    revise_guide(ada, upgrade(index_step, similar, "Tip: {database_step}"))
-    expect standing(ada, carried) == "draft at 3, 7"
-    revise_guide(ada, upgrade(index_step, similar, ""))
-    expect standing(ada, carried) == "stale" and standing(ada, chosen) == "draft at 3, 7"
+    revise_guide(ada, upgrade(index_step, similar) + notes("Tip: {database_step}"))
+    expect standing(ada, carried) == "draft at 4, 7"
+    revise_guide(ada, upgrade(index_step, similar) + notes())
+    expect standing(ada, carried) == "stale" and standing(ada, chosen) == "draft at 4, 7"
     expect carry_again(ada, carried).text_at("versions.0.status") == "conflict"
   })
 }
@@ -253,9 +253,8 @@ fn steps(early: Str, late: Str) -> Text {
 
 // The fix moves the backup to the top. Version 5 has it in both places, so its draft only removes.
 fn with_half_a_move(scene: fn(TestClient, Reply)) {
-  with_guide(steps(backup, backup), () => {
+  scenes.with_versions([("5", steps(backup, backup)), ("6", steps("", backup))], () => {
     ada = admin()
-    _ = scenes.revise_page(ada, "6", "guide.md", steps("", backup))
     fix = fix_guide(ada, steps(backup, ""))
     expect fix.json_at("versions.0.edits")
       == `[{"line":8,"remove":["Back up your data before you begin."],"insert":[]}]`
@@ -304,9 +303,8 @@ test "a draft goes stale rather than take away the last copy of a moved line, un
 // one can't be published.
 fn expect_after_change(page: Str, fixed: Str, changed: Str, wanted: Str) {
   is_published = each(false, true)
-  with_guide(page, () => {
+  scenes.with_versions([("5", page), ("6", page)], () => {
     ada = admin()
-    _ = scenes.revise_page(ada, "6", "guide.md", page)
     fix = accepted(ada, fixed)
     if is_published {
       accept_and_publish(ada, scenes.submit(ada, "5", "guide.md", changed), ["5"])

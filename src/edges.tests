@@ -1,5 +1,7 @@
+import server/scenarios
 import ./edits
 import ./samples { carried, carry_between, framed, lines, wrapped }
+import ./scenes { admin, fix_guide, statuses, with_versions }
 
 const timeouts =
   "set the read timeout of a link to 30 then set the write timeout to 30 and at last "
@@ -124,4 +126,16 @@ test "a line is still added beside one that has gained other words" {
   (before, after) = (framed("{first}|{second}"), framed("{first}|Back up first.|{second}"))
   (was, now) = each(("hosts.", "hosts by ssh."), ("hosts.", "nodes."), ("Then", "And then"))
   expect carried(before, after, before.replace(was, now)) == after.replace(was, now)
+}
+
+test "a page's missing last words aren't added to a version that has them on a longer line"
+    with scenarios {
+  top = "# Upgrade\nLog in to the server.\n\nCopy the new package into place, check its"
+  ours = "{top}\nsignature, and when both are done, restart\n"
+  theirs = "{top} signature,\nand when both are done, restart the server.\n"
+  with_versions([("4", ours), ("5", theirs), ("6", ours)], () => {
+    fix = fix_guide(admin(), "{ours}the server.\n")
+    expect statuses(fix) == "4 draft, 5 conflict, 6 draft"
+    expect fix.json_at("versions.0.edits") == `[{"line":6,"remove":[],"insert":["the server."]}]`
+  })
 }

@@ -1,4 +1,8 @@
+import server/scenarios
 import ./samples { carried, carry_between, fix, framed, install, lines, right }
+import ./scenes {
+  accept_and_publish, admin, conflict_in, fix_guide, page_text, statuses, upgrade, with_versions,
+}
 
 const upgrade_steps: List<Text> = [
   "# Upgrade",
@@ -9,6 +13,8 @@ const upgrade_steps: List<Text> = [
   "Run the migration tool.",
   "Start the server on every node.",
 ]
+
+const back_up = "Back up the search index.\n"
 
 // Returns the steps with one taken out at `from`, and `line` put in at `to`.
 fn with_move(from: Int, to: Int, line: Str) -> List<Text> {
@@ -118,4 +124,50 @@ test "a move neither loses a line nor doubles one, whichever other the version l
       }
     }
   }
+}
+
+test "a moved line is added to a version that never had it only if a person chooses that"
+    with scenarios {
+  moved = each("", "- ") + back_up
+  with_versions([("5", upgrade("", "")), ("6", upgrade("", back_up))], () => {
+    fix = fix_guide(admin(), upgrade(moved, ""))
+    expect statuses(fix) == "5 conflict, 6 draft"
+    expect conflict_in(fix, 0) == ("uncertain", 4)
+    expect fix.text_at("versions.0.passages.1.status") == "already_fixed"
+
+    candidate = fix.json_at("versions.0.passages.0.candidates.0")
+    expect candidate == "\{\"line\":4,\"remove\":[],\"insert\":[\"{moved.trim()}\"]\}"
+    resolved = scenes.resolve(admin(), fix, "5", "guide.md", "[{candidate}]")
+    accept_and_publish(admin(), resolved, ["5"])
+    expect page_text("5", "guide.md") == upgrade(moved, "")
+  })
+}
+
+test "a version that has a moved line ends up with it in just the new place" with scenarios {
+  longer = upgrade("", back_up).replace("Upgrade\n", "Upgrade\nRead this first.\n")
+  texts = [
+    ("3", longer),
+    ("4", upgrade(back_up, "")),
+    ("5", upgrade(back_up, back_up)),
+    ("6", upgrade("", back_up)),
+  ]
+
+  with_versions(texts, () => {
+    fix = fix_guide(admin(), upgrade(back_up, ""))
+
+    addition = `{"line":5,"remove":[],"insert":["Back up the search index."]}`
+    removal = `{"line":7,"remove":["Back up the search index."],"insert":[]}`
+    expect statuses(fix) == "3 draft, 4 already_fixed, 5 draft, 6 draft"
+    expect fix.json_at("versions.0.edits") == "[{addition},{removal}]"
+    expect fix.json_at("versions.2.edits") == "[{removal}]"
+  })
+}
+
+test "a new line is added to a version that lacks another which the fix deletes" with scenarios {
+  with_versions([("5", upgrade("", "")), ("6", upgrade("", back_up))], () => {
+    fix = fix_guide(admin(), upgrade("Check the free disk space.\n", ""))
+    expect statuses(fix) == "5 draft, 6 draft"
+    expect fix.json_at("versions.0.edits")
+      == `[{"line":4,"remove":[],"insert":["Check the free disk space."]}]`
+  })
 }

@@ -1,4 +1,6 @@
+import server/scenarios
 import ./samples { carried, carry_between, lines, right, signals, wrapped }
+import ./scenes { admin, fix_guide, statuses, with_versions }
 
 table Command | text: Str {
   configure   | "./configure --prefix=/usr"
@@ -14,6 +16,11 @@ data Block { ours: Commands, theirs: Commands, has_lead_in: Bool }
 
 fn block(lead_in: Str, label: Str, commands: [Command]) -> Text {
   "{lead_in}```{label}|{commands.map(command => command.text).join("|")}|```||"
+}
+
+fn building(label: Str, commands: Str) -> Text {
+  "## Build\n\nTo build the program, run these commands in a shell:\n\n"
+    + "```{label}\n{commands}make install\n```\n\nThen start the server.\n"
 }
 
 test "a line that differs from the corrected one only in its marks never stands in for it" {
@@ -40,6 +47,20 @@ test "a line that differs from the corrected one only in its marks never stands 
   expect carried(before, after, after) == "already fixed"
 }
 
+test "a fix to the line about C++ isn't made in the one about C#" with scenarios {
+  plus = "For C++ projects, wait 30 seconds for the build server.\n"
+  sharp = plus.replace("++", "#")
+  ours = "# Building\n\nPick the tools for your language.\n{plus}{sharp}"
+    + "Then run the tests before you ship.\n"
+
+  texts = [("3", ours), ("4", ours.replace(sharp, "")), ("5", ours.replace(plus, "")), ("6", ours)]
+  with_versions(texts, () => {
+    fix = fix_guide(admin(), ours.replace(plus, plus.replace("30", "60")))
+    expect statuses(fix) == "3 draft, 4 draft, 5 conflict, 6 draft"
+    for nth in 0..2 { expect fix.int_at("versions.{nth}.edits.0.line") == 4 }
+  })
+}
+
 test "a label for one fence never goes on another" (first: Block, second: Block, is_first: Bool) {
   lead_ins = ["To build the program, run these commands in a shell:||", "Do this on each host:||"]
   var before = "## Build||", after = "## Build||", target = "## Build||"
@@ -57,6 +78,17 @@ test "a label for one fence never goes on another" (first: Block, second: Block,
   }
 
   expect carry_between(lines(before), lines(after), lines(target)) is :conflict(_)
+}
+
+test "a label for a block's opening fence isn't put on its closing one" with scenarios {
+  commands = "./configure --prefix=/usr\nmake\nmake check\n"
+  ours = building("", commands)
+  texts = [("3", building("", "")), ("4", ours), ("5", building("bash", "")), ("6", ours)]
+  with_versions(texts, () => {
+    fix = fix_guide(admin(), building("sh", commands))
+    expect statuses(fix) == "3 draft, 4 draft, 5 conflict, 6 draft"
+    for nth in 0..2 { expect fix.int_at("versions.{nth}.edits.0.line") == 5 }
+  })
 }
 
 test "a line that each section has is corrected only under its own heading" {

@@ -6,6 +6,9 @@ import ./untouched { Untouched }
 
 pub fn lines(text: Str) -> List<Text> { text.split('|').map(line => copy line) }
 
+// Returns a sample as the service saves it.
+pub fn as_page(text: Str) -> Text { "{text.replace("|", "\n")}\n" }
+
 pub const install = "Install|Fetch the archive first|Then run teh installer as root"
 
 pub fn fix(before: Str, after: Str) -> List<Change> {

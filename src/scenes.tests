@@ -160,6 +160,12 @@ pub fn with_short_guide(scene: fn()) {
   })
 }
 
+// The steps of an upgrade, with these lines in an early place and a late one.
+pub fn upgrade(early: Str, late: Str) -> Text {
+  "# Upgrade\nTell your users about the downtime.\nStop the server on every node.\n{early}"
+    + "Install the new package.\nRun the migration tool.\n{late}Start the server again.\n"
+}
+
 const usual_summary = "Corrected a typo"
 
 pub fn fix_body(version: Str, path: Str, text: Str, summary: Str = usual_summary) -> Text {
@@ -194,6 +200,12 @@ pub fn statuses(fix: Reply) -> Text {
       "{fix.text_at("versions.{at}.version")} {fix.text_at("versions.{at}.status")}"
     })
     .join(", ")
+}
+
+// Returns the reason for the conflict in a fix's nth version, and the line of its first candidate.
+pub fn conflict_in(fix: Reply, nth: Int) -> (Text, Int) {
+  passage = "versions.{nth}.passages.0"
+  (fix.text_at("{passage}.reason"), fix.int_at("{passage}.candidates.0.line"))
 }
 
 // Returns one field of each item of a list in a reply.

@@ -1,4 +1,6 @@
+import server/scenarios
 import ./samples { carried, carry_between, framed, lines, right, wrapped }
+import ./scenes { admin, conflict_in, fix_guide, statuses, with_versions }
 
 // The fixes that can be made to a page's line: a word is corrected, or a line is added or removed.
 fn fixes_at(page: [Text], at: Int) -> List<List<Text>> {
@@ -8,6 +10,14 @@ fn fixes_at(page: [Text], at: Int) -> List<List<Text>> {
 
 fn section(heading: Str, paragraph: Str, width: Int) -> Text {
   "{heading}|{wrapped(paragraph, width)}Check the log for errors."
+}
+
+const upgrading =
+  "Copy the new package into place, check its signature, and then restart the sevrer."
+
+// The paragraph under its heading, with a line break before these words.
+fn upgrade_section(second_line: Str) -> Text {
+  "## Upgrade\n{upgrading.replace(" {second_line}", "\n{second_line}")}\n"
 }
 
 test "however two copies of a paragraph are wrapped, a person decides between them" {
@@ -52,4 +62,20 @@ test "the lines around a rewrapped paragraph still tell it from a copy in anothe
   before = framed(wrapped(paragraph, 8))
   (own, other) = (framed(wrapped(paragraph, 7)), "Going back|{wrapped(paragraph, each(5, 7))}")
   expect carried(before, right(before), "{own}|{other}") == "{right(own)}|{other}"
+}
+
+test "a paragraph that a version has twice, each wrapped in its own way, is left for a person"
+    with scenarios {
+  (ours, flat) = (upgrade_section("restart"), "## Upgrade\n{upgrading}\n")
+  narrow = upgrade_section("and then")
+  with_versions([("3", narrow + flat), ("4", flat + narrow), ("5", narrow), ("6", ours)], () => {
+    fix = fix_guide(admin(), ours.replace("sevrer", "server"))
+    expect statuses(fix) == "3 conflict, 4 conflict, 5 draft, 6 draft"
+    expect fix.int_at("versions.2.edits.0.line") == 3
+    for nth, wanted in [[3, 5], [2, 5]] {
+      listed = "versions.{nth}.passages.0.candidates"
+      expect conflict_in(fix, nth).0 == "ambiguous"
+      expect List.filled_by(2, at => fix.int_at("{listed}.{at}.line")).sorted() == wanted
+    }
+  })
 }

@@ -1,5 +1,10 @@
+import server/scenarios { kill, start }
 import ./carry
-import ./samples { carry_between, fix, lines, signals, wrapped }
+import ./samples { as_page, carry_between, fix, lines, signals, wrapped }
+import ./scenes {
+  accept_and_publish, admin, carry_again, conflict_in, fix_guide, page_text, statuses,
+  with_versions,
+}
 
 // The writer's page is `passage` between two lines, and they correct each "teh" in it.
 fn is_in_match(passage: Str, matched: Str) -> Bool {
@@ -7,6 +12,9 @@ fn is_in_match(passage: Str, matched: Str) -> Bool {
   made = fix(page, page.replace(passage, passage.replace("teh", "the")))
   Untouched(lines(page), made).is_in_match(made[0], lines(matched))
 }
+
+const usr1 = "On SIGUSR1 the server waits 30 seconds and then reopens its logs."
+const term = "On SIGTERM the server waits 30 seconds and then closes its sockets."
 
 // A list of signals, whose lines differ in little but their names.
 table Wait | seconds: Int | corrected: Int {
@@ -43,6 +51,8 @@ fn neighbors(prefix: Str, drawn: [Neighbor]) -> (Text, Text) {
 
   (ours, theirs)
 }
+
+fn signals_page(middle: [Str]) -> Text { as_page(signals("{middle.join("|")}|")) }
 
 test "untouched text is known by its words and their order, wherever its lines break" {
   for matched in [
@@ -87,14 +97,6 @@ test "text that runs into the corrected line counts only if the fix isn't in it"
   expect not Untouched(lines(before), made).is_in_match(made[0], ["the tool now. Then"])
 }
 
-test "a fix that was saved without its writer's page is carried as if nothing was left alone" {
-  before = "Build|For C++ wait 30 seconds|For C# wait 30 seconds|Then run the tests"
-  made = fix(before, before.replace("C++ wait 30", "C++ wait 60"))
-  target = lines("Build|For C# wait 30 seconds|For C# wait 30 seconds|Then run the tests")
-  expect carry.carry(made, Untouched(lines(before), made), target) is :conflict(_)
-  expect carry.carry(made, Untouched.unknown(), target) is :draft([Edit { start: 1, .. }])
-}
-
 test "a line that the writer left alone never stands in for one that they corrected" (
   above: FewNeighbors,
   below: FewNeighbors,
@@ -135,14 +137,62 @@ test "a line that the writer left alone never stands in for one that they correc
 
 test "a sentence that shares a line with the corrected one never stands in for it" {
   (width, seconds, is_first) = (each(6..=20), each(30, 5), each(true, false))
-  term = "On SIGTERM the server waits {seconds} seconds and then closes its sockets."
+  other = term.replace("30", "{seconds}")
   pages = [30, 5].map(wait => {
-    usr1 = "On SIGUSR1 the server waits {wait} seconds and then reopens its logs."
-    signals(wrapped(if is_first { "{usr1} {term}" } else { "{term} {usr1}" }, width))
+    own = usr1.replace("30", "{wait}")
+    signals(wrapped(if is_first { "{own} {other}" } else { "{other} {own}" }, width))
   })
 
   for their_width in 6..=12 {
-    target = signals(wrapped(term, their_width))
+    target = signals(wrapped(other, their_width))
     expect carry_between(lines(pages[0]), lines(pages[1]), lines(target)) is :conflict(_)
   }
+}
+
+test "a version that lacks the passage gets a conflict, whichever value its neighbor has"
+    with scenarios {
+  neighbor = term.replace("30", each("30", "5"))
+  texts = [
+    ("4", signals_page([usr1.replace("logs", "files"), neighbor])),
+    ("5", signals_page([neighbor])),
+    ("6", signals_page([usr1, neighbor])),
+  ]
+
+  with_versions(texts, () => {
+    fix = fix_guide(admin(), signals_page([usr1.replace("30", "5"), neighbor]))
+    expect statuses(fix) == "4 draft, 5 conflict, 6 draft"
+    expect conflict_in(fix, 1) == ("uncertain", 4)
+
+    accept_and_publish(admin(), fix, ["4"])
+    expect page_text("4", "guide.md") == signals_page([
+      "On SIGUSR1 the server waits 5 seconds and then reopens its files.",
+      neighbor,
+    ])
+  })
+}
+
+test "carrying again goes by the writer's page as it was when the fix was submitted"
+    with scenarios {
+  texts = [("5", signals_page([term])), ("6", signals_page([usr1, term]))]
+  with_versions(texts, () => {
+    (ada, fixed) = (admin(), usr1.replace("30", "5"))
+    fix = fix_guide(ada, signals_page([fixed, term]))
+    accept_and_publish(ada, fix, ["6"])
+    expect scenes.revise_page(ada, "6", "guide.md", signals_page([fixed])).status() == 200
+    _ = scenes.copy_version(ada, "5", "5.1")
+    kill()
+    start([])
+
+    again = carry_again(ada, fix)
+    expect statuses(again) == "5 conflict, 5.1 conflict, 6 published"
+    expect conflict_in(again, 1) == ("uncertain", 4)
+  })
+}
+
+test "a fix that was saved without its writer's page is carried as if nothing was left alone" {
+  before = "Build|For C++ wait 30 seconds|For C# wait 30 seconds|Then run the tests"
+  made = fix(before, before.replace("C++ wait 30", "C++ wait 60"))
+  target = lines("Build|For C# wait 30 seconds|For C# wait 30 seconds|Then run the tests")
+  expect carry.carry(made, Untouched(lines(before), made), target) is :conflict(_)
+  expect carry.carry(made, Untouched.unknown(), target) is :draft([Edit { start: 1, .. }])
 }
