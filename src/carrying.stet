@@ -5,6 +5,7 @@ import ./body { Body }
 import ./carry { Outcome }
 import ./changes { Change }
 import ./edits
+import ./identity
 import ./records { Basis, Draft, Fix, Target }
 import ./state { State }
 import ./untouched { Untouched, is_left_alone }
@@ -56,8 +57,7 @@ spec fn is_writers_own(fix: Fix, version: Str, page: Body) -> Bool {
 // Whether this is what the fix comes to in that version: the writer's edits for their own text, and
 // for any other, the outcome that `carry.carry` has its claims about.
 spec fn is_found_in(state: State, fix: Fix, version: Str, found: (Basis, Outcome)?) -> Bool {
-  (page_id, page) = state.counterpart(version, fix.version, fix.basis.page_id, fix.basis.path)
-    else return found is none
+  (page_id, page) = identity.counterpart(state, fix, version) else return found is none
   (basis, outcome) = found else return false
   basis.page_id == page_id
     and basis.revision == page.body.revision
@@ -80,7 +80,7 @@ fn attempt(state: State, fix: Fix, untouched: Untouched, version: Str) -> (Basis
   proved require identical(untouched, untouched_by(fix))
   claim is_found_in(state, fix, version, result)
 
-  (page_id, page) = try state.counterpart(version, fix.version, fix.basis.page_id, fix.basis.path)
+  (page_id, page) = try identity.counterpart(state, fix, version)
   basis = Basis { page_id, path: page.path, revision: page.body.revision }
 
   // The writer has already said where the changes go in their own page.

@@ -1,7 +1,7 @@
 import server/scenarios { anonymous }
 import ./scenes {
-  add_page, add_version, admin, column, corrected, fix_guide, has_more, member, mistaken, page_text,
-  short_guide, short_guide_fixed, statuses, submit_typo_fix, with_manual, with_short_guide,
+  add_page, admin, column, corrected, fix_guide, has_more, member, mistaken, page_text, short_guide,
+  short_guide_fixed, statuses, submit_typo_fix, with_manual, with_short_guide,
 }
 
 with scenarios
@@ -34,19 +34,6 @@ test "a conflict lists just its first ten candidates" {
     expect fix.text_at("versions.0.passages.0.reason") == "ambiguous"
     expect column(fix, "versions.0.passages.0.candidates", "line")
       == List.filled_by(10, nth => "{2 + 3 * nth}")
-  })
-}
-
-test "a page is followed whether it was loaded under its old name or its new one" {
-  scenes.with_server(() => {
-    ada = admin()
-    for version in ["3", "4", "5", "6", "7"] { _ = add_version(ada, version) }
-    _ = add_page(ada, "6", "start.md", mistaken)
-    _ = scenes.rename_page(ada, "6", "start.md", "install.md")
-    _ = add_page(ada, "5", "start.md", mistaken)
-    _ = scenes.link_page(ada, "4", "first-steps.md", mistaken, ("6", "install.md"))
-    _ = add_page(ada, "3", "unrelated.md", mistaken)
-    expect statuses(submit_typo_fix(ada)) == "3 no_page, 4 draft, 5 draft, 6 draft, 7 no_page"
   })
 }
 

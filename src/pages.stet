@@ -9,8 +9,9 @@ import ./access { Editor }
 import ./body
 import ./drafts
 import ./edits
+import ./identity { PageName }
 import ./paging { Paging }
-import ./state { database, Deletion, Page, PagePath, State }
+import ./state { database, Page, PagePath, State }
 
 // JSON can take six bytes to write one, so this fits the largest page however it's escaped.
 pub const with_text = http.Options { max_body: 2_000_000 }
@@ -58,41 +59,17 @@ pub fn shown(state: State, version: Str, path: Str) -> PageView {
   PageView { path: page.path, revision: page.body.revision, text: page.body.text }
 }
 
-data PageName { version: Text, path: Text }
-
 // `same_as` says that another version has this page under a different path.
 data NewPage is Json { path: PagePath, text: Text, same_as: PageName? = none }
-
-// Returns the id that a new page shares with other versions, or none if it's new to the manual.
-fn shared_id(state: State, version: Str, new: NewPage) -> Text? {
-  other = new.same_as else {
-    known = try state.page_ids.get(new.path)
-    return if state.pages.has((version, known)) { none } else { known }
-  }
-
-  (id, _) = error.check_field("same_as", state.page_at(other.version, other.path), "isn't a page")
-  if state.pages.has((version, id)) {
-    fail error.conflict("this version has that page already", code: "taken")
-  }
-
-  id
-}
-
-// Has the fixes to any page that was deleted from this path go on to the page with this id.
-fn take_over_path(edit state: State, version: Str, path: Str, id: Str) {
-  for key in state.deletions.all_with_key(it => it.vacant, (version, path)).keys() {
-    state.deletions.put(key, Deletion { path, successor: id })
-  }
-}
 
 fn add(editor: Editor, request: Request, version: Str, new: NewPage) -> Response {
   page = Page { path: new.path, body: body.parse(new.text), is_linked: new.same_as is not none }
   database.write(request, editor.caller, (state, tx) => {
     access.check_editor(tx)
-    id = shared_id(state, version, new) else tx.new_id()
+    id = identity.shared_id(state, version, new.path, new.same_as) else tx.new_id()
     state.save_page(version, id, page)
-    state.page_ids.put(page.path, id)
-    if page.is_linked { take_over_path(edit state, version, page.path, id) }
+    identity.record_path(edit state, page.path, id)
+    if page.is_linked { identity.record_link(edit state, version, page.path, id) }
     Created(heading(page)).respond()
   })
 }
@@ -129,7 +106,7 @@ fn rename(editor: Editor, request: Request, version: Str, paths: Rename) -> Resp
     (id, current) = error.found(state.page_at(version, paths.from))
     page = Page { ..current, path: paths.to }
     state.save_page(version, id, page)
-    state.page_ids.put(page.path, id)
+    identity.record_path(edit state, page.path, id)
     http.json_of(200, heading(page))
   })
 }
@@ -140,7 +117,7 @@ fn delete(editor: Editor, request: Request, version: Str, path: Rest) -> Respons
     state.check_supported(version)
     (id, _) = error.found(state.page_at(version, path.text))
     state.pages.remove((version, id))
-    state.deletions.put((version, id), Deletion { path: path.text })
+    identity.record_deletion(edit state, version, path.text, id)
     http.empty(204)
   })
 }

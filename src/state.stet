@@ -35,7 +35,7 @@ pub data Page { path: PagePath, body: Body, is_linked: Bool = false }
 
 pub data PageIndexes { path: store.Index<(Text, Text)>, bytes: store.Index<Text> }
 
-PageIndexes is store.Indexes<(Text, Text), Page> {
+pub PageIndexes is store.Indexes<(Text, Text), Page> {
   fn add_keys(edit self, key: (Text, Text), page: Page) {
     (version, _) = key
     @path.add_unique((version, page.path))
@@ -49,7 +49,7 @@ pub data Deletion { path: Text, successor: Text? = none }
 // `vacant` has the deletions that have no successor yet, by version and path.
 pub data DeletionIndexes { vacant: store.Index<(Text, Text)> }
 
-DeletionIndexes is store.Indexes<(Text, Text), Deletion> {
+pub DeletionIndexes is store.Indexes<(Text, Text), Deletion> {
   fn add_keys(edit self, key: (Text, Text), deletion: Deletion) {
     (version, _) = key
     if deletion.successor is none { @vacant.add((version, deletion.path)) }
@@ -93,7 +93,7 @@ pub type Deletions = store.Table<(Text, Text), Deletion, store.InMemory, Deletio
 pub type State {
   pub versions: store.Table<Text, Version> = store.Table(),  // by name
 
-  // By version and page id. A page has the same id in every version, whatever its path is there.
+  // By version and page id. identity.stet says which page has which id, and keeps the next two.
   pub pages: Pages = store.Table(),
 
   // The id of the page that was last given each path, in any version.
@@ -139,35 +139,6 @@ pub fn State.current_path(self, version: Str, page_id: Str) -> Text? {
 pub fn State.unchanged_page(self, version: Str, basis: Basis) -> Page? {
   page = try @pages.get((version, basis.page_id))
   if page.body.revision == basis.revision { page } else { none }
-}
-
-// Returns the ids that a page of `source` has gone by, from `id` on. It gets another when it's
-// deleted, and added again with `same_as`.
-fn ids_of(pages: Pages, deletions: Deletions, source: Str, id: Str, path: Str) -> List<Text> {
-  // This ends, since each successor was deleted later than the page that it replaced.
-  var ids = List<Text>(), last = copy id
-  loop {
-    ids.push(last)
-    if pages.has((source, last)) { return ids }
-    last = deletions.get((source, last))?.successor else break
-  }
-
-  // It may have been added at `path`, an earlier one, or deleted before deletions were recorded.
-  ((_, added_id), added) = pages.find(it => it.path, (source, path)) else return ids
-  if added.is_linked or not deletions.has((source, last)) { ids.push(added_id) }
-  ids
-}
-
-// Returns the page of `version` that stands for this page of `source`. That's the one with the
-// earliest of its ids, or else the one at its path, unless `source` has that as a different page.
-pub fn State.counterpart(self, version: Str, source: Str, id: Str, path: Str) -> (Text, Page)? {
-  ids = ids_of(@pages, @deletions, source, id, path)
-  if ids.first_where(known => @pages.has((version, known))) is some(known) {
-    return (known, @pages.get((version, known)) else panic("that page was just found"))
-  }
-
-  (other_id, other) = try @page_at(version, path)
-  if @pages.has((source, other_id)) { none } else { (other_id, other) }
 }
 
 // Adds or replaces a page.

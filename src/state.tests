@@ -336,31 +336,3 @@ test "a version has a quota of pages and of bytes" {
 
   expect state.save_page("new", "p", page("a")) fails error.Error { status: 409, .. }
 }
-
-test "a page is found by its id, and then by its path" {
-  var state = State {}
-  for (version, id, path) in [
-    ("source", "a", "setup"),
-    ("source", "b", "history"),
-    ("renamed", "a", "install"),
-    ("renamed", "c", "setup"),
-    ("unlinked", "d", "setup"),
-    ("reused", "b", "setup"),
-  ] {
-    state.pages.put((version, id), Page { path, body: body.parse("") })
-  }
-
-  expect state.counterpart("renamed", "source", "a", "setup") is some(("a", _))
-  expect state.counterpart("unlinked", "source", "a", "setup") is some(("d", _))
-  expect state.counterpart("reused", "source", "a", "setup") is none
-  expect state.counterpart("empty", "source", "a", "setup") is none
-}
-
-test "a page that was linked before deletions were recorded is found by its path" {
-  var state = State {}
-  state.pages.put(("6", "linked"), page("teh"))
-  state.pages.put(("5", "linked"), Page { ..page("teh"), path: "setup.md" })
-  for version in ["5", "6"] {
-    expect state.counterpart(version, "6", "gone", "p") is some(("linked", _))
-  }
-}
