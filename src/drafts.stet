@@ -2,10 +2,10 @@
 import error
 import ./body { Body }
 import ./edits { Edit }
-import ./following { Shift }
 import ./moves { Copies }
 import ./readded
 import ./records { Basis, Correction, Draft, Fix, Target }
+import ./shifts { Shift }
 import ./state { Page, State, follows_page }
 
 // Returns the version that this draft is for.
@@ -125,13 +125,13 @@ fn followed(
   claim if result is some(moved) {
     moved.is_same_draft(draft)
       and moved.basis.revision == revision
-      and following.is_followed(shift.change, shift.before, draft.edits, moved.edits)
+      and shifts.are_same_edits(shift.change, shift.before, draft.edits, moved.edits)
       and loses_no_moved_line(state, fix_id, moved, copies.page)
   }
 
   claim copies.page == old copies.page
 
-  made = try shift.follow(draft.edits)
+  made = try shift.renumber(draft.edits)
 
   // The change may have removed a line that the fix moves, from outside the draft's stretches.
   // Only a person may put that back, or take away the last copy of a moved line.
@@ -176,7 +176,7 @@ pub fn follow(edit state: State, version: Str, page_id: Str, was: Body, change: 
         and second.basis.revision == now.revision
         and now.revision != was.revision
         and second.is_same_draft(first)
-        and following.is_followed(change, was.lines(), first.edits, second.edits))
+        and shifts.are_same_edits(change, was.lines(), first.edits, second.edits))
   }
 
   // Nor does a draft follow to a page where it would take away a moved line's last copy.

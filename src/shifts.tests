@@ -7,15 +7,15 @@ fn replacing(start: Size, removed: Str, added: Str) -> Edit {
 
 fn inserting(start: Size, added: Str) -> Edit { Edit { start, removed: [], added: lines(added) } }
 
-fn followed(page: [Text], change: [Edit], draft: [Edit]) -> List<Edit>? {
+fn renumbered(page: [Text], change: [Edit], draft: [Edit]) -> List<Edit>? {
   after = edits.apply(page, change)
-  Shift(page, change, after).follow(draft)
+  Shift(page, change, after).renumber(draft)
 }
 
 // Returns where the edit starts once the page is revised, or none if it goes stale.
 fn start_after(before: Str, one: Edit, after: Str) -> Size? {
   page = lines(before)
-  (try followed(page, edits.between(page, lines(after)), [one]))[0].start
+  (try renumbered(page, edits.between(page, lines(after)), [one]))[0].start
 }
 
 test "an edit follows a change that leaves its stretch whole" {
@@ -34,7 +34,7 @@ test "the page's start and end each count as a line" {
   expect start_after("a|b|c", inserting(3, "d"), "a|b|c|x") is none
   expect start_after("a|b|c", replacing(0, "a", "A"), "a|b|c|a|b") == 0
   expect start_after("a|b|c", inserting(3, "d"), "c|a|b|c") == 4
-  expect followed([], [inserting(0, "a")], [inserting(0, "b")]) is none
+  expect renumbered([], [inserting(0, "a")], [inserting(0, "b")]) is none
 }
 
 test "an edit goes stale if its stretch gains a copy or loses one" {
@@ -58,6 +58,7 @@ test "an edit goes stale if its section changes places with one that has a copy 
     expect start_after(page, one, swapped) is none
   }
 
+  // These sections are known by the line below them, which no landmark sees.
   expect start_after("x|a|b|c|Linux|a|b|c|Mac", replacing(2, "b", "B"), "x|a|b|c|Mac|a|b|c|Linux")
     is none
 }
@@ -84,8 +85,9 @@ test "a landmark may be a line that the edit removes, or the page's start, but n
   expect start_after("x|---|a", inserting(2, "b"), "y|---|a") is none
 }
 
-// The rest compares `follow` with a model that's written from NOTES.md's words. In the model each
-// line has a number of its own, so that copies can be told apart. A line that's added gets none.
+// The rest compares `renumber` with a model that's written from README.md's words. In the model
+// each line has a number of its own, so that copies can be told apart. A line that's added gets
+// none.
 data Line { text: Text, number: Int? }
 
 fn numbered(page: [Text]) -> List<Line> {
@@ -170,7 +172,7 @@ test "every small edit follows every other as the model says" {
   page = lines(each("a", "a|a|a|a|a", "a|-|a|-|a|-", "-|a|b|-|a|c|b", "a|b|c|x|a|b|c"))
   for change in small_edits(page) {
     for one in small_edits(page) {
-      expect followed(page, [change], [one]) == model(page, [change], [one])
+      expect renumbered(page, [change], [one]) == model(page, [change], [one])
     }
   }
 }
@@ -198,7 +200,7 @@ test "through many changes, a draft edits the very lines that it was made for" (
   stretches = draft.map(one => copy tracked[one.start..one.end() + 2])
   for _ in 0..20 {
     change = random_edits(page)
-    moved = followed(page, change, draft)
+    moved = renumbered(page, change, draft)
     expect moved == model(page, change, draft)
 
     draft = moved else continue

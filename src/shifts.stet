@@ -1,13 +1,13 @@
-// Whether a draft's edits follow a change to their page, and where they are then. An edit's stretch
-// is the lines that it removes, with the line before and the line after. Its landmark is the
-// nearest line, among those that it removes or above them, that has words and that the page has
+// Where a draft's edits are once their page has changed, if that can be told for sure. An edit's
+// stretch is the lines that it removes, with the line before and the line after. Its landmark is
+// the nearest line, among those that it removes or above them, that has words and that the page has
 // just once.
 import ./edits { Edit }
 import ./runs { Runs }
 import ./words { has_words }
 
-// A line that's in the page just once, and that a change removes and adds again.
-data Move { from: Int, to: Int }
+// A line that's in the page just once, and that the page's change removes and adds again.
+data Jump { from: Int, to: Int }
 
 // What one change did to a page. It's worked out once, for all of the drafts that wait there.
 pub type Shift {
@@ -19,7 +19,7 @@ pub type Shift {
   added: Set<Text>,
   old_runs: Runs,
   new_runs: Runs,
-  moves: List<Move>,  // in order of `from`
+  jumps: List<Jump>,  // in order of `from`
 }
   claim @places.size == @before.size
   claim every at, place in @places { place == edits.place_of(at, @change) }
@@ -78,17 +78,17 @@ pub fn Shift.new(before: [Text], change: [Edit], after: [Text]) -> Shift {
   places = edits.new_places(before, change)
   added = Set.of(change.flat_map(one => one.added).filter(line => has_words(line)))
   (old_runs, new_runs) = (Runs(before), Runs(after))
-  var moves = List<Move>()
+  var jumps = List<Jump>()
   for from, place in places {
     if place is none
         and old_runs.only_place(before[from..from + 1]) is not none
         and new_runs.only_place(before[from..from + 1]) is some(to) {
-      moves.push(Move { from, to })
+      jumps.push(Jump { from, to })
     }
   }
 
   distances = distances_of(before, change)
-  Shift { before, after, change, places, distances, added, old_runs, new_runs, moves }
+  Shift { before, after, change, places, distances, added, old_runs, new_runs, jumps }
 }
 
 // Where a line is now. The page's start counts as line -1, and its end as the line after the last.
@@ -124,7 +124,7 @@ spec fn keeps_landmark(change: [Edit], page: [Text], last: Int, distance: Int) -
 
 // Whether `moved` makes the same edits as `made`, to the very same lines and under the same
 // landmarks, and adds no line that the change has added.
-pub spec fn is_followed(change: [Edit], page: [Text], made: [Edit], moved: [Edit]) -> Bool {
+pub spec fn are_same_edits(change: [Edit], page: [Text], made: [Edit], moved: [Edit]) -> Bool {
   moved.size == made.size and every at, one in made {
     moved[at].removed == one.removed
       and moved[at].added == one.added
@@ -165,15 +165,17 @@ fn Shift.changes_copies_of(self, one: Edit) -> Bool {
 }
 
 // Two similar sections that change places are compared as if just their headings had moved, which
-// would leave an edit in the wrong one. So this says whether the nearest line that moved, on either
-// side, is now with another copy of all the lines from there through the edit's stretch.
-fn Shift.takes_elsewhere(self, one: Edit, start: Int) -> Bool {
-  next = @moves.partition_point(move => move.from < one.start)
-  nearest = @moves[..next].last_items(1) + @moves[next..].first_items(1)
-  nearest.any(move => {
-    first = min(move.from, max(one.start - 1, 0))
-    end = max(move.from + 1, min(one.end() + 1, @before.size))
-    distance = move.to - move.from
+// would leave an edit in the wrong one. Its landmark catches that if the heading is the landmark.
+// This catches the rest: a section that's known by a line below the edit, or by one above a
+// landmark that the change has copied. It says whether the nearest jump, on either side, is now
+// with another copy of all the lines from there through the edit's stretch.
+fn Shift.is_swapped_with_copy(self, one: Edit, start: Int) -> Bool {
+  next = @jumps.partition_point(jump => jump.from < one.start)
+  nearest = @jumps[..next].last_items(1) + @jumps[next..].first_items(1)
+  nearest.any(jump => {
+    first = min(jump.from, max(one.start - 1, 0))
+    end = max(jump.from + 1, min(one.end() + 1, @before.size))
+    distance = jump.to - jump.from
     one.start + distance != start
       and first + distance >= 0
       and @after[first + distance..].first_items(end - first) == @before[first..end]
@@ -181,15 +183,15 @@ fn Shift.takes_elsewhere(self, one: Edit, start: Int) -> Bool {
 }
 
 // Returns a draft's edits as they are in the new page, or none if the draft goes stale.
-pub fn Shift.follow(self, made: [Edit]) -> List<Edit>? {
+pub fn Shift.renumber(self, made: [Edit]) -> List<Edit>? {
   require edits.fit(made, @before)
-  claim if result is some(found) { is_followed(@change, @before, made, found) }
+  claim if result is some(found) { are_same_edits(@change, @before, made, found) }
 
   var moved = List<Edit>()
   for one in made {
     start = try @new_start(one)
     if @changes_copies_of(one) or one.added.any(line => @added.has(line)) { return none }
-    if not @stays_with_landmark(one, start) or @takes_elsewhere(one, start) { return none }
+    if not @stays_with_landmark(one, start) or @is_swapped_with_copy(one, start) { return none }
     moved.push(Edit { ..one, start })
   }
 
