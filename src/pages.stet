@@ -7,8 +7,8 @@ import server/http { Anyone, Created, Reply, Request, Response, Rest }
 import server/verbs { Verbs }
 import ./access { Editor }
 import ./body
-import ./drafts
 import ./edits
+import ./following
 import ./identity { PageName }
 import ./paging { Paging }
 import ./state { database, Page, PagePath, State }
@@ -93,7 +93,7 @@ fn revise(
     page = Page { ..current, body: new_body }
     state.save_page(version, id, page)
     change = edits.between(current.body.lines(), new_body.lines())
-    drafts.follow(edit state, version, id, current.body, change, new_body)
+    following.update_drafts(edit state, version, id, current.body, change, new_body)
     http.json_of(200, heading(page))
   })
 }

@@ -7,6 +7,7 @@ import server/verbs { Verbs }
 import ./access { Editor, Viewer, Writer }
 import ./drafts
 import ./pages
+import ./publishing
 import ./state { database, State }
 import ./views { EditView }
 
@@ -75,7 +76,7 @@ fn publish(editor: Editor, request: Request, id: Str, chosen: Chosen) -> Respons
     access.check_editor(tx)
     fix = access.fix(state, access.changing(tx), id)
     versions = Set.of(chosen.drafts.map(draft_id => drafts.version_of(state, id, draft_id)))
-    drafts.publish(edit state, id, fix, versions, tx.now)
+    publishing.publish(edit state, id, fix, versions, tx.now)
     http.json_of(200, views.in_full(state, id, fix))
   })
 }

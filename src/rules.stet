@@ -37,7 +37,8 @@ fn mends_nothing_else(before: State, after: State) -> Bool {
 fn accepts_only_drafts(before: State, after: State) -> Bool {
   after.targets.all_changes(before.targets, ((_, version), was, now) => match now {
     some(:accepted(draft)) => was == some(:draft(draft))
-      or (was is some(:accepted(earlier)) and follows_page(before, after, version, earlier, draft))
+      or (was is some(:accepted(earlier))
+        and is_same_draft_at_new_revision(before, after, version, earlier, draft))
     else => true
   })
 }
@@ -55,8 +56,14 @@ fn is_current(state: State, version: Str, basis: Basis) -> Bool {
 }
 
 // Whether a draft that wasn't stale has gone with its page to a new revision, and is still the same
-// draft. `drafts.follow` has the claim about its line numbers.
-pub fn follows_page(before: State, after: State, version: Str, was: Draft, now: Draft) -> Bool {
+// draft. `following.update_drafts` has the claim about its line numbers.
+pub fn is_same_draft_at_new_revision(
+  before: State,
+  after: State,
+  version: Str,
+  was: Draft,
+  now: Draft,
+) -> Bool {
   is_current(before, version, was.basis)
     and is_current(after, version, now.basis)
     and now.basis.revision != was.basis.revision
@@ -80,7 +87,7 @@ fn keeps_what_stands(before: State, after: State) -> Bool {
     later.is_decision()
       or (earlier is :draft(first)
         and later is :draft(second)
-        and follows_page(before, after, version, first, second))
+        and is_same_draft_at_new_revision(before, after, version, first, second))
   })
 }
 
