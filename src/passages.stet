@@ -52,6 +52,16 @@ pub data Match {
   first_word: Size? = none,
 }
 
+// Returns how many lines that aren't blank come before each line, and then before the page's end.
+pub fn count_filled(page: [Text]) -> List<Int> {
+  var counts: List<Int> = [0]
+  for at, line in page {
+    counts.push(counts[at] + if line.is_blank() { 0 } else { 1 })
+  }
+
+  counts
+}
+
 // A page, ready to be searched. `filled` has the lines that aren't blank, and `filled_before[i]`
 // says how many of those come before line i. `stream` has all of the words in order, and `line_of`
 // has the line that each is on.
@@ -64,12 +74,7 @@ pub type Haystack {
 }
 
 pub fn Haystack.new(page: [Text]) -> Haystack {
-  bags = page.map(line => Bag(line))
-  var filled_before: List<Int> = [0]
-  for at, bag in bags {
-    filled_before.push(filled_before[at] + if bag.is_blank() { 0 } else { 1 })
-  }
-
+  (bags, filled_before) = (page.map(line => Bag(line)), count_filled(page))
   var stream = List<u64>(), line_of = List<Size>()
   for at, line in page {
     stream.append(words.hashes_of_line(line))
@@ -159,6 +164,12 @@ fn Passage.stream(self) -> List<u64> { words.hashes_of(@lines) }
 
 // Returns where among the page's words each run of these begins. There's no run of no words.
 pub fn Haystack.places_of(self, wanted: [u64]) -> List<Size> {
+  claim if not wanted.is_empty() {
+    every at in 0..=@stream.size - wanted.size {
+      if @stream[at..at + wanted.size] == wanted { result.has(at) }
+    }
+  }
+
   first = wanted.first() else return []
   var found = List<Size>()
   for at in 0..=@stream.size - wanted.size {
@@ -238,9 +249,8 @@ fn copies_of(passage: Passage, page: Haystack, reach: Int?) -> List<Match> {
   above = passage.above.flat_map(line => words.hashes_of_line(line).reversed())
   below = words.hashes_of(passage.below)
   var found = List<Match>()
-  for first in 0..=page.stream.size - wanted.size {
+  for first in page.places_of(wanted) {
     last = first + wanted.size - 1
-    if page.stream[first] != wanted[0] or page.stream[first..=last] != wanted { continue }
     around = page.run_of(above, first - 1, -1, reach) + page.run_of(below, last + 1, 1, reach)
     found.push(Match {
       start: page.line_of[first],

@@ -18,16 +18,15 @@ fn filled(lines: [Text]) -> List<Text> { lines.filter(line => not line.is_blank(
 
 // The passages are the lines that these edits remove.
 fn WritersPage.new(page: [Text], made: [Edit]) -> WritersPage {
-  var lines = List<Line>(), filled_before: List<Int> = [0]
+  var lines = List<Line>()
   for at, line in page {
     if not line.is_blank() {
       is_changed = made.any(one => one.start <= at < one.end())
       lines.push(Line { phrase: phrase_of([line]), marked: Bag.with_marks(line), is_changed })
     }
-
-    filled_before.push(lines.size)
   }
 
+  filled_before = passages.count_filled(page)
   WritersPage {
     lines,
     sites: made.map(one => (filled_before[one.start], filled_before[one.end()])),
