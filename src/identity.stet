@@ -1,8 +1,8 @@
 // Which page is which. A page has the same id in every version, whatever its path is there. This
 // gives an added page its id, records what becomes of each path, and finds a fix's page from that.
 import error
-import ./records { Fix }
-import ./state { Deletion, Deletions, Page, Pages, State }
+import ./records { Basis, Fix }
+import ./state { Deletion, Page, State }
 
 pub data PageName { version: Text, path: Text }
 
@@ -37,25 +37,25 @@ pub fn record_link(edit state: State, version: Str, path: Str, id: Str) {
   }
 }
 
-// Returns the ids that a fix's page has gone by in the writer's version, the earliest first. It
+// Returns the ids that a fix's page has gone by in its version `source`, the earliest first. It
 // gets another when it's deleted, and added again with `same_as`.
-fn ids_of(pages: Pages, deletions: Deletions, fix: Fix) -> List<Text> {
+fn ids_of(state: State, source: Str, basis: Basis) -> List<Text> {
   // This ends, since each successor was deleted later than the page that it replaced.
-  var ids = List<Text>(), last = copy fix.basis.page_id
+  var ids = List<Text>(), last = copy basis.page_id
   loop {
     ids.push(last)
-    if pages.has((fix.version, last)) { return ids }
-    last = deletions.get((fix.version, last))?.successor else break
+    if state.pages.has((source, last)) { return ids }
+    last = state.deletions.get((source, last))?.successor else break
   }
 
   // The page is gone, with no successor. In two cases, the one at the fix's path takes its place.
-  ((_, id), page) = pages.find(it => it.path, (fix.version, fix.basis.path)) else return ids
+  ((_, id), page) = state.pages.find(it => it.path, (source, basis.path)) else return ids
 
   // The fix's page may have been renamed before it was deleted, and then linked at its old path.
   if page.is_linked { return ids + [id] }
 
   // Or it was deleted before deletions and links were recorded, so there's only the path to go by.
-  if not deletions.has((fix.version, last)) { return ids + [id] }
+  if not state.deletions.has((source, last)) { return ids + [id] }
 
   ids
 }
@@ -64,7 +64,7 @@ fn ids_of(pages: Pages, deletions: Deletions, fix: Fix) -> List<Text> {
 // earliest of its ids, or else the one at the fix's path, unless the writer's version has that as a
 // different page.
 pub fn counterpart(state: State, fix: Fix, version: Str) -> (Text, Page)? {
-  ids = ids_of(state.pages, state.deletions, fix)
+  ids = ids_of(state, fix.version, fix.basis)
   if ids.first_where(known => state.pages.has((version, known))) is some(known) {
     return (known, state.pages.get((version, known)) else panic("that page was just found"))
   }

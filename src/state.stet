@@ -37,7 +37,7 @@ pub data Page { path: PagePath, body: Body, is_linked: Bool = false }
 
 pub data PageIndexes { path: store.Index<(Text, Text)>, bytes: store.Index<Text> }
 
-pub PageIndexes is store.Indexes<(Text, Text), Page> {
+PageIndexes is store.Indexes<(Text, Text), Page> {
   fn add_keys(edit self, key: (Text, Text), page: Page) {
     (version, _) = key
     @path.add_unique((version, page.path))
@@ -51,7 +51,7 @@ pub data Deletion { path: Text, successor: Text? = none }
 // `vacant` has the deletions that have no successor yet, by version and path.
 pub data DeletionIndexes { vacant: store.Index<(Text, Text)> }
 
-pub DeletionIndexes is store.Indexes<(Text, Text), Deletion> {
+DeletionIndexes is store.Indexes<(Text, Text), Deletion> {
   fn add_keys(edit self, key: (Text, Text), deletion: Deletion) {
     (version, _) = key
     if deletion.successor is none { @vacant.add((version, deletion.path)) }
