@@ -11,30 +11,30 @@ import ./untouched { Untouched }
 
 // These are in the order that they're checked, and the first that applies is given.
 //
-// Five words name some other text that a match could be confused with. In the version's page:
-// - A rival is another place that scores as well as the best, or nearly so (ranking.stet).
-// - A twin has the match's own words, and scores worse only by where its lines break (twins.stet).
-// - A stray is the words of added or deleted lines, somewhere other than where they belong.
-// And in the writer's page, where the version may have it in place of the passage:
-// - A lookalike is another place that scores well as the passage (changes.stet).
-// - A repeat has the passage's very words, and was left alone. It's a variant if its marks differ,
-//   and otherwise a duplicate (repeated.stet).
+// A match can be confused with six kinds of other text. Three are in the version's page:
+// - A rival is another place that scores as well as the best, or nearly so.
+// - A twin has the match's own words, and scores worse only because of where its lines break.
+// - A stray has the words of lines that the fix adds or deletes, away from their gap.
+// Three are in the writer's page, and the version may have one of those in place of the passage:
+// - A lookalike is another place that scores well as a match for the passage.
+// - A variant was left alone, and has the passage's very words with other marks.
+// - A duplicate was left alone, and has the same marks too.
 pub type Doubt =
-  | tie    // No one place is the best.
-  | rival  // One seems to be, but not by every score that was given.
-  | no_match
-  | left_alone  // The match is other text that the writer left alone (untouched.stet).
-  | twins(List<Reading>)
-  | words_differ  // The fix can be neither made nor undone there (reword.stet).
-  | weak_match    // Too little agrees to rule out chance.
-  | lookalike
-  | misleading_edge  // The passage may begin or end at some other point (edges.stet).
-  | reads_both_ways  // The lines have some of the other wording too.
-  | variant
-  | duplicate
-  | mistake_elsewhere  // The fix is there, but another place still needs it.
-  | stray_deletion     // The lines that seem to be gone are still in the page.
-  | stray_addition     // The lines to add are in the page already.
+  | tie                   // No one place is the best (ranking.stet).
+  | rival                 // One seems to be, but not by every score that was given.
+  | no_match              // There's no place at all.
+  | left_alone            // The match is other text that the writer left alone (untouched.stet).
+  | twins(List<Reading>)  // The match has these twins (twins.stet).
+  | words_differ          // The fix can be neither made nor undone there (reword.stet).
+  | weak_match            // Too little agrees to rule out chance.
+  | lookalike             // It scores no better than a lookalike does (changes.stet).
+  | misleading_edge       // The passage may begin or end at some other point (edges.stet).
+  | reads_both_ways       // The lines have some of the other wording too (reword.stet).
+  | variant               // It may be a variant (repeated.stet).
+  | duplicate             // It may be a duplicate.
+  | mistake_elsewhere     // The fix is there, but another place still needs it.
+  | stray_deletion        // The lines that seem to be gone are still in the page.
+  | stray_addition        // The lines to add are in the page already.
 
 pub fn Doubt.reason(self) -> Reason {
   match self {
@@ -46,7 +46,7 @@ pub fn Doubt.reason(self) -> Reason {
   }
 }
 
-// Returns what a person is shown. That's the places, with any other match that caused the doubt.
+// Returns what a person is offered. That's the places, with any other match that caused the doubt.
 pub fn Doubt.choices(self, found: Readings) -> List<Reading> {
   match self {
     :tie => found.places + found.short
@@ -114,9 +114,9 @@ fn Search.check_wording(self, reading: Reading) fails Doubt {
   if edges.are_misleading(own, opposite, matched) { fail Doubt.misleading_edge }
   if reword.reads_both_ways(own.lines, opposite.lines, matched.lines) { fail Doubt.reads_both_ways }
 
-  repeats = @untouched.repeats else return
-  if repeats.may_be_variant(@change, @page, reading) { fail Doubt.variant }
-  if repeats.may_be_duplicate(@change, @page, reading) { fail Doubt.duplicate }
+  repeated_text = @untouched.repeated_text else return
+  if repeated_text.may_be_variant(@change, @page, reading) { fail Doubt.variant }
+  if repeated_text.may_be_duplicate(@change, @page, reading) { fail Doubt.duplicate }
 }
 
 // A gap shows only that some lines aren't in that place, and a corrected passage only that the

@@ -30,7 +30,7 @@ fn updated_draft(
   claim if result is some(moved) {
     moved.is_same_draft(draft)
       and moved.basis.revision == revision
-      and shifts.are_same_edits(shift.change, shift.before, draft.edits, moved.edits)
+      and shifts.edits_same_lines(shift.change, shift.before, draft.edits, moved.edits)
       and loses_no_moved_line(state, fix_id, moved, copies.page)
   }
 
@@ -88,7 +88,7 @@ pub fn update_drafts(
         and second.basis.revision == now.revision
         and now.revision != was.revision
         and second.is_same_draft(first)
-        and shifts.are_same_edits(change, was.lines(), first.edits, second.edits))
+        and shifts.edits_same_lines(change, was.lines(), first.edits, second.edits))
   }
 
   // Nor does a draft follow to a page where it would take away a moved line's last copy.

@@ -26,7 +26,7 @@ test "a line isn't moved if it has no words, or is only deleted, or stays in its
   expect not loses(samples.fix("a|Go on", "a|Go on."), "a|Go on", [removing(1, "Go on")])
 }
 
-// The rest compares `removes_last_copy` with a model that's written from README.md's words. A
+// The rest compares `removes_last_copy` with a model that's written from NOTES.md's words. A
 // line's one word is its first letter, and "-" has none.
 fn has_word(page: [Text], word: Str) -> Bool { page.any(line => line.starts_with(word)) }
 

@@ -155,7 +155,7 @@ pub fn loses_line_already_added(
   removed = Set.of(removed_by(fix))
   arrived = added_by(already_made(fix, findings)).filter(line => removed.has(line))
   if arrived.is_empty() { return false }
-  (had, has) =
-    (Set.of(phrases.of_lines_with_words(page)), Set.of(phrases.of_lines_with_words(edited)))
+  had = Set.of(phrases.of_lines_with_words(page))
+  has = Set.of(phrases.of_lines_with_words(edited))
   arrived.any(line => had.has(line) and not has.has(line))
 }

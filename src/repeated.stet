@@ -110,7 +110,7 @@ fn WritersPage.may_be_duplicate(self, nth: Int, page: [Text], found: Match) -> B
 
 // What it takes to tell each of a fix's passages from its variants and duplicates. `kept_marked` is
 // the marked phrase of the lines that were left alone.
-pub type Repeats {
+pub type RepeatedText {
   starts: List<Size>,  // of the fix's changes
   kept_marked: Text,
   before: WritersPage,
@@ -118,8 +118,8 @@ pub type Repeats {
 }
 
 // The writer's edits turn `page` into `edited`, and leave the lines `kept` alone.
-pub fn Repeats.new(page: [Text], made: [Edit], edited: [Text], kept: [Text]) -> Repeats {
-  Repeats {
+pub fn RepeatedText.new(page: [Text], made: [Edit], edited: [Text], kept: [Text]) -> RepeatedText {
+  RepeatedText {
     starts: made.map(one => one.start),
     kept_marked: marked_phrase_of(kept),
     before: WritersPage(page, made),
@@ -127,17 +127,17 @@ pub fn Repeats.new(page: [Text], made: [Edit], edited: [Text], kept: [Text]) -> 
   }
 }
 
-fn Repeats.writers_page(self, is_corrected: Bool) -> read WritersPage {
+fn RepeatedText.writers_page(self, is_corrected: Bool) -> read WritersPage {
   if is_corrected { @after } else { @before }
 }
 
-fn Repeats.index_of(self, change: Change) -> Int {
+fn RepeatedText.index_of(self, change: Change) -> Int {
   @starts.find(change.start) else panic("that's one of the fix's changes")
 }
 
 // Whether a matched line has the passage's words, but the marks of text that was left alone,
 // wherever that text's lines break.
-fn Repeats.has_other_marks(self, change: Change, matched: [Text]) -> Bool {
+fn RepeatedText.has_other_marks(self, change: Change, matched: [Text]) -> Bool {
   wordings = [change.mistaken.passage.lines, change.corrected.passage.lines]
   (own, own_marked) =
     (wordings.map(lines => phrase_of(lines)), wordings.map(lines => marked_phrase_of(lines)))
@@ -149,12 +149,12 @@ fn Repeats.has_other_marks(self, change: Change, matched: [Text]) -> Bool {
   })
 }
 
-pub fn Repeats.may_be_variant(self, change: Change, page: [Text], reading: Reading) -> Bool {
+pub fn RepeatedText.may_be_variant(self, change: Change, page: [Text], reading: Reading) -> Bool {
   matched = page[reading.at.start..reading.at.end]
   @has_other_marks(change, matched)
     or @writers_page(reading.is_corrected).resembles_variant(@index_of(change), matched)
 }
 
-pub fn Repeats.may_be_duplicate(self, change: Change, page: [Text], reading: Reading) -> Bool {
+pub fn RepeatedText.may_be_duplicate(self, change: Change, page: [Text], reading: Reading) -> Bool {
   @writers_page(reading.is_corrected).may_be_duplicate(@index_of(change), page, reading.at)
 }

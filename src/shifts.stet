@@ -124,7 +124,7 @@ spec fn keeps_landmark(change: [Edit], page: [Text], last: Int, distance: Int) -
 
 // Whether `moved` makes the same edits as `made`, to the very same lines and under the same
 // landmarks, and adds no line that the change has added.
-pub spec fn are_same_edits(change: [Edit], page: [Text], made: [Edit], moved: [Edit]) -> Bool {
+pub spec fn edits_same_lines(change: [Edit], page: [Text], made: [Edit], moved: [Edit]) -> Bool {
   moved.size == made.size and every at, one in made {
     moved[at].removed == one.removed
       and moved[at].added == one.added
@@ -185,7 +185,7 @@ fn Shift.is_swapped_with_copy(self, one: Edit, start: Int) -> Bool {
 // Returns a draft's edits as they are in the new page, or none if the draft goes stale.
 pub fn Shift.renumber(self, made: [Edit]) -> List<Edit>? {
   require edits.fit(made, @before)
-  claim if result is some(found) { are_same_edits(@change, @before, made, found) }
+  claim if result is some(found) { edits_same_lines(@change, @before, made, found) }
 
   var moved = List<Edit>()
   for one in made {

@@ -85,9 +85,9 @@ test "a landmark may be a line that the edit removes, or the page's start, but n
   expect start_after("x|---|a", inserting(2, "b"), "y|---|a") is none
 }
 
-// The rest compares `renumber` with a model that's written from README.md's words. In the model
-// each line has a number of its own, so that copies can be told apart. A line that's added gets
-// none.
+// The rest compares `renumber` with a model that's written from the words of README.md and
+// NOTES.md. In the model each line has a number of its own, so that copies can be told apart. A
+// line that's added gets none.
 data Line { text: Text, number: Int? }
 
 fn numbered(page: [Text]) -> List<Line> {

@@ -3,18 +3,18 @@
 import ./changes { Change }
 import ./edits { Edit }
 import ./phrases { phrase_of }
-import ./repeated { Repeats }
+import ./repeated { RepeatedText }
 
 // `kept` is the phrase of the unchanged lines. It runs straight on where a passage was, as a
 // version that lacks the passage would. `before` and `after` are the phrases of the whole page.
-// `repeats` is none if the writer's page is unknown.
+// `repeated_text` is none if the writer's page is unknown.
 pub type Untouched {
   lines: ProofOnly<List<Text>>,
   kept: Text,
   kept_lines: Set<Text>,
   before: Text,
   after: Text,
-  pub readonly repeats: Repeats?,
+  pub readonly repeated_text: RepeatedText?,
 }
   claim @kept == phrase_of(@lines)
   claim every line in @lines { line.is_blank() or @kept_lines.has(phrase_of([line])) }
@@ -44,12 +44,12 @@ pub fn Untouched.new(page: [Text], fix: [Change]) -> Untouched {
     kept_lines: Set.of(phrases.of_filled_lines(kept)),
     before: phrase_of(page),
     after: phrase_of(edited),
-    repeats: Repeats(page, made, edited, kept),
+    repeated_text: RepeatedText(page, made, edited, kept),
   }
 }
 
 // For an old fix, which was saved without its writer's page. No text is known to be left alone.
-pub fn Untouched.unknown() -> Untouched { Untouched { ..Untouched([], []), repeats: none } }
+pub fn Untouched.unknown() -> Untouched { Untouched { ..Untouched([], []), repeated_text: none } }
 
 // Whether the writer's page has these lines' words in a row, both before the fix and after it.
 pub fn Untouched.always_has(self, lines: [Text]) -> Bool {
